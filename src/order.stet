@@ -1,0 +1,49 @@
+// Decides which of two differing copies has the later edit.
+import ./stamps { Grain, Nanos, Range, Stamps, may_round_to }
+
+// A side that's newer comes with its lead, under every offset and any rounding.
+pub type Order = stick_newer(lead: Range) | depot_newer(lead: Range) | unclear
+
+// Each of `offsets` is a range that may hold how far the stick's clock was ahead of the depot's.
+pub fn decide(times: Stamps, offsets: [Range]) -> Order {
+  require offsets.size > 0
+
+  // A side is named just when it leads under every offset.
+  claim (result is :stick_newer(_)) == offsets.all(offset => times.gap().low > offset.high)
+  claim (result is :depot_newer(_)) == offsets.all(offset => times.gap().high < offset.low)
+
+  // The side that's named really was edited later, whichever offset and rounding were at work.
+  claim every stick: Nanos, depot: Nanos, shift: Nanos, stick_grain: Grain, depot_grain: Grain {
+    if may_round_to(stick + shift, times.stick, stick_grain)
+        and may_round_to(depot, times.depot, depot_grain)
+        and offsets.any(offset => offset.low <= shift <= offset.high) {
+      match result {
+        :stick_newer(lead) => 0 < lead.low <= stick - depot <= lead.high
+        :depot_newer(lead) => 0 < lead.low <= depot - stick <= lead.high
+        :unclear => true
+      }
+    }
+  }
+
+  gap = times.gap()
+  all = hull(offsets)
+  if gap.low > all.high {
+    :stick_newer(Range { low: gap.low - all.high, high: gap.high - all.low })
+  } else if gap.high < all.low {
+    :depot_newer(Range { low: all.low - gap.high, high: all.high - gap.low })
+  } else {
+    :unclear
+  }
+}
+
+// Returns the smallest range that includes all of these.
+pub fn hull(ranges: [Range]) -> Range {
+  require ranges.size > 0
+  claim every range in ranges { result.low <= range.low and range.high <= result.high }
+  claim any range in ranges { range.low == result.low }
+  claim any range in ranges { range.high == result.high }
+
+  var all = ranges[0]
+  for range in ranges { all = all.joined(range) }
+  all
+}

@@ -1,0 +1,80 @@
+import ./samples { on_day, shifted, witness }
+import ./stamps { day, second }
+
+fn adopted(witnesses: [Witness], min_files: MinFiles = 3) -> List<Range> {
+  infer(witnesses, min_files).filter(offset => offset.is_adopted()).map(offset => offset.range)
+}
+
+test "an offset needs enough files, and so does an offset of zero" {
+  shift = each(0, hour, -hour, 5 * hour + 45 * minute, 433 * second, 400 * day)
+  expect adopted(shifted(shift, [1, 2])) == []
+  expect adopted(shifted(shift, [1, 2, 3])) == [Range.exactly(shift)]
+  expect adopted(shifted(shift, [1, 2, 3]), min_files: 4) == []
+  expect adopted(shifted(shift, [1]), min_files: 1) == [Range.exactly(shift)]
+}
+
+test "each offset has its own support" {
+  witnesses = shifted(hour, [1, 2, 3]) + shifted(0, [4, 5, 6]) + shifted(-hour, [7, 8])
+  expect adopted(witnesses) == [Range.exactly(0), Range.exactly(hour)]
+}
+
+test "hard links count once, on either side" {
+  var witnesses = shifted(hour, [1, 2, 3])
+  match each(0..3) {
+    0 => witnesses[2].stick_id = witnesses[0].stick_id
+    1 => witnesses[2].depot_id = witnesses[0].depot_id
+    else => witnesses[2].stick_id = witnesses[0].depot_id
+  }
+
+  expect infer(witnesses, 3).map(offset => (offset.support.size, offset.repeats.size)) == [(2, 1)]
+  expect adopted(witnesses) == []
+}
+
+test "files agree on an offset whichever way they were rounded" {
+  shift = each(0, hour, -hour, 433 * second, -8 * second)
+  step = each(2 * second, second, 10_000_000)
+  round_up = each(0, step - 1)
+  witnesses = [1, 2, 3, 4, 5].map(id => {
+    depot = on_day(id) + i128(id) * 370_003_000
+    witness(id, depot, (depot + shift + round_up).floor_div(step) * step)
+  })
+
+  [offset] = infer(witnesses, 5) else panic("expected one offset")
+  expect offset.is_adopted() and offset.range.low <= shift <= offset.range.high
+}
+
+test "a batch that was copied without its times shows no offset" {
+  copied_at = day + 434 * second  // The stick has rounded it.
+  batch = [1, 2, 3, 4].map(id => witness(id, on_day(1) + i128(id), copied_at))
+  expect infer(batch, 3).map(offset => offset.is_stray()) == [true]
+}
+
+test "files that were saved together can still show a time zone's shift" {
+  batch = [1, 2, 3].map(id => witness(id, on_day(1), on_day(1) + hour))
+  expect adopted(batch) == [Range.exactly(hour)]
+}
+
+type Shift = Int where -12 <= it <= 12
+type Inode = Int where 0 <= it <= 5
+
+test "every witness is under one offset, and one shift explains all that are under it" (
+  files: List<(Shift, Inode, Bool)>,
+) {
+  var witnesses = List<Witness>()
+  for at, (shift, inode, is_rounded) in files {
+    depot = on_day(at)
+    stick = depot + i128(shift) * second - (if is_rounded { 1 } else { 0 })
+    witnesses.push(Witness { ..witness(inode, depot, stick), name: "{at.zero_pad(9)}" })
+  }
+
+  var seen = List<Witness>()
+  for offset in infer(witnesses, 2) {
+    members = offset.support + offset.repeats
+    gaps = members.map(member => member.times.gap())
+    expect gaps.all(a => a.overlaps(offset.range) and gaps.all(b => a.overlaps(b)))
+    expect offset.is_adopted() == (Set.of(members.map(member => member.stick_id)).size >= 2)
+    seen.extend(members)
+  }
+
+  expect seen.sorted_by(member => member.name[..]) == witnesses
+}

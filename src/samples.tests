@@ -1,0 +1,21 @@
+// Made-up evidence for the tests.
+import ./offsets { FileId, Witness }
+import ./stamps { Nanos, Stamps, day }
+
+// Returns a time on this day after 1970. It's odd, so that it doesn't look rounded.
+pub fn on_day(number: Int) -> Nanos { i128(number) * day + 1 }
+
+// Returns a witness whose copies have no other links, as long as `id` isn't used again.
+pub fn witness(id: Int, depot: Nanos, stick: Nanos) -> Witness {
+  Witness {
+    name: "file {id}",
+    times: Stamps { stick, depot },
+    stick_id: FileId { device: 1, inode: id },
+    depot_id: FileId { device: 2, inode: id },
+  }
+}
+
+// Returns a witness for each of these days.
+pub fn shifted(shift: Nanos, days: [Int]) -> List<Witness> {
+  days.map(number => witness(number, on_day(number), on_day(number) + shift))
+}

@@ -19,6 +19,10 @@ pub fn Range.exactly(value: Nanos) -> Range { Range { low: value, high: value } 
 
 pub fn Range.overlaps(self, other: Range) -> Bool { @low <= other.high and other.low <= @high }
 
+pub fn Range.widened(self, margin: Nanos) -> Range {
+  Range { low: @low - margin, high: @high + margin }
+}
+
 // Returns the smallest range that includes both.
 pub fn Range.joined(self, other: Range) -> Range {
   Range { low: min(@low, other.low), high: max(@high, other.high) }

@@ -1,0 +1,57 @@
+import ./samples { on_day, shifted }
+
+// Returns the lowest and highest offset, in hours, for each candidate.
+fn hours_at(witnesses: [Witness], stick: Nanos) -> List<(Int, Int)> {
+  candidates = Model(witnesses, 3).candidates(stick)
+  candidates.map(each => (Int(each.range.low / hour), Int(each.range.high / hour)))
+}
+
+fn winter_and_summer() -> List<Witness> { shifted(0, [10, 50, 85]) + shifted(hour, [95, 150, 200]) }
+
+test "an edit takes the offset of its own season" {
+  expect hours_at(winter_and_summer(), on_day(each(-30, 20, 84))) == [(0, 0)]
+  expect hours_at(winter_and_summer(), on_day(each(96, 170, 240))) == [(1, 1)]
+}
+
+test "between two seasons, both offsets are rivals" {
+  expect hours_at(winter_and_summer(), on_day(each(86, 94))) == [(0, 0), (1, 1)]
+}
+
+test "a season can return" {
+  witnesses = winter_and_summer() + shifted(0, [310, 320, 330])
+  expect hours_at(witnesses, on_day(170)) == [(1, 1)]
+  expect hours_at(witnesses, on_day(315)) == [(0, 0)]
+}
+
+test "one file doesn't end a season" {
+  expect hours_at(winter_and_summer() + shifted(0, [205]), on_day(210)) == [(1, 1), (0, 0)]
+}
+
+test "two clocks in use at once are rivals, until one has been gone for a while" {
+  witnesses = shifted(0, [1, 3, 5, 7, 8, 9, 90]) + shifted(2 * hour, [2, 4, 6])
+  expect hours_at(witnesses, on_day(each(0, 3, 8, 50))) == [(0, 0), (2, 2)]
+  expect hours_at(witnesses, on_day(60)) == [(0, 0)]
+}
+
+test "an offset with too little support is still a rival, but a stray isn't" {
+  expect hours_at(shifted(0, [1, 2, 3]) + shifted(hour, [9]), on_day(10)) == [(0, 0), (1, 1)]
+  expect hours_at(shifted(0, [1, 2, 3]) + shifted(hour + 77 * second, [9]), on_day(10)) == [(0, 0)]
+}
+
+test "far from the evidence, the other season's offset is allowed for" {
+  expect hours_at(shifted(hour, [1, 2, 3]), on_day(47)) == [(1, 1)]
+  expect hours_at(shifted(hour, [1, 2, 3]), on_day(50)) == [(1, 1), (0, 2)]
+  expect hours_at(shifted(0, [1, 2, 3, 365, 366]), on_day(180)).last() == (-1, 1)
+  expect hours_at(winter_and_summer(), on_day(350)) == [(1, 1), (0, 1)]
+}
+
+test "with nothing adopted, any time zone's shift is allowed for" {
+  expect hours_at([], on_day(1)) == [(-26, 26)]
+  expect hours_at(shifted(hour, [1, 2]), on_day(1)) == [(1, 1), (-26, 26)]
+}
+
+test "an edit in the hour that the stick's clock repeats may be from either season" {
+  witnesses = shifted(hour, [1, 2, 3]) + shifted(0, [4, 5, 6])
+  expect hours_at(witnesses, on_day(4) + hour / 2) == [(1, 1), (0, 0)]
+  expect hours_at(witnesses, on_day(4) + 2 * hour) == [(0, 0)]
+}

@@ -1,0 +1,29 @@
+import system { FakeDisk }
+
+with Fs, Disk, FileInfo, FileControl = FakeDisk.new()
+
+fn compare_bytes(on_stick: [u8], at_depot: [u8]) -> Pair {
+  Fs.write_file("a", on_stick)
+  Fs.write_file("b", at_depot)
+  compare(io.open("a"), io.open("b"))
+}
+
+test "one byte makes a difference, wherever it is" {
+  original = List.filled(2 * chunk_size + 1, u8(7))
+  var edited = copy original
+  edited[each(0, chunk_size - 1, chunk_size, 2 * chunk_size)] = 8
+  expect compare_bytes(original, original).is_identical
+  expect not compare_bytes(original, edited).is_identical
+}
+
+test "a file differs from its beginning" {
+  expect not compare_bytes("ab", each("", "a", "abc")).is_identical
+}
+
+test "a file that changes while it's compared gets no answer" {
+  Fs.write_file("a", "same")
+  Fs.write_file("b", "same")
+  (a, b) = (io.open("a"), io.open("b"))
+  Disk.stat_file.answer_next(:ok(io.Stat { ..a.stat(), size: 2 }))
+  expect compare(a, b) fails io.Error { reason: :changed, .. }
+}

@@ -1,0 +1,47 @@
+import file_details
+import system { FakeDisk }
+
+with Fs, Disk, FileInfo, FileControl = FakeDisk.new()
+
+fn write(files: [(Str, Str)]) {
+  io.make_folders("stick")
+  io.make_folders("depot")
+  for (path, text) in files { Fs.write_file(path, text) }
+}
+
+fn findings() -> List<Text> {
+  items = survey(io.Folder.open_to_read("stick"), io.Folder.open_to_read("depot"))
+  items.map(item => match item.finding {
+    :compared(pair) => "{item.name} {if pair.is_identical { "identical" } else { "different" }}"
+    :only(side) => "{item.name} only {side.name}"
+    :not_a_file(side) => "{item.name} not a file {side.name}"
+    :out_of_sight(side) => "{item.name} out of sight {side.name}"
+    :unreadable(e) => "{item.name} {e.reason.name}"
+  })
+}
+
+test "files are paired by their paths" {
+  write([("stick/a/b", "1"), ("depot/a/b", "1"), ("stick/c", "2"), ("depot/c", "3")])
+  write([("stick/d/e", "4"), ("depot/f", "5")])
+  expect findings() == ["a/b identical", "c different", "d/e only stick", "f only depot"]
+}
+
+test "a file that faces a folder isn't compared" {
+  write([("stick/a", "1"), ("depot/a/b", "2")])
+  expect findings() == ["a not a file depot", "a/b only depot"]
+}
+
+test "links aren't followed, and what's behind them isn't called missing" {
+  write([("stick/a/b", "1"), ("elsewhere/b", "1")])
+  file_details.make_symlink("../elsewhere", "depot/a")
+  file_details.make_symlink(".", "stick/loop")
+  expect findings() == ["a not a file depot", "a/b out of sight depot", "loop not a file stick"]
+}
+
+test "what can't be read is neither identical, different nor missing" {
+  write([("stick/a/b/c", "1"), ("depot/a/b/c", "1"), ("stick/d", "2"), ("depot/d", "2")])
+  write([("stick/e", "3"), ("depot/e", "3")])
+  file_details.chmod("stick/a", 0)
+  file_details.chmod("depot/d", 0)
+  expect findings() == ["a denied", "a/b/c out of sight stick", "d denied", "e identical"]
+}

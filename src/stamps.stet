@@ -1,5 +1,6 @@
 // Modification times, and what rounding may have done to them.
 import system { FileTime }
+import time
 
 // Any time that a disk can store fits in this, with room for sums and differences.
 pub type Nanos = i128
@@ -19,6 +20,8 @@ pub fn Range.exactly(value: Nanos) -> Range { Range { low: value, high: value } 
 
 pub fn Range.overlaps(self, other: Range) -> Bool { @low <= other.high and other.low <= @high }
 
+pub fn Range.middle(self) -> Nanos { @low + (@high - @low) / 2 }
+
 pub fn Range.widened(self, margin: Nanos) -> Range {
   Range { low: @low - margin, high: @high + margin }
 }
@@ -28,7 +31,13 @@ pub fn Range.joined(self, other: Range) -> Range {
   Range { low: min(@low, other.low), high: max(@high, other.high) }
 }
 
-pub fn stamp_of(time: FileTime) -> Nanos { i128(time.seconds) * second + time.subsecond_nanos }
+pub fn stamp_of(at: FileTime) -> Nanos { i128(at.seconds) * second + at.subsecond_nanos }
+
+// Returns none for a stamp that's outside the years 0 to 9999.
+pub fn moment_of(stamp: Nanos) -> Moment? {
+  millis = stamp.floor_div(1_000_000)
+  if time.min_millis <= millis <= time.max_millis { Moment.from_ms(Int(millis)) } else { none }
+}
 
 // The steps in which disks and copying tools keep times.
 pub table Grain | step: Nanos {
@@ -53,8 +62,8 @@ pub fn grain_of(stamp: Nanos) -> Grain {
 }
 
 // Linux rounds down for FAT and Windows rounds up, so a stamp may have moved either way.
-pub spec fn may_round_to(time: Int, stamp: Int, grain: Grain) -> Bool {
-  stamp % grain.step == 0 and stamp - grain.step < time < stamp + grain.step
+pub spec fn may_round_to(real: Int, stamp: Int, grain: Grain) -> Bool {
+  stamp % grain.step == 0 and stamp - grain.step < real < stamp + grain.step
 }
 
 // Returns how far the stick's time may have been ahead of the depot's, before any rounding.

@@ -40,14 +40,14 @@ pub fn moment_of(stamp: Nanos) -> Moment? {
 }
 
 // The steps in which disks and copying tools keep times.
-pub table Grain | step: Nanos {
-  two_seconds   | 2_000_000_000  // FAT and zip
-  one_second    | 1_000_000_000  // ext3, HFS+ and tar
-  ten_millis    | 10_000_000     // exFAT
-  one_milli     | 1_000_000      // Java and JavaScript
-  one_micro     | 1000           // utimes
-  hundred_nanos | 100            // NTFS
-  exact         | 1
+pub table Grain | step: Nanos   | label: Str {
+  two_seconds   | 2_000_000_000 | "even seconds"   // FAT and zip
+  one_second    | 1_000_000_000 | "whole seconds"  // ext3, HFS+ and tar
+  ten_millis    | 10_000_000    | "10 ms"          // exFAT
+  one_milli     | 1_000_000     | "milliseconds"   // Java and JavaScript
+  one_micro     | 1000          | "microseconds"   // utimes
+  hundred_nanos | 100           | "100 ns"         // NTFS
+  exact         | 1             | "nanoseconds"
 }
 
 // Returns the coarsest rounding that could have produced this stamp. Each stamp is judged alone,

@@ -22,7 +22,7 @@ pub fn duration(length: Nanos) -> Text {
 }
 
 pub fn lead(range: Range) -> Text {
-  if range.high - range.low < second { return duration(range.low) }
+  if range.high - range.low < second { return duration(range.middle()) }
   "{duration(range.low)} to {duration(range.high + second - 1)}"
 }
 

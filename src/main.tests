@@ -1,0 +1,178 @@
+// These tests run the real main on a simulated machine.
+import file_details
+import time
+import server/scenarios { CommandResult, run_command, write_file }
+
+fn with_folders(scene: fn()) {
+  scenarios.run(main, autostart: false, () => {
+    io.make_folders("stick")
+    io.make_folders("depot")
+    scene()
+  })
+}
+
+// `at` is a time in 2026, such as "07-01T10:00:00".
+fn put(path: Path, text: Str, at: Str) {
+  io.save(path, text)
+  modified = system.FileTime.of(time.parse("2026-{at}Z") else panic("a bad time"))
+  file_details.set_times(path, modified, modified)
+}
+
+fn put_identical(name: Str, stick: Str, depot: Str) {
+  put("stick/{name}", name, stick)
+  put("depot/{name}", name, depot)
+}
+
+fn put_edited(name: Str, stick: Str, depot: Str) {
+  put("stick/{name}", "crew", stick)
+  put("depot/{name}", "shed", depot)
+}
+
+// The stick is an hour ahead, and rounds down to even seconds.
+fn put_summer() {
+  put_identical("june", "06-01T11:00:00", "06-01T10:00:01.5")
+  put_identical("july", "07-01T11:00:00", "07-01T10:00:00.25")
+  put_identical("august", "08-01T11:00:02", "08-01T10:00:03")
+}
+
+test "each kind of file has its place in the report" with scenarios {
+  with_folders(() => {
+    put_summer()
+    put_edited("chain", "07-10T11:30:00", "07-10T10:20:00.001")
+    put_edited("lamp", "07-10T11:10:00", "07-10T10:20:00.001")
+    put_edited("sinker", "07-10T11:20:00", "07-10T10:20:01.001")
+    write_file("stick/new", "1")
+    write_file("depot/old", "2")
+    file_details.make_symlink("old", "depot/link")
+    expect run_command("stick depot") == CommandResult {
+      exit_code: 1,
+      stdout: """
+        Clock offsets (how far the stick's times are ahead of the depot's)
+          +1h: adopted, 3 separate files (3 needed)
+            2026-06-01 to 2026-08-01: june, july, august
+            3 times rounded down to even seconds on the stick
+
+        Newer on the stick
+          chain: the stick's edit is later by 9m 57s to 10m 2s
+            stick 2026-07-10 11:30:00 UTC, depot 2026-07-10 10:20:00.001 UTC
+            offset +1h (3 files, 2026-06-01 to 2026-08-01)
+
+        Newer at the depot
+          lamp: the depot's edit is later by 9m 58s to 10m 3s
+            stick 2026-07-10 11:10:00 UTC, depot 2026-07-10 10:20:00.001 UTC
+            offset +1h (3 files, 2026-06-01 to 2026-08-01)
+
+        Different, but neither can be called newer
+          sinker: the corrected times are equal, or within rounding
+            stick 2026-07-10 11:20:00 UTC, depot 2026-07-10 10:20:01.001 UTC
+            offset +1h (3 files, 2026-06-01 to 2026-08-01)
+
+        Only on the stick
+          new
+
+        Only at the depot
+          old
+
+        Not compared
+          link: it isn't a regular file at the depot
+
+        1 newer on the stick, 1 newer at the depot, 1 unclear, 1 only on the stick, 1 only at the depot, 1 not compared, 3 identical.
+
+        """,
+    }
+  })
+}
+
+test "the report shows what each rival offset would mean" with scenarios {
+  with_folders(() => {
+    put_summer()
+    put_identical("november", "11-01T10:00:00", "11-01T10:00:00")
+    put_identical("touched", "12-05T10:07:13", "11-01T10:00:00")
+    put_edited("lamp", "09-01T10:30:00.001", "09-01T10:00:00.001")
+    expect run_command("stick depot").stdout == """
+      Clock offsets (how far the stick's times are ahead of the depot's)
+        +0s: not adopted, 1 separate file (3 needed)
+          2026-11-01: november
+        +1h: adopted, 3 separate files (3 needed)
+          2026-06-01 to 2026-08-01: june, july, august
+          3 times rounded down to even seconds on the stick
+        ignored, as probably touched or copied without their times: touched
+
+      Different, but neither can be called newer
+        lamp: rival offsets could reverse the order
+          stick 2026-09-01 10:30:00.001 UTC, depot 2026-09-01 10:00:00.001 UTC
+          with offset +1h (3 files, 2026-06-01 to 2026-08-01): the depot's edit is later by 30m
+          with offset +0s (not adopted, 1 file, 2026-11-01): the stick's edit is later by 30m
+
+      1 unclear, 5 identical.
+
+      """
+  })
+}
+
+test "long lists of evidence are cut short, unless all is asked for" with scenarios {
+  with_folders(() => {
+    for n in 1..=6 {
+      put_identical("same{n}", "07-0{n}T10:00:00", "07-0{n}T10:00:00")
+      put_identical("rival{n}", "07-0{n}T1{n}:00:00", "07-0{n}T10:00:00")
+    }
+
+    put_edited("lamp", "07-03T12:30:00", "07-03T10:00:00")
+    short = run_command("stick depot").stdout
+    expect short.contains(": same1, same2, same3, same4 and 2 more\n")
+    expect short.contains("  and 2 more with too little support\n")
+    expect short.contains("with offset +0s") and short.contains("with offset +6h")
+    expect short.contains("    and 5 more between those\n")
+
+    long = run_command("stick depot --all").stdout
+    expect long.contains("rival6: stick 2026-07-06 16:00:00 UTC, depot 2026-07-06 10:00:00 UTC\n")
+  })
+}
+
+test "identical files aren't edits, whatever their times" with scenarios {
+  with_folders(() => {
+    put_identical("a", "12-01T00:00:00", "01-01T10:00:00")
+    result = run_command("stick depot --all")
+    expect result.exit_code == 0 and result.stdout.ends_with("Identical\n  a\n\n1 identical.\n")
+  })
+}
+
+test "hard links don't make enough files" with scenarios {
+  with_folders(() => {
+    for name in ["a", "b", "c"] { put("stick/{name}", "same", "07-01T11:00:00") }
+    put("depot/a", "same", "07-01T10:00:00")
+    for name in ["b", "c"] { file_details.make_hard_link("depot/a", "depot/{name}") }
+    put_edited("lamp", "07-10T11:10:00", "07-10T10:20:00")
+    expect run_command("stick depot").stdout.contains("not counted again, as hard links: b, c\n")
+    expect run_command("stick depot").stdout.contains("lamp: no offset is adopted")
+    expect run_command("stick depot --min-files 1").stdout.contains("lamp: the depot's edit")
+  })
+}
+
+test "a file that can't be read is named, and the rest are still compared" with scenarios {
+  with_folders(() => {
+    put_summer()
+    file_details.chmod("depot/june", 0)
+    result = run_command("stick depot")
+    expect result.exit_code == 2
+    expect result.stdout.contains("Not compared\n  june: can't read depot/june: access is denied\n")
+    expect result.stdout.ends_with("1 not compared, 2 identical.\n")
+  })
+}
+
+test "folders that can't be compared are refused" with scenarios {
+  with_folders(() => {
+    write_file("stick/inner/file", "1")
+    for arguments in ["stick stick", "stick stick/inner", "stick/inner stick"] {
+      expect run_command(arguments) == CommandResult {
+        exit_code: 2,
+        stderr: "shiftclock: the folders are the same, or one is inside the other\n",
+      }
+    }
+
+    expect run_command("stick gone")
+      == CommandResult { exit_code: 2, stderr: "shiftclock: \"gone\": no such file or folder\n" }
+    expect run_command("stick/inner/file depot").exit_code == 2
+    expect run_command("stick depot --min-files 0").exit_code == 2
+  })
+}

@@ -1,4 +1,5 @@
 // Learns the clocks from the identical files, and applies them to the files that differ.
+import zone { Zone }
 import ./offsets { MinFiles, Witness }
 import ./order { Order }
 import ./seasons { Model }
@@ -9,7 +10,7 @@ pub data Edit { name: Text, times: Stamps, order: Order }
 
 pub data Comparison { model: Model, edits: List<Edit> }
 
-pub fn compare(items: [Item], min_files: MinFiles) -> Comparison {
+pub fn compare(items: [Item], min_files: MinFiles, local: Zone) -> Comparison {
   // Only a file whose contents differ is reported as edited, and every such file is.
   claim every change in result.edits {
     any item in items {
@@ -20,7 +21,7 @@ pub fn compare(items: [Item], min_files: MinFiles) -> Comparison {
   claim result.edits.size
     == items.count(item => item.finding is :compared(pair) and not pair.is_identical)
 
-  model = Model(items.filter_map(witness_in), min_files)
+  model = Model(items.filter_map(witness_in), min_files, local)
   var edits = List<Edit>()
   for item in items {
     if item.finding is :compared(pair) and not pair.is_identical {

@@ -19,7 +19,7 @@ fn edited_item(stick: Nanos, depot: Nanos) -> Item {
 test "the identical files decide the one that differs" {
   items = shifted(hour, [1, 2, 3]).map(witness => identical_item(witness))
   edited = edited_item(on_day(4) + 50 * minute, on_day(4))
-  expect compare(items + [edited], 3).edits.map(change => change.order)
+  expect compare(items + [edited], 3, Zone.new_utc()).edits.map(change => change.order)
     == [:depot_newer(Range.exactly(10 * minute))]
 }
 
@@ -31,7 +31,7 @@ test "edited, empty and shared files are no evidence" {
     items.push(identical_item(Witness { ..witness, stick_id: witness.depot_id }))
   }
 
-  expect compare(items, 1).model.offsets.is_empty()
+  expect compare(items, 1, Zone.new_utc()).model.offsets.is_empty()
 }
 
 // A world in which the truth is known. The stick's clock has an offset for each 150 days.
@@ -53,7 +53,7 @@ fn World.on_stick(self, time: Nanos) -> Nanos {
   }
 }
 
-test "if each season left a file, the verdict is never wrong, and a clear lead is found" (
+test "if each season left a file, the verdict is never wrong" (
   world: World,
   more_files: List<Instant>,
   edited_ms: Instant,
@@ -70,9 +70,38 @@ test "if each season left a file, the verdict is never wrong, and a clear lead i
   true_lead = i128(lead) * each(1_000_000, second, hour)
   items.push(edited_item(world.on_stick(edited), edited - true_lead))
 
-  match compare(items, each(1, 3)).edits[0].order {
+  match compare(items, each(1, 3), Zone.new_utc()).edits[0].order {
     :stick_newer(range) => expect 0 < range.low <= true_lead <= range.high
     :depot_newer(range) => expect 0 < range.low <= -true_lead <= range.high
     :unclear => expect true_lead.abs() < 29 * hour
+  }
+}
+
+fn on_london_stick(time: Nanos) -> Nanos {
+  moment = stamps.moment_of(time) else panic("a time outside the calendar")
+  time + i128(samples.london().offset_at(moment).seconds) * second
+}
+
+test "if the stick follows the local clocks, the verdict is right even in an unseen season" (
+  files: List<Instant>,
+  edited_ms: Instant,
+  lead: Lead,
+) {
+  // The clocks go forward at 01:00 on day 87, and back on day 297.
+  change = each(87, 297) * day + hour
+  times = [change + each(-day, -1, 0, day)] + files.map(ms => i128(ms) * 1_000_000)
+  var items = List<Item>()
+  for id, time in times {
+    items.push(identical_item(samples.witness(id, time, on_london_stick(time))))
+  }
+
+  edited = each(i128(edited_ms) * 1_000_000, change - 30 * minute, change + 30 * minute)
+  true_lead = i128(lead) * second
+  items.push(edited_item(on_london_stick(edited), edited - true_lead))
+
+  match compare(items, 1, samples.london()).edits[0].order {
+    :stick_newer(range) => expect range.low <= true_lead <= range.high
+    :depot_newer(range) => expect range.low <= -true_lead <= range.high
+    :unclear => expect true_lead.abs() < 2 * hour + 4 * second
   }
 }

@@ -41,7 +41,7 @@ fn run(options: Options) -> u8 {
   }
 
   items = survey.survey(stick, depot)
-  found = comparison.compare(items, options.min_files)
+  found = comparison.compare(items, options.min_files, local)
   io.write_stdout(report.write(items, found, report.Style { local, lists_all: options.all }))
   exit_code(items)
 }

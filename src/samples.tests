@@ -1,4 +1,5 @@
 // Made-up evidence for the tests.
+import zone { Zone }
 import ./offsets { FileId, Witness }
 import ./stamps { Nanos, Stamps, day }
 
@@ -18,4 +19,8 @@ pub fn witness(id: Int, depot: Nanos, stick: Nanos) -> Witness {
 // Returns a witness for each of these days.
 pub fn shifted(shift: Nanos, days: [Int]) -> List<Witness> {
   days.map(number => witness(number, on_day(number), on_day(number) + shift))
+}
+
+pub fn london() -> Zone {
+  zone.parse_posix("GMT0BST,M3.5.0/1,M10.5.0") else panic("a bad rule")
 }

@@ -1,7 +1,8 @@
 // Places the offsets in time, and says which of them may apply to an edit.
+import zone { Zone }
 import ./offsets { MinFiles, Offset, Witness, widest_zone_shift }
 import ./order
-import ./stamps { Nanos, Range, day, hour, second }
+import ./stamps { Nanos, Range, day, hour, moment_of, second }
 
 // An identical file speaks for this long before and after its time. Twice this is still shorter
 // than a summer or a winter, so a whole season can't hide between two files that are joined.
@@ -25,6 +26,7 @@ pub type Model {
   pub readonly offsets: List<Offset>,
   pub readonly seasons: List<Season>,
   unseen: Range?,
+  local: Zone,
 }
 
 // Why an offset has to be considered for an edit.
@@ -35,7 +37,8 @@ pub type Source =
 
 pub data Candidate { range: Range, source: Source }
 
-pub fn Model.new(witnesses: [Witness], min_files: MinFiles) -> Model {
+// `local` is the depot's time zone, which can cast doubt on an offset but never supplies one.
+pub fn Model.new(witnesses: [Witness], min_files: MinFiles, local: Zone) -> Model {
   found = offsets.infer(witnesses, min_files)
   var seasons = List<Season>()
   for at, offset in found {
@@ -51,7 +54,7 @@ pub fn Model.new(witnesses: [Witness], min_files: MinFiles) -> Model {
     season.until = established.filter_map(other => replaced_at(season.span, other)).min()
   }
 
-  Model { unseen: unseen_range(found), offsets: found, seasons }
+  Model { unseen: unseen_range(found), offsets: found, seasons, local }
 }
 
 fn split_into_seasons(offset: Size, support: [Witness]) -> List<Season> {
@@ -110,7 +113,7 @@ pub fn Model.candidates(self, stick: Nanos) -> List<Candidate> {
     if season.is_ruled_out(edited) { continue }
 
     found.push(Candidate { range: offset.range, source: :season(at) })
-    if offset.is_adopted() and season.span.widened(reach).overlaps(edited) { is_spoken_for = true }
+    if offset.is_adopted() and season.speaks_for(edited, @local) { is_spoken_for = true }
   }
 
   if not is_spoken_for { found.push(@fallback()) }
@@ -119,6 +122,20 @@ pub fn Model.candidates(self, stick: Nanos) -> List<Candidate> {
 
 fn Season.is_ruled_out(self, time: Range) -> Bool {
   (@from is some(from) and time.high < from) or (@until is some(until) and until < time.low)
+}
+
+// A season's reach stops where the local clocks change. If the season is over, the edit's time was
+// worked out with the wrong offset, so a change within an hour of it counts too.
+fn Season.speaks_for(self, time: Range, local: Zone) -> Bool {
+  if not @span.widened(reach).overlaps(time) { return false }
+
+  nearest = Range.exactly(time.low.clamp(@span.low, @span.high))
+  not clocks_change_in(time.widened(hour).joined(nearest), local)
+}
+
+fn clocks_change_in(span: Range, local: Zone) -> Bool {
+  (some(first), some(last)) = (moment_of(span.low), moment_of(span.high)) else return false
+  local.next_change(first) is some(change) and change <= last
 }
 
 fn Model.fallback(self) -> Candidate {

@@ -1,8 +1,8 @@
 import ./samples { on_day, shifted }
 
 // Returns the lowest and highest offset, in hours, for each candidate.
-fn hours_at(witnesses: [Witness], stick: Nanos) -> List<(Int, Int)> {
-  candidates = Model(witnesses, 3).candidates(stick)
+fn hours_at(witnesses: [Witness], stick: Nanos, local: Zone = Zone.new_utc()) -> List<(Int, Int)> {
+  candidates = Model(witnesses, 3, local).candidates(stick)
   candidates.map(each => (Int(each.range.low / hour), Int(each.range.high / hour)))
 }
 
@@ -54,4 +54,15 @@ test "an edit in the hour that the stick's clock repeats may be from either seas
   witnesses = shifted(hour, [1, 2, 3]) + shifted(0, [4, 5, 6])
   expect hours_at(witnesses, on_day(4) + hour / 2) == [(1, 1), (0, 0)]
   expect hours_at(witnesses, on_day(4) + 2 * hour) == [(0, 0)]
+}
+
+// In 1970, this zone's summer starts on day 87.
+test "the evidence doesn't reach past a change of the local clocks" {
+  expect hours_at(shifted(0, [80, 81, 82]), on_day(86), samples.london()) == [(0, 0)]
+  expect hours_at(shifted(0, [80, 81, 82]), on_day(88), samples.london()) == [(0, 0), (-1, 1)]
+  expect hours_at(shifted(hour, [90, 91, 92]), on_day(86), samples.london()).last() == (0, 2)
+}
+
+test "files on both sides of a change show that the stick ignored it" {
+  expect hours_at(shifted(0, [80, 81, 90]), on_day(each(88, 95)), samples.london()) == [(0, 0)]
 }

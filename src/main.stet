@@ -7,6 +7,7 @@ import system
 import zone
 import ./comparison
 import ./offsets
+import ./renames
 import ./report
 import ./survey { Item }
 
@@ -40,7 +41,8 @@ fn run(options: Options) -> u8 {
     fail Overlapping {}
   }
 
-  items = survey.survey(stick, depot)
+  var items = survey.survey(stick, depot)
+  renames.pair_up(edit items, stick, depot)
   found = comparison.compare(items, options.min_files, local)
   io.write_stdout(report.write(items, found, report.Style { local, lists_all: options.all }))
   exit_code(items)
@@ -48,7 +50,11 @@ fn run(options: Options) -> u8 {
 
 fn exit_code(items: [Item]) -> u8 {
   if items.any(item => item.finding is :unreadable(_)) { return trouble }
-  if items.all(item => item.finding is :compared(pair) and pair.is_identical) { 0 } else { 1 }
+  if items.all(is_in_step) { 0 } else { 1 }
+}
+
+fn is_in_step(item: Item) -> Bool {
+  item.finding is :compared(pair) and pair.is_identical and item.depot_name is none
 }
 
 fn main() -> u8 {

@@ -137,6 +137,35 @@ test "identical files aren't edits, whatever their times" with scenarios {
   })
 }
 
+test "a renamed file is identical, and is evidence" with scenarios {
+  with_folders(() => {
+    put("stick/SHEET.TXT", "sheet", "07-01T11:00:00")
+    put("depot/sheet.txt", "sheet", "07-01T10:00:00")
+    result = run_command("stick depot --min-files 1")
+    expect result.exit_code == 1 and result.stdout.contains("+1h: adopted")
+    expect result.stdout.ends_with("at the depot\n  SHEET.TXT -> sheet.txt\n\n1 renamed.\n")
+  })
+}
+
+test "files aren't paired across names if they're empty, unlike or among several copies"
+    with scenarios {
+  with_folders(() => {
+    for (name, text) in [("a", ""), ("b", "one"), ("c", "form")] {
+      write_file("stick/{name}", text)
+    }
+
+    for (name, text) in [("d", ""), ("e", "two"), ("f", "form"), ("g", "form")] {
+      write_file("depot/{name}", text)
+    }
+
+    expect run_command("stick depot").stdout
+      .ends_with("3 only on the stick, 4 only at the depot.\n")
+
+    file_details.chmod("depot/e", 0)
+    expect run_command("stick depot").stdout.contains("  e: can't read depot/e: access is denied\n")
+  })
+}
+
 test "hard links don't make enough files" with scenarios {
   with_folders(() => {
     for name in ["a", "b", "c"] { put("stick/{name}", "same", "07-01T11:00:00") }

@@ -8,7 +8,7 @@ import ./order { Order }
 import ./rounding
 import ./seasons { Candidate, Model, Season }
 import ./stamps { Stamps }
-import ./survey { Finding, Item }
+import ./survey { Item }
 import ./wording
 
 // The parts of the report, in order.
@@ -18,6 +18,7 @@ table Section  | heading: Str                                 | in_summary: Str 
   unclear      | "Different, but neither can be called newer" | "unclear"
   only_stick   | "Only on the stick"                          | "only on the stick"
   only_depot   | "Only at the depot"                          | "only at the depot"
+  renamed      | "Identical, under another name at the depot" | "renamed"
   not_compared | "Not compared"                               | "not compared"
   identical    | "Identical"                                  | "identical"
 }
@@ -39,7 +40,7 @@ pub fn write(items: [Item], found: Comparison, style: Style) -> Text {
   }
 
   for item in items {
-    (section, note) = place(item.finding) else continue
+    (section, note) = place(item) else continue
     entries.get_or_insert(section, []).push("  {wording.name(item.name)}{note}\n")
   }
 
@@ -59,15 +60,17 @@ pub fn write(items: [Item], found: Comparison, style: Style) -> Text {
     }
 }
 
-// Returns a finding's section, and what follows the name there. It's none for an edit.
-fn place(finding: Finding) -> (Section, Text)? {
-  match finding {
-    :compared(pair) => if pair.is_identical { (:identical, "") } else { none }
-    :only(:stick) => (:only_stick, "")
-    :only(:depot) => (:only_depot, "")
+// Returns an item's section, and what follows the name there. It's none for an edit.
+fn place(item: Item) -> (Section, Text)? {
+  renaming = if item.depot_name is some(name) { " -> {wording.name(name)}" } else { "" }
+  match item.finding {
+    :compared(pair) if not pair.is_identical => none
+    :compared(_) => (if item.depot_name is none { :identical } else { :renamed }, renaming)
+    :only(:stick, _) => (:only_stick, "")
+    :only(:depot, _) => (:only_depot, "")
     :not_a_file(side) => (:not_compared, ": it isn't a regular file {side.place}")
     :out_of_sight(side) => (:not_compared, ": its folder is a link or can't be read {side.place}")
-    :unreadable(e) => (:not_compared, ": can't read {wording.name(e.path)}: {e.reason}")
+    :unreadable(e) => (:not_compared, "{renaming}: can't read {wording.name(e.path)}: {e.reason}")
   }
 }
 

@@ -10,12 +10,13 @@ pub table Side | place: Str {
 
 pub type Finding =
   | compared(Pair)
-  | only(Side)
+  | only(Side, size: Int)
   | not_a_file(Side)    // a link, a pipe or a device, or a folder where the other side has a file
   | out_of_sight(Side)  // below a link or an unreadable folder there, so it may or may not exist
   | unreadable(io.Error)
 
-pub data Item { name: Text, finding: Finding }
+// `depot_name` is set if the depot has the file under another name.
+pub data Item { name: Text, finding: Finding, depot_name: Text? = none }
 
 // Everything below one folder, by its path from there.
 type Listing { side: Side, entries: Map<Text, io.Stat>, failures: Map<Text, io.Error> }
@@ -29,7 +30,7 @@ fn list(side: Side, folder: io.Folder) -> Listing {
 fn Listing.has(self, name: Str, kind: system.FileKind) -> Bool { @entries.get(name)?.kind == kind }
 
 // Says what to report of a file that only the other side's listing has.
-fn Listing.lacking(self, name: Str, other: Side) -> Finding {
+fn Listing.lacking(self, name: Str, other: Listing) -> Finding {
   if @entries.has(name) { return :not_a_file(@side) }
 
   var path = name
@@ -38,7 +39,7 @@ fn Listing.lacking(self, name: Str, other: Side) -> Finding {
     path = parent
   }
 
-  :only(other)
+  :only(other.side, other.entries[name].size)
 }
 
 // Returns an item for every path that isn't just a readable folder, sorted by name.
@@ -60,7 +61,12 @@ pub fn survey(stick: io.Folder, depot: io.Folder) -> List<Item> fails io.Error {
   items
 }
 
-fn compare_files(stick: io.Folder, stick_name: Str, depot: io.Folder, depot_name: Str) -> Finding {
+pub fn compare_files(
+  stick: io.Folder,
+  stick_name: Str,
+  depot: io.Folder,
+  depot_name: Str,
+) -> Finding {
   pair = contents.compare(stick.open(stick_name), depot.open(depot_name)) catch e {
     return :unreadable(e)
   }
@@ -71,8 +77,8 @@ fn compare_files(stick: io.Folder, stick_name: Str, depot: io.Folder, depot_name
 // Says what to report of a path that isn't a file on both sides. A folder needs no report.
 fn unpaired(name: Str, stick: Listing, depot: Listing) -> Finding? {
   if (stick.failures.get(name) else depot.failures.get(name)) is some(e) { return :unreadable(e) }
-  if stick.has(name, :file) { return depot.lacking(name, :stick) }
-  if depot.has(name, :file) { return stick.lacking(name, :depot) }
+  if stick.has(name, :file) { return depot.lacking(name, stick) }
+  if depot.has(name, :file) { return stick.lacking(name, depot) }
   if stick.entries.has(name) and not stick.has(name, :folder) { return :not_a_file(:stick) }
   if depot.entries.has(name) and not depot.has(name, :folder) { return :not_a_file(:depot) }
   none

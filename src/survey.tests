@@ -13,7 +13,7 @@ fn findings() -> List<Text> {
   items = survey(io.Folder.open_to_read("stick"), io.Folder.open_to_read("depot"))
   items.map(item => match item.finding {
     :compared(pair) => "{item.name} {if pair.is_identical { "identical" } else { "different" }}"
-    :only(side) => "{item.name} only {side.name}"
+    :only(side, _) => "{item.name} only {side.name}"
     :not_a_file(side) => "{item.name} not a file {side.name}"
     :out_of_sight(side) => "{item.name} out of sight {side.name}"
     :unreadable(e) => "{item.name} {e.reason.name}"

@@ -1,0 +1,67 @@
+#!/bin/sh
+# Runs the built program, $PROGRAM, on a real disk. It starts in an empty folder.
+set -eu
+export TZ=UTC
+
+# put FILE TEXT TIME
+put() { printf '%s' "$2" > "$1"; touch -d "$3" "$1"; }
+
+# run EXIT_CODE ARGUMENTS... leaves the report in the file out.
+run() {
+  expected=$1
+  shift
+  code=0
+  "$PROGRAM" "$@" > out || code=$?
+  [ "$code" = "$expected" ] || { echo "$*: exit code $code, not $expected"; cat out; exit 1; }
+}
+
+has() { grep -qF -- "$1" out || { echo "expected '$1' in:"; cat out; exit 1; }; }
+
+snapshot() { find stick depot -printf '%p %y %s %i %T@ %C@\n' | sort; }
+
+mkdir stick depot
+run 0 stick depot
+
+# Three names, but only two files at the depot.
+for day in 1 2; do
+  put "stick/$day" "sheet $day" "2026-10-2$day 11:00:00"
+  put "depot/$day" "sheet $day" "2026-10-2$day 10:00:01.5"
+done
+cp -p stick/2 stick/link
+ln depot/2 depot/link
+run 0 stick depot
+has '+1h: not adopted, 2 separate files'
+
+put stick/3 'sheet 3' '2026-10-23 11:00:00'
+put depot/3 'sheet 3' '2026-10-23 10:00:00.25'
+put stick/lamp crew '2026-10-27 11:10:00'
+put depot/lamp shed '2026-10-27 10:20:00'
+run 1 stick depot
+has '+1h: adopted, 3 separate files'
+has "lamp: the depot's edit is later"
+
+# London's clocks went back between the evidence and the edit.
+TZ=GMT0BST,M3.5.0/1,M10.5.0
+run 1 stick depot
+has 'lamp: rival offsets could reverse the order'
+TZ=UTC
+
+# A pipe mustn't block the program, nor a link lead it astray, nor a name forge a line.
+mkfifo stick/pipe depot/pipe
+ln -s .. stick/loop
+put "stick/$(printf 'bad\377\nname')" odd '2026-10-27 12:00:00'
+put stick/future crew '2400-01-01 00:00:00'
+put depot/future shed '1960-01-01 00:00:00'
+before=$(snapshot)
+run 1 stick depot
+has "pipe: it isn't a regular file"
+has "loop: it isn't a regular file"
+has 'bad\xff\x0aname'
+has "future: the stick's edit is later"
+[ "$before" = "$(snapshot)" ] || { echo 'the folders were changed'; exit 1; }
+
+# A folder may be named through a link, but it still can't be compared with itself.
+ln -s stick mounted
+run 1 mounted/ depot
+has "lamp: the depot's edit is later"
+run 2 mounted stick

@@ -48,7 +48,13 @@ pub fn Offset.is_stray(self) -> Bool {
 // Returns every offset that the witnesses show, adopted or not, from the lowest.
 pub fn infer(witnesses: [Witness], min_files: MinFiles) -> List<Offset> {
   // Offset's own claim adds that no two of these files are links to one another.
-  claim every offset in result { offset.is_adopted() == (offset.support.size >= min_files) }
+  claim every offset in result {
+    if offset.is_adopted() { offset.support.size >= min_files }
+  }
+
+  claim every offset in result {
+    if offset.kind is :zone and offset.support.size >= min_files { offset.is_adopted() }
+  }
 
   var by_shift = Map<Nanos, List<Witness>>(), irregular = List<Witness>()
   for witness in witnesses {
@@ -64,9 +70,11 @@ pub fn infer(witnesses: [Witness], min_files: MinFiles) -> List<Offset> {
     found.push(weigh(:zone, Range.exactly(shift), group, min_files))
   }
 
+  // Among thousands of arbitrary shifts, a few agree by chance, so more files are needed there.
+  needed = max(min_files, irregular.size.ceil_div(20))
   for group in agreeing_groups(irregular) {
     range = order.hull(group.map(witness => witness.times.gap()))
-    found.push(weigh(:irregular, range, group, min_files))
+    found.push(weigh(:irregular, range, group, needed))
   }
 
   found.sort_by(offset => offset.range.low)
@@ -97,7 +105,7 @@ fn agreeing_groups(witnesses: [Witness]) -> List<List<Witness>> {
 
 // Works out which of the witnesses that agree on an offset count toward it.
 fn weigh(kind: Kind, range: Range, witnesses: [Witness], min_files: MinFiles) -> Offset {
-  claim result.min_files == min_files
+  claim result.kind == kind and result.min_files == min_files
   claim result.support.size + result.repeats.size == witnesses.size
   claim every witness in result.support { witnesses.has(witness) }
 

@@ -49,6 +49,13 @@ test "a batch that was copied without its times shows no offset" {
   expect infer(batch, 3).map(offset => offset.is_stray()) == [true]
 }
 
+test "three irregular shifts among very many may agree by chance" {
+  noise = List.filled_by(100, id => witness(10 + id, on_day(id), on_day(200) + 77 * second))
+  expect adopted(shifted(433 * second, [1, 2, 3]) + noise) == []
+  expect adopted(shifted(433 * second, [1, 2, 3, 4, 5, 6]) + noise) == [Range.exactly(433 * second)]
+  expect adopted(shifted(hour, [1, 2, 3]) + noise) == [Range.exactly(hour)]
+}
+
 test "files that were saved together can still show a time zone's shift" {
   batch = [1, 2, 3].map(id => witness(id, on_day(1), on_day(1) + hour))
   expect adopted(batch) == [Range.exactly(hour)]
@@ -72,7 +79,7 @@ test "every witness is under one offset, and one shift explains all that are und
     members = offset.support + offset.repeats
     gaps = members.map(member => member.times.gap())
     expect gaps.all(a => a.overlaps(offset.range) and gaps.all(b => a.overlaps(b)))
-    expect offset.is_adopted() == (Set.of(members.map(member => member.stick_id)).size >= 2)
+    expect offset.support.size == Set.of(members.map(member => member.stick_id)).size
     seen.extend(members)
   }
 

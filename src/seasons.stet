@@ -48,7 +48,9 @@ pub fn Model.new(witnesses: [Witness], min_files: MinFiles, local: Zone) -> Mode
   seasons.sort_by(season => season.span.low)
 
   // One or two odd files mustn't end a season, even if their offset is adopted from another year.
-  established = seasons.filter(season => season.files.size >= min_files).map(season => season.span)
+  established = seasons
+    .filter(season => season.files.size >= found[season.offset].min_files)
+    .map(season => season.span)
   for edit season in seasons {
     season.from = established.filter_map(other => preceded_at(season.span, other)).max()
     season.until = established.filter_map(other => replaced_at(season.span, other)).min()

@@ -2,11 +2,13 @@
 import zone { Zone }
 import ./offsets { MinFiles, Witness }
 import ./order { Order }
+import ./restamps { Restamps }
 import ./seasons { Model }
 import ./stamps { Stamps }
-import ./survey { Item }
+import ./survey { Item, Side }
 
-pub data Edit { name: Text, times: Stamps, order: Order }
+// `restamped` is a side whose time seems to be that of a copy, which leaves the order unclear.
+pub data Edit { name: Text, times: Stamps, order: Order, restamped: Side? }
 
 pub data Comparison { model: Model, edits: List<Edit> }
 
@@ -22,10 +24,13 @@ pub fn compare(items: [Item], min_files: MinFiles, local: Zone) -> Comparison {
     == items.count(item => item.finding is :compared(pair) and not pair.is_identical)
 
   model = Model(items.filter_map(witness_in), min_files, local)
+  copies = Restamps(model.offsets, min_files)
   var edits = List<Edit>()
   for item in items {
     if item.finding is :compared(pair) and not pair.is_identical {
-      edits.push(Edit { name: item.name, times: pair.times, order: judge(model, pair.times) })
+      restamped = copies.suspect(pair.times)
+      verdict = if restamped is none { judge(model, pair.times) } else { :unclear }
+      edits.push(Edit { name: item.name, times: pair.times, order: verdict, restamped })
     }
   }
 

@@ -166,6 +166,18 @@ test "files aren't paired across names if they're empty, unlike or among several
   })
 }
 
+test "a stale file doesn't win by being copied without its time" with scenarios {
+  with_folders(() => {
+    for n in 1..=3 { put_identical("{n}", "09-01T08:07:0{n}", "07-0{n}T10:00:00") }
+    put_edited("stale", "09-01T08:07:04", "08-01T10:00:00")
+    put_edited("fresh", "09-03T08:00:00", "08-01T10:00:00")
+    printed = run_command("stick depot").stdout
+    expect printed.contains("stale: its time on the stick seems to be that of a copy")
+    expect printed.contains("fresh: the stick's edit is later")
+    expect printed.ends_with("1 newer on the stick, 1 unclear, 3 identical.\n")
+  })
+}
+
 test "hard links don't make enough files" with scenarios {
   with_folders(() => {
     for name in ["a", "b", "c"] { put("stick/{name}", "same", "07-01T11:00:00") }

@@ -75,10 +75,15 @@ fn place(item: Item) -> (Section, Text)? {
 }
 
 fn edit_entry(change: Edit, model: Model, style: Style) -> Text {
+  (name, times) = (wording.name(change.name), both_times(change.times, style))
+  if change.restamped is some(side) {
+    return "  {name}: its time {side.place} seems to be that of a copy, not an edit\n    {times}\n"
+      + "    identical files were given new times {side.place} within a minute of it\n"
+  }
+
   candidates = model.candidates(change.times.stick)
   conclusion = lead_text(change.order) else doubt(candidates)
-  "  {wording.name(change.name)}: {conclusion}\n    {both_times(change.times, style)}\n"
-    + candidate_lines(change.times, candidates, model, style)
+  "  {name}: {conclusion}\n    {times}\n" + candidate_lines(change.times, candidates, model, style)
 }
 
 fn both_times(times: Stamps, style: Style) -> Text {

@@ -1,0 +1,79 @@
+#!/usr/bin/env python3
+"""Runs the built program on many files and on a large one. An argument asks for more files."""
+import os
+import random
+import subprocess
+import sys
+import time
+
+COUNT = int(sys.argv[1]) if len(sys.argv) > 1 else 20_000
+SECOND = 10**9
+HOUR = 3600 * SECOND
+DAY = 24 * HOUR
+START = 1_700_000_000 * SECOND
+SEASON = 180 * DAY
+
+
+def put(path, text, stamp):
+    os.makedirs(os.path.dirname(path), exist_ok=True)
+    with open(path, "w") as file:
+        file.write(text)
+    os.utime(path, ns=(stamp, stamp))
+
+
+def on_stick(stamp):
+    shifted = stamp + (stamp - START) // SEASON % 2 * HOUR
+    return shifted - shifted % (2 * SECOND)
+
+
+def run():
+    began = time.monotonic()
+    done = subprocess.run(
+        [os.environ["PROGRAM"], "stick", "depot"],
+        capture_output=True, text=True, env={**os.environ, "TZ": "UTC"},
+    )
+    print(f"{time.monotonic() - began:.1f} s: {done.stdout.splitlines()[-1:]}")
+    assert done.returncode == 1, done.stderr
+    return done.stdout
+
+
+# Four seasons, in which every tenth file was edited on both sides, half an hour apart.
+random.seed(1)
+names, truth = [], {}
+for number in range(COUNT):
+    name = f"{number % 100}/{number}"
+    stamp = START + random.randrange(4 * SEASON)
+    names.append(name)
+    put(f"stick/{name}", f"sheet {number}", on_stick(stamp))
+    if number % 10:
+        put(f"depot/{name}", f"sheet {number}", stamp)
+    else:
+        truth[name] = random.choice(["stick", "depot"])
+        lead = HOUR // 2 if truth[name] == "stick" else -HOUR // 2
+        put(f"depot/{name}", f"Sheet {number}", stamp - lead)
+
+# These differ only in their last byte.
+for side in ["stick", "depot"]:
+    with open(f"{side}/survey.raw", "w") as file:
+        file.seek(1 << 28)
+        file.write(side[0])
+    os.utime(f"{side}/survey.raw", ns=(START, START + (DAY if side == "stick" else 0)))
+truth["survey.raw"] = "stick"
+
+
+def verdicts(report):
+    lines = [line.strip().split(": the ") for line in report.splitlines() if line[2:3] != " "]
+    return {line[0]: line[1][:5] for line in lines if len(line) == 2 and "is later" in line[1]}
+
+
+found = verdicts(run())
+assert all(truth[name] == side for name, side in found.items())
+assert "survey.raw" in found and len(found) > 0.99 * len(truth)
+
+# Once the stick is copied without its times, files agree only by chance. That's no ground for a
+# verdict.
+for number, name in enumerate(names):
+    copied_at = START + 5 * SEASON + number * HOUR // COUNT
+    os.utime(f"stick/{name}", ns=(copied_at, on_stick(copied_at)))
+wrong = [name for name, side in verdicts(run()).items() if truth[name] != side]
+assert not wrong, f"{len(wrong)} wrong verdicts"

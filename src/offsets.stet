@@ -1,6 +1,6 @@
 // Finds the clock offsets that identical files reveal, and adopts those with enough support.
 import ./order
-import ./stamps { Nanos, Range, Stamps, hour, minute }
+import ./stamps { Nanos, Range, Stamps, hour, minute, second }
 
 // Every time zone is a whole number of quarter hours from UTC, between -12 and +14 hours.
 const zone_step: Nanos = 15 * minute
@@ -19,6 +19,11 @@ pub spec fn are_separate(a: Witness, b: Witness) -> Bool {
     and a.stick_id != b.depot_id
     and a.depot_id != b.stick_id
     and a.depot_id != b.depot_id
+}
+
+// The file shows this offset, give or take a rounding of under two seconds on each side.
+spec fn agrees(file: Witness, range: Range) -> Bool {
+  range.low - 4 * second < file.times.stick - file.times.depot < range.high + 4 * second
 }
 
 // Whether a difference between time zones could cause the shift.
@@ -58,6 +63,10 @@ pub fn infer(witnesses: [Witness], min_files: MinFiles) -> List<Offset> {
 
   var by_shift = Map<Nanos, List<Witness>>(), irregular = List<Witness>()
   for witness in witnesses {
+    invariant every shift, group in by_shift {
+      every file in group { agrees(file, Range.exactly(shift)) }
+    }
+
     if zone_shift_in(witness.times.gap()) is some(shift) {
       by_shift.get_or_insert(shift, []).push(witness)
     } else {
@@ -105,6 +114,7 @@ fn agreeing_groups(witnesses: [Witness]) -> List<List<Witness>> {
 
 // Works out which of the witnesses that agree on an offset count toward it.
 fn weigh(kind: Kind, range: Range, witnesses: [Witness], min_files: MinFiles) -> Offset {
+  proved require every witness in witnesses { agrees(witness, range) }
   claim result.kind == kind and result.min_files == min_files
   claim result.support.size + result.repeats.size == witnesses.size
   claim every witness in result.support { witnesses.has(witness) }

@@ -45,3 +45,17 @@ test "what can't be read is neither identical, different nor missing" {
   file_details.chmod("depot/d", 0)
   expect findings() == ["a denied", "a/b/c out of sight stick", "d denied", "e identical"]
 }
+
+test "whichever call to the disk fails, nothing false is found" {
+  write([("stick/a/b", "1"), ("depot/a/b", "1"), ("stick/c", "2"), ("depot/c", "3")])
+  Fs.failing_calls = [each(0..80)]
+  found = findings() catch io.Error(_) { return }
+  for finding in found {
+    expect ["a/b identical", "c different"].has(finding)
+      or finding.ends_with(" other")
+      or finding.starts_with("a/b out of sight")
+  }
+
+  expect found.any(finding => finding.starts_with("a/b "))
+    and found.last()?.starts_with("c ") == true
+}

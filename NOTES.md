@@ -1,12 +1,16 @@
 # Notes
 
 ## Open questions about the spec
-- **How many files are "enough"?** Three, unless `--min-files` says otherwise.
+- **How many files are "enough"?** Three, unless `--min-files` says otherwise. An irregular offset
+  needs more (see below).
 - **What if no offset has enough support?** Zero isn't assumed. A side is then newer only if it
   leads by more than any two time zones differ, which is 26 hours.
 - **Is an offset with too little support still a rival?** Yes. It can withhold a verdict, but it
   never gives one. The exception is a lone file whose shift no time zone could cause, which was
   most likely touched or copied without its time.
+- **How far does evidence reach?** Edits are usually later than every identical file, so an offset is
+  trusted for 45 days past its files, unless the depot's own clocks change first. If only the crew's
+  clock changed in those days, and no identical file shows it, a verdict can be wrong by that change.
 
 ## Rules that must always hold
 1. A file with the same contents on both sides is never reported as edited, whatever its times say.
@@ -14,3 +18,25 @@
 3. If rounding or a rival offset could reverse the order, neither side is called newer.
 4. A file that couldn't be read is never passed off as identical, edited or missing.
 5. Nothing on the stick or at the depot is written, renamed or removed.
+
+## Other rules
+- Files are paired by their exact paths. Of the rest, two with the same contents are paired as
+  renamed, if they aren't empty and neither side has another such unpaired copy.
+- Symbolic links, pipes and devices are listed as not compared. Empty folders aren't mentioned.
+- Two folders that are the same, or one inside the other, are refused.
+- Empty files, and a file that's hard linked into both folders, are no evidence.
+- The depot's clock is the reference. An offset is a time zone's if it's a whole number of quarter
+  hours, up to 26 hours. Any other is irregular.
+- For an irregular offset, files saved within a minute of each other count once, and the support has
+  to be at least a twentieth of all the files with irregular shifts.
+- A season is a run of an offset's files with no gap of over 90 days. An offset's support is counted
+  over all its seasons.
+- A season's offset stays a rival until a season with enough files of its own takes over. So between
+  two seasons both are rivals. If the two overlap, it stays one for 45 days past its own files.
+- Where no adopted offset reaches, every adopted offset is allowed for. So is an hour either side of
+  each, unless an offset an hour from it is adopted too.
+- Any time may have been rounded, either way, by the coarsest step that it falls on. So two times on
+  even seconds have to be at least 4 seconds apart, after the offset, for one to be newer.
+- If enough identical files (`--min-files`) got new times that no clock explains, on one side and
+  within a minute of a differing file's time there, that time is taken for a copy's, and neither
+  side is called newer.

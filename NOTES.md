@@ -11,6 +11,9 @@
 - **How far does evidence reach?** Edits are usually later than every identical file, so an offset is
   trusted for 45 days past its files, unless the depot's own clocks change first. If only the crew's
   clock changed in those days, and no identical file shows it, a verdict can be wrong by that change.
+- **What if a clock is only a few seconds from a time zone's?** A file whose shift rounding could make
+  a zone's is taken to show exactly that zone's. So if the real offset is up to 6 seconds from it,
+  two edits that are closer together than that error can be put in the wrong order.
 
 ## Rules that must always hold
 1. A file with the same contents on both sides is never reported as edited, whatever its times say.
@@ -24,6 +27,8 @@
   renamed, if they aren't empty and neither side has another such unpaired copy.
 - Symbolic links, pipes and devices are listed as not compared. Empty folders aren't mentioned.
 - Two folders that are the same, or one inside the other, are refused.
+- Two files are separate unless they share an inode. So a link to a file on the stick, and another
+  to the same file at the depot, may both count in its place.
 - Empty files, and a file that's hard linked into both folders, are no evidence.
 - The depot's clock is the reference. An offset is a time zone's if it's a whole number of quarter
   hours, up to 26 hours. Any other is irregular.

@@ -1,4 +1,5 @@
 import ./contents { Pair }
+import ./offsets { FileId }
 import ./samples { on_day, shifted }
 import ./stamps { Nanos, Range, day, hour, minute, second }
 
@@ -42,15 +43,18 @@ type Lead = Int where -8000 <= it <= 8000
 
 data World { quarters: [Quarters; 3], rounding: Rounding }
 
-fn World.on_stick(self, time: Nanos) -> Nanos {
-  local = time + i128(@quarters[Int(time / (150 * day))]) * 15 * minute
+fn Rounding.apply(self, time: Nanos) -> Nanos {
   step = 2 * second
-  match @rounding {
-    :kept => local
-    :down => local.floor_div(step) * step
-    :up => (local + step - 1).floor_div(step) * step
-    :nearest => (local + second).floor_div(step) * step
+  match self {
+    :kept => time
+    :down => time.floor_div(step) * step
+    :up => (time + step - 1).floor_div(step) * step
+    :nearest => (time + second).floor_div(step) * step
   }
+}
+
+fn World.on_stick(self, time: Nanos) -> Nanos {
+  @rounding.apply(time + i128(@quarters[Int(time / (150 * day))]) * 15 * minute)
 }
 
 test "if each season left a file, the verdict is never wrong" (
@@ -103,5 +107,148 @@ test "if the stick follows the local clocks, the verdict is right even in an uns
     :stick_newer(range) => expect range.low <= true_lead <= range.high
     :depot_newer(range) => expect range.low <= -true_lead <= range.high
     :unclear => expect true_lead.abs() < 2 * hour + 4 * second
+  }
+}
+
+// More worlds, in which a crew's laptop may be set to anything. `drift` is how far its clock is
+// past a quarter hour, in milliseconds. The last test of these covers the drifts that this leaves
+// out.
+type Drift = Int where 6000 <= it <= 894_000
+type Days = Int where -400 <= it <= 400
+type SeasonInstant = Int where 0 <= it <= 90 * 86_400_000
+type SeasonFiles = List<SeasonInstant> where it.size <= 20
+
+data Laptop { quarters: Quarters, drift: Drift?, rounding: Rounding }
+
+fn millis(count: Int) -> Nanos { i128(count) * 1_000_000 }
+
+fn Laptop.shift(self) -> Nanos { i128(@quarters) * 15 * minute + millis(@drift else 0) }
+
+fn Laptop.stamp(self, time: Nanos) -> Nanos { @rounding.apply(time + @shift()) }
+
+fn add_identical(edit items: List<Item>, depot: Nanos, stick: Nanos) {
+  items.push(identical_item(samples.witness(items.size, depot, stick)))
+}
+
+// `true_lead` is how much later the stick's edit was. A lead of `clear_from` has to get a verdict.
+fn expect_right(verdict: Order, true_lead: Nanos, clear_from: Nanos) {
+  expect match verdict {
+    :stick_newer(range) => 0 < range.low <= true_lead <= range.high
+    :depot_newer(range) => 0 < range.low <= -true_lead <= range.high
+    :unclear => true_lead.abs() < clear_from
+  }
+}
+
+test "an irregular offset gives the right verdict, even if the date is wrong" (
+  laptop: Laptop,
+  drift: Drift,
+  days: Days,
+  more_files: SeasonFiles,
+  edited_ms: SeasonInstant,
+  lead: Lead,
+) {
+  (crew, wrong_date) = (Laptop { ..laptop, drift }, i128(days) * day)
+  var items = List<Item>()
+  for time in [on_day(30), on_day(45), on_day(60)] + more_files.map(millis) {
+    add_identical(edit items, time, crew.stamp(time + wrong_date))
+  }
+
+  // The second edit is far from all of the evidence.
+  (edited, doubt) = each((millis(edited_ms), 20 * second), (on_day(300), hour + 20 * second))
+  true_lead = i128(lead) * each(1_000_000, second)
+  items.push(edited_item(crew.stamp(edited + wrong_date), edited - true_lead))
+
+  expect_right(compare(items, each(1, 3), Zone.new_utc()).edits[0].order, true_lead, doubt)
+}
+
+test "with two clocks in use at once, the verdict is right whichever made the edit" (
+  usual: Laptop,
+  spare: Laptop,
+  usual_files: SeasonFiles,
+  spare_files: SeasonFiles,
+  edited_ms: SeasonInstant,
+  lead: Lead,
+) {
+  var items = List<Item>()
+  for time in [on_day(30), on_day(45), on_day(60)] + usual_files.map(millis) {
+    add_identical(edit items, time, usual.stamp(time))
+  }
+
+  // The spare may have too few files to be adopted.
+  for time in [on_day(40), on_day(50)] + spare_files.map(millis) {
+    add_identical(edit items, time, spare.stamp(time))
+  }
+
+  edited = each(millis(edited_ms), on_day(-5), on_day(95))
+  true_lead = i128(lead) * each(1_000_000, second)
+  items.push(edited_item(each(usual, spare).stamp(edited), edited - true_lead))
+
+  change = compare(items, 3, Zone.new_utc()).edits[0]
+  doubt = (usual.shift() - spare.shift()).abs() + 20 * second
+
+  // A batch of files from an irregular clock that isn't adopted looks like a copy.
+  looks_copied = change.restamped is not none and spare.drift is not none
+  expect_right(change.order, true_lead, if looks_copied { day } else { doubt })
+}
+
+// Another name for a file. On a side where it isn't a hard link, it's a copy that kept its time.
+type Link = on_stick | at_depot | on_both
+type FileNumber = Int where 0 <= it < 4
+type Links = List<(FileNumber, Link)> where it.size <= 20
+
+test "hard links neither adopt an offset nor change a verdict" (
+  laptop: Laptop,
+  last_file: FileNumber,
+  links: Links,
+  lead: Lead,
+) {
+  files =
+    List.filled_by(last_file + 1, id => samples.witness(id, on_day(id), laptop.stamp(on_day(id))))
+  var linked = List<Witness>()
+  for at, (number, link) in links {
+    var file = copy files[number % files.size]
+    if link is :at_depot { file.stick_id = FileId { device: 1, inode: 100 + at } }
+    if link is :on_stick { file.depot_id = FileId { device: 2, inode: 100 + at } }
+    linked.push(file)
+  }
+
+  edited = edited_item(laptop.stamp(on_day(9)), on_day(9) - i128(lead) * second)
+  alone = compare(files.map(file => identical_item(file)) + [edited], 3, Zone.new_utc())
+  all = each(files + linked, linked + files)
+  found = compare(all.map(file => identical_item(file)) + [edited], 3, Zone.new_utc())
+  [offset] = found.model.offsets else panic("expected one offset")
+  expect offset.support.size <= Set.of(all.map(file => file.stick_id)).size
+  expect offset.support.size <= Set.of(all.map(file => file.depot_id)).size
+
+  // Names that are linked to one file on opposite sides share nothing, so both of them may count.
+  sides = links.map(((number, link)) => (number % files.size, link))
+  if sides.any(((number, link)) => link is :on_stick and sides.has((number, :at_depot))) { return }
+
+  expect offset.support.size == files.size and offset.is_adopted() == (files.size >= 3)
+  expect found.edits == alone.edits
+}
+
+type SlightDrift = Int where -6000 <= it <= 6000
+
+test "a clock that's within rounding of a zone's misleads by no more than it's out" (
+  rounding: Rounding,
+  drift: SlightDrift,
+  more_files: SeasonFiles,
+  edited_ms: SeasonInstant,
+  lead: Lead,
+) {
+  shift = hour + millis(drift)
+  var items = List<Item>()
+  for time in [on_day(30), on_day(45), on_day(60)] + more_files.map(millis) {
+    add_identical(edit items, time, rounding.apply(time + shift))
+  }
+
+  (edited, true_lead) = (millis(edited_ms), millis(lead))
+  items.push(edited_item(rounding.apply(edited + shift), edited - true_lead))
+
+  match compare(items, 3, Zone.new_utc()).edits[0].order {
+    :stick_newer(_) => expect true_lead > -millis(drift.abs())
+    :depot_newer(_) => expect true_lead < millis(drift.abs())
+    :unclear => {}
   }
 }

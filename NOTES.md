@@ -14,6 +14,9 @@
 - **What if a clock is only a few seconds from a time zone's?** A file whose shift rounding could make
   a zone's is taken to show exactly that zone's. So if the real offset is up to 6 seconds from it,
   two edits that are closer together than that error can be put in the wrong order.
+- **Which side did a copy stamp, if no offset is adopted?** Either, if a file's two times are within
+  26 hours. So if sheets are made in one batch and copied that day without their times, later edits
+  of them get no verdict. That's safer than letting a stale copy win.
 
 ## Rules that must always hold
 1. A file with the same contents on both sides is never reported as edited, whatever its times say.
@@ -44,4 +47,5 @@
   even seconds have to be at least 4 seconds apart, after the offset, for one to be newer.
 - If enough identical files (`--min-files`) got new times that no clock explains, on one side and
   within a minute of a differing file's time there, that time is taken for a copy's, and neither
-  side is called newer.
+  side is called newer. A file's new time is the later of its two. Both are suspect if the offset
+  decides which is later, where the offset may be zero or any that an unseen season allows for.

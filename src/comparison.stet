@@ -24,7 +24,7 @@ pub fn compare(items: [Item], min_files: MinFiles, local: Zone) -> Comparison {
     == items.count(item => item.finding is :compared(pair) and not pair.is_identical)
 
   model = Model(items.filter_map(witness_in), min_files, local)
-  copies = Restamps(model.offsets, min_files)
+  copies = Restamps(model.offsets, model.fallback().range, min_files)
   var edits = List<Edit>()
   for item in items {
     if item.finding is :compared(pair) and not pair.is_identical {

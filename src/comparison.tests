@@ -252,3 +252,39 @@ test "a clock that's within rounding of a zone's misleads by no more than it's o
     :unclear => {}
   }
 }
+
+// How long before a copy a file was saved, in seconds.
+type Age = Int where 60 <= it <= 30 * 86_400
+
+test "a time that a copy stamped gives no verdict" (
+  laptop: Laptop,
+  has_kept_files: Bool,
+  side: Side,
+  ages: [Age; 3],
+  lead: Lead,
+) {
+  var items = List<Item>()
+  if has_kept_files {
+    for number in 1..=3 {
+      add_identical(edit items, on_day(number), laptop.stamp(on_day(number)))
+    }
+  }
+
+  // The copy takes a second for each file, and stamps it by the clock of the side that it goes to.
+  copied_at = on_day(40)
+  for at, age in ages {
+    (saved, copied) = (copied_at - i128(age) * second, copied_at + i128(at) * second)
+    (stick, depot) = if side is :stick { (copied, saved) } else { (saved, copied) }
+
+    // Such a file can't be told from one that kept its time in another zone.
+    if (laptop.stamp(stick) - depot + 2 * second).floor_mod(15 * minute) <= 4 * second { return }
+    add_identical(edit items, depot, laptop.stamp(stick))
+  }
+
+  (copied, other) = (copied_at + 3 * second, copied_at - i128(lead) * each(second, hour))
+  (stick, depot) = if side is :stick { (copied, other) } else { (other, copied) }
+  items.push(edited_item(laptop.stamp(stick), depot))
+
+  change = compare(items, 3, Zone.new_utc()).edits[0]
+  expect change.order is :unclear and change.restamped is not none
+}

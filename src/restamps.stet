@@ -1,24 +1,26 @@
 // Finds the moments at which files were copied without their times. A file that was stamped then
 // shows when it was copied, and not when it was edited.
 import ./offsets { MinFiles, Offset }
-import ./stamps { Nanos, Stamps, minute }
+import ./stamps { Nanos, Range, Stamps, minute }
 import ./survey { Side }
 
 // The times, in order, of the identical files that no clock explains.
 pub type Restamps { stick: List<Nanos>, depot: List<Nanos>, min_files: MinFiles }
 
-pub fn Restamps.new(found: [Offset], min_files: MinFiles) -> Restamps {
+// `stick_clock` covers the offsets that the stick's clock may have had.
+pub fn Restamps.new(found: [Offset], stick_clock: Range, min_files: MinFiles) -> Restamps {
+  // The depot's own computer may have stamped either side.
+  shifts = stick_clock.joined(Range.exactly(0))
   var stick = List<Nanos>(), depot = List<Nanos>()
   for offset in found {
     if offset.kind is :zone or offset.is_adopted() { continue }
 
-    // A copy is made after its original, so the later of the two times is the false one.
+    // A copy is made after its original, so the later of the two times is the false one. If the
+    // offset decides which is later, either may be.
     for file in offset.support + offset.repeats {
-      if file.times.stick > file.times.depot {
-        stick.push(file.times.stick)
-      } else {
-        depot.push(file.times.depot)
-      }
+      gap = file.times.gap()
+      if gap.high > shifts.low { stick.push(file.times.stick) }
+      if gap.low < shifts.high { depot.push(file.times.depot) }
     }
   }
 

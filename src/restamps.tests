@@ -1,10 +1,13 @@
+import zone { Zone }
 import ./samples { on_day, shifted, witness }
-import ./stamps { second }
+import ./seasons { Model }
+import ./stamps { hour, second }
 
 const copied_at = on_day(9) + 77 * second
 
 fn suspect(witnesses: [offsets.Witness], stick: Nanos, depot: Nanos) -> Side? {
-  Restamps(offsets.infer(witnesses, 3), 3).suspect(Stamps { stick, depot })
+  model = Model(witnesses, 3, Zone.new_utc())
+  Restamps(model.offsets, model.fallback().range, 3).suspect(Stamps { stick, depot })
 }
 
 test "a time among those of a copy is suspect, on the side that was copied to" {
@@ -18,7 +21,23 @@ test "a time among those of a copy is suspect, on the side that was copied to" {
   expect suspect(to_depot, on_day(5), copied_at) == :depot
 }
 
+test "a copy is spotted even if the offset makes its time look earlier than the original's" {
+  kept = each(List<offsets.Witness>(), shifted(-5 * hour, [1, 2, 3]))
+  to_stick = [4, 5, 6].map(id => witness(id, on_day(9) + i128(id) * 10 * minute, copied_at))
+  expect suspect(kept + to_stick, copied_at, on_day(5)) == :stick
+
+  to_depot = [4, 5, 6].map(id => witness(id, copied_at, on_day(9) + i128(id) * 10 * minute))
+  expect suspect(shifted(5 * hour, [1, 2, 3]) + to_depot, on_day(5), copied_at) == :depot
+}
+
+test "the originals of a copy aren't suspect, once the offset shows that they came first" {
+  saved_at = copied_at - 3 * hour - 99 * second
+  batch = [4, 5, 6].map(id => witness(id, saved_at, copied_at))
+  expect suspect(shifted(hour, [1, 2, 3]) + batch, on_day(12), saved_at) is none
+  expect suspect(batch, on_day(12), saved_at) == :depot
+}
+
 test "files that a clock explains cast no doubt" {
-  witnesses = shifted(stamps.hour, [1, 1, 1])
-  expect suspect(witnesses, on_day(1) + stamps.hour, on_day(1)) is none
+  witnesses = shifted(hour, [1, 1, 1])
+  expect suspect(witnesses, on_day(1) + hour, on_day(1)) is none
 }

@@ -140,7 +140,8 @@ fn clocks_change_in(span: Range, local: Zone) -> Bool {
   local.next_change(first) is some(change) and change <= last
 }
 
-fn Model.fallback(self) -> Candidate {
+// Returns what the offset may be at a time that no identical file speaks for.
+pub fn Model.fallback(self) -> Candidate {
   if @unseen is some(range) { return Candidate { range, source: :unseen_season } }
   Candidate { range: Range.exactly(0).widened(widest_zone_shift), source: :any_zone }
 }

@@ -285,6 +285,6 @@ test "a time that a copy stamped gives no verdict" (
   (stick, depot) = if side is :stick { (copied, other) } else { (other, copied) }
   items.push(edited_item(laptop.stamp(stick), depot))
 
-  change = compare(items, 3, Zone.new_utc()).edits[0]
+  change = compare(items, each(1, 2, 3), Zone.new_utc()).edits[0]
   expect change.order is :unclear and change.restamped is not none
 }

@@ -178,6 +178,15 @@ test "a stale file doesn't win by being copied without its time" with scenarios 
   })
 }
 
+test "a copy is still spotted when one file is enough for an offset" with scenarios {
+  with_folders(() => {
+    for n in 1..=3 { put_identical("{n}", "09-01T08:07:0{n}", "07-0{n}T10:00:00") }
+    put_edited("stale", "09-01T08:07:04", "06-01T10:00:00")
+    expect run_command("stick depot --min-files 1").stdout
+      .contains("stale: its time on the stick seems to be that of a copy")
+  })
+}
+
 test "hard links don't make enough files" with scenarios {
   with_folders(() => {
     for name in ["a", "b", "c"] { put("stick/{name}", "same", "07-01T11:00:00") }

@@ -21,9 +21,28 @@ pub spec fn are_separate(a: Witness, b: Witness) -> Bool {
     and a.depot_id != b.depot_id
 }
 
-// The file shows this offset, give or take a rounding of under two seconds on each side.
-spec fn agrees(file: Witness, range: Range) -> Bool {
-  range.low - 4 * second < file.times.stick - file.times.depot < range.high + 4 * second
+// The file shows this shift, give or take a rounding of under two seconds on each side.
+spec fn shows(file: Witness, shift: Int) -> Bool {
+  shift - 4 * second < file.times.stick - file.times.depot < shift + 4 * second
+}
+
+// All of the files show this one shift. A zone's range is just that shift. An irregular one is
+// close to it, and has every shift that any of the files may have had before rounding.
+spec fn explains(shift: Int, kind: Kind, range: Range, files: [Witness]) -> Bool {
+  (every file in files { shows(file, shift) }) and match kind {
+    :zone => range.low == shift == range.high
+      and shift % (15 * minute) == 0
+      and -26 * hour <= shift <= 26 * hour
+    :irregular => shift - 8 * second < range.low <= shift <= range.high < shift + 8 * second
+      and every file in files {
+        range.low <= file.times.gap().low and file.times.gap().high <= range.high
+      }
+  }
+}
+
+spec fn stands_for(file: Witness, repeat: Witness, kind: Kind) -> Bool {
+  not are_separate(file, repeat)
+    or (kind is :irregular and 0 <= repeat.times.depot - file.times.depot < minute)
 }
 
 // Whether a difference between time zones could cause the shift.
@@ -32,15 +51,24 @@ pub type Kind = zone | irregular
 // How far the stick's times are ahead of the depot's.
 // - `support`: the witnesses that count, from the oldest.
 // - `repeats`: the other witnesses that agree with it.
+// - `shift`: one that they all show.
 pub type Offset {
   pub readonly kind: Kind,
   pub readonly range: Range,
   pub readonly support: List<Witness>,
   pub readonly repeats: List<Witness>,
   pub readonly min_files: MinFiles,
+  shift: ProofOnly<Nanos>,
 }
+  // The files agree with one another, and with the range.
+  claim explains(@shift, @kind, @range, @support) and explains(@shift, @kind, @range, @repeats)
+  // No two that count are links to one another.
   claim every j in 0..@support.size {
     every i in 0..j { are_separate(@support[i], @support[j]) }
+  }
+  // A file only goes uncounted as a link to one that counts, or as part of its batch.
+  claim every repeat in @repeats {
+    any file in @support { stands_for(file, repeat, @kind) }
   }
 
 pub fn Offset.is_adopted(self) -> Bool { @support.size >= @min_files }
@@ -50,9 +78,19 @@ pub fn Offset.is_stray(self) -> Bool {
   @kind is :irregular and @support.size == 1 and not @is_adopted()
 }
 
+spec fn is_drawn_from(offset: Offset, witnesses: [Witness]) -> Bool {
+  offset.support.size > 0
+    and (every file in offset.support { witnesses.has(file) })
+    and (every file in offset.repeats { witnesses.has(file) })
+}
+
+spec fn is_under_one_of(file: Witness, found: [Offset]) -> Bool {
+  any offset in found { offset.support.has(file) or offset.repeats.has(file) }
+}
+
 // Returns every offset that the witnesses show, adopted or not, from the lowest.
 pub fn infer(witnesses: [Witness], min_files: MinFiles) -> List<Offset> {
-  // Offset's own claim adds that no two of these files are links to one another.
+  // Offset's own claims add that these files agree on it, and aren't links to one another.
   claim every offset in result {
     if offset.is_adopted() { offset.support.size >= min_files }
   }
@@ -61,10 +99,31 @@ pub fn infer(witnesses: [Witness], min_files: MinFiles) -> List<Offset> {
     if offset.kind is :zone and offset.support.size >= min_files { offset.is_adopted() }
   }
 
+  claim every offset in result {
+    if offset.support.size >= min_files and 20 * offset.support.size >= witnesses.size {
+      offset.is_adopted()
+    }
+  }
+
+  // No evidence is made up, and none is dropped.
+  claim every offset in result { is_drawn_from(offset, witnesses) }
+  claim every file in witnesses { is_under_one_of(file, result) }
+
   var by_shift = Map<Nanos, List<Witness>>(), irregular = List<Witness>()
-  for witness in witnesses {
+  for at, witness in witnesses {
     invariant every shift, group in by_shift {
-      every file in group { agrees(file, Range.exactly(shift)) }
+      group.size > 0
+        and explains(shift, :zone, Range.exactly(shift), group)
+        and every file in group { witnesses.has(file) }
+    }
+
+    invariant every file in irregular { witnesses.has(file) }
+    invariant every file in witnesses[..at] {
+      if zone_shift_in(file.times.gap()) is some(shift) {
+        by_shift.get(shift) is some(group) and group.has(file)
+      } else {
+        irregular.has(file)
+      }
     }
 
     if zone_shift_in(witness.times.gap()) is some(shift) {
@@ -76,14 +135,28 @@ pub fn infer(witnesses: [Witness], min_files: MinFiles) -> List<Offset> {
 
   var found = List<Offset>()
   for shift, group in by_shift {
-    found.push(weigh(:zone, Range.exactly(shift), group, min_files))
+    invariant every offset in found { is_drawn_from(offset, witnesses) }
+    invariant every done, files in by_shift {
+      if not _rest.has(done) {
+        every file in files { is_under_one_of(file, found) }
+      }
+    }
+
+    found.push(weigh(:zone, Range.exactly(shift), group, min_files, proof_only(shift)))
   }
 
   // Among thousands of arbitrary shifts, a few agree by chance, so more files are needed there.
   needed = max(min_files, irregular.size.ceil_div(20))
-  for group in agreeing_groups(irregular) {
+  groups = agreeing_groups(irregular)
+  for at, group in groups {
+    invariant every offset in found { is_drawn_from(offset, witnesses) }
+    invariant every file in witnesses { irregular.has(file) or is_under_one_of(file, found) }
+    invariant every files in groups[..at] {
+      every file in files { is_under_one_of(file, found) }
+    }
+
     range = order.hull(group.map(witness => witness.times.gap()))
-    found.push(weigh(:irregular, range, group, needed))
+    found.push(weigh(:irregular, range, group, needed, proof_only(group[0].times.gap().high)))
   }
 
   found.sort_by(offset => offset.range.low)
@@ -93,15 +166,48 @@ pub fn infer(witnesses: [Witness], min_files: MinFiles) -> List<Offset> {
 // A gap is only a few seconds wide, so it can't hold more than one zone's shift.
 fn zone_shift_in(gap: Range) -> Nanos? {
   claim if result is some(shift) { gap.low <= shift <= gap.high }
+  claim if result is some(shift) {
+    shift % (15 * minute) == 0 and -26 * hour <= shift <= 26 * hour
+  }
 
   shift = gap.high.floor_div(zone_step) * zone_step
   if shift >= gap.low and shift.abs() <= widest_zone_shift { shift } else { none }
 }
 
+// Rounding could have turned the first file's highest shift into what each of the files shows.
+spec fn is_agreed(group: [Witness]) -> Bool {
+  group.size > 0 and every file in group {
+    file.times.gap().low <= group[0].times.gap().high <= file.times.gap().high
+  }
+}
+
 // Splits the witnesses into groups, in each of which one shift explains them all.
 fn agreeing_groups(witnesses: [Witness]) -> List<List<Witness>> {
+  claim every group in result { is_agreed(group) }
+  claim every group in result {
+    every file in group { witnesses.has(file) }
+  }
+
+  claim every file in witnesses {
+    any group in result { group.has(file) }
+  }
+
   var groups = List<List<Witness>>()
-  for witness in witnesses.sorted_by(witness => witness.times.gap().high) {
+  in_order = witnesses.sorted_by(witness => witness.times.gap().high)
+  for at, witness in in_order {
+    invariant every group in groups { is_agreed(group) }
+    invariant every group in groups {
+      every file in group { witnesses.has(file) }
+    }
+
+    invariant every file in in_order[..at] {
+      any group in groups { group.has(file) }
+    }
+
+    invariant if groups.last() is some(group) {
+      at > 0 and group[0].times.gap().high <= in_order[at - 1].times.gap().high
+    }
+
     if edit groups.last() is some(group) and group[0].times.gap().overlaps(witness.times.gap()) {
       group.push(witness)
     } else {
@@ -113,14 +219,47 @@ fn agreeing_groups(witnesses: [Witness]) -> List<List<Witness>> {
 }
 
 // Works out which of the witnesses that agree on an offset count toward it.
-fn weigh(kind: Kind, range: Range, witnesses: [Witness], min_files: MinFiles) -> Offset {
-  proved require every witness in witnesses { agrees(witness, range) }
+fn weigh(
+  kind: Kind,
+  range: Range,
+  witnesses: [Witness],
+  min_files: MinFiles,
+  shift: ProofOnly<Nanos>,
+) -> Offset {
+  proved require explains(shift, kind, range, witnesses)
   claim result.kind == kind and result.min_files == min_files
   claim result.support.size + result.repeats.size == witnesses.size
   claim every witness in result.support { witnesses.has(witness) }
+  claim every witness in result.repeats { witnesses.has(witness) }
+  claim every witness in witnesses { result.support.has(witness) or result.repeats.has(witness) }
+  claim witnesses.size == 0 or result.support.size > 0
 
   var support = List<Witness>(), repeats = List<Witness>(), counted = Set<FileId>()
-  for witness in witnesses.sorted_by(witness => witness.times.depot) {
+  in_order = witnesses.sorted_by(witness => witness.times.depot)
+  for at, witness in in_order {
+    invariant every id in counted {
+      any file in support { file.stick_id == id or file.depot_id == id }
+    }
+
+    invariant every file in support { counted.has(file.stick_id) and counted.has(file.depot_id) }
+    invariant every j in 0..support.size {
+      every i in 0..j { are_separate(support[i], support[j]) }
+    }
+
+    invariant if support.last() is some(file) {
+      at > 0 and file.times.depot <= in_order[at - 1].times.depot
+    }
+
+    invariant every repeat in repeats {
+      any file in support { stands_for(file, repeat, kind) }
+    }
+
+    invariant every file in in_order[..at] { support.has(file) or repeats.has(file) }
+    invariant every file in support { witnesses.has(file) }
+    invariant every file in repeats { witnesses.has(file) }
+    invariant support.size + repeats.size == at
+    invariant at == 0 or support.size > 0
+
     is_link = counted.has(witness.stick_id) or counted.has(witness.depot_id)
 
     // Files that were saved together, and then copied together without their times, all show the
@@ -138,5 +277,5 @@ fn weigh(kind: Kind, range: Range, witnesses: [Witness], min_files: MinFiles) ->
     }
   }
 
-  Offset { kind, range, support, repeats, min_files }
+  Offset { kind, range, support, repeats, min_files, shift }
 }

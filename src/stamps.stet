@@ -10,8 +10,12 @@ pub const minute: Nanos = 60 * second
 pub const hour: Nanos = 60 * minute
 pub const day: Nanos = 24 * hour
 
-// The modification times of one file's two copies, since 1970.
-pub data Stamps { stick: Nanos, depot: Nanos }
+// A time since 1970. Linux keeps its seconds in 64 bits, and the nanoseconds take 30 more.
+pub type Stamp = Nanos where -latest_stamp <= it <= latest_stamp
+const latest_stamp: Nanos = 1 << 93
+
+// The modification times of one file's two copies.
+pub data Stamps { stick: Stamp, depot: Stamp }
 
 // All the lengths of time from low to high, including both.
 pub data Range { low: Nanos, high: Nanos } where low <= high
@@ -31,7 +35,11 @@ pub fn Range.joined(self, other: Range) -> Range {
   Range { low: min(@low, other.low), high: max(@high, other.high) }
 }
 
-pub fn stamp_of(at: FileTime) -> Nanos { i128(at.seconds) * second + at.subsecond_nanos }
+pub fn stamp_of(at: FileTime) -> Stamp {
+  claim never panics
+
+  i128(at.seconds) * second + at.subsecond_nanos
+}
 
 // Returns none for a stamp that's outside the years 0 to 9999.
 pub fn moment_of(stamp: Nanos) -> Moment? {
@@ -68,6 +76,7 @@ pub spec fn may_round_to(real: Int, stamp: Int, grain: Grain) -> Bool {
 
 // Returns how far the stick's time may have been ahead of the depot's, before any rounding.
 pub fn Stamps.gap(self) -> Range {
+  claim never panics
   claim every stick: Nanos, depot: Nanos, stick_grain: Grain, depot_grain: Grain {
     if may_round_to(stick, @stick, stick_grain) and may_round_to(depot, @depot, depot_grain) {
       result.low <= stick - depot <= result.high

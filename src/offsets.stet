@@ -66,6 +66,9 @@ pub type Offset {
   claim every j in 0..@support.size {
     every i in 0..j { are_separate(@support[i], @support[j]) }
   }
+  claim every j in 0..@support.size {
+    every i in 0..j { @support[i].times.depot <= @support[j].times.depot }
+  }
   // A file only goes uncounted as a link to one that counts, or as part of its batch.
   claim every repeat in @repeats {
     any file in @support { stands_for(file, repeat, @kind) }
@@ -75,6 +78,8 @@ pub fn Offset.is_adopted(self) -> Bool { @support.size >= @min_files }
 
 // A lone irregular shift is most likely a file that was touched, or copied without its time.
 pub fn Offset.is_stray(self) -> Bool {
+  claim if @kind is :zone or @support.size > 1 or @is_adopted() { not result }
+
   @kind is :irregular and @support.size == 1 and not @is_adopted()
 }
 
@@ -246,8 +251,9 @@ fn weigh(
       every i in 0..j { are_separate(support[i], support[j]) }
     }
 
-    invariant if support.last() is some(file) {
-      at > 0 and file.times.depot <= in_order[at - 1].times.depot
+    invariant every file in support { at > 0 and file.times.depot <= in_order[at - 1].times.depot }
+    invariant every j in 0..support.size {
+      every i in 0..j { support[i].times.depot <= support[j].times.depot }
     }
 
     invariant every repeat in repeats {

@@ -28,6 +28,100 @@ pub type Model {
   unseen: Range?,
   local: Zone,
 }
+  claim every season in @seasons { is_drawn_from(season, @offsets) }
+  // Every offset but a stray has seasons for all of its files.
+  claim every at, offset in @offsets {
+    offset.is_stray() or spans_all(@seasons, at, offset.support)
+  }
+  // Only a season with enough files of its own puts an end to another.
+  claim every season in @seasons { has_fair_limits(season, @seasons, @offsets) }
+  claim (@unseen is none) == every offset in @offsets { not offset.is_adopted() }
+  claim if @unseen is some(range) { allows_for_adopted(range, @offsets) }
+
+// The season's files support its offset, and its span runs from the first of them to the last.
+spec fn is_season_of(season: Season, support: [Witness]) -> Bool {
+  0 < season.files.size <= support.size
+    and (every file in season.files { support.has(file) })
+    and season.span.low == season.files[0].times.depot
+    and season.span.high == season.files[season.files.size - 1].times.depot
+    and every i in 1..season.files.size {
+      0 <= season.files[i].times.depot - season.files[i - 1].times.depot <= 90 * day
+    }
+}
+
+spec fn is_drawn_from(season: Season, found: [Offset]) -> Bool {
+  season.offset < found.size and is_season_of(season, found[season.offset].support)
+}
+
+// Two of the offset's files are in one season if they're at most 90 days apart, or are the same.
+spec fn spans_all(seasons: [Season], offset: Int, support: [Witness]) -> Bool {
+  every first in support {
+    every last in support {
+      if 0 <= last.times.depot - first.times.depot <= 90 * day {
+        any season in seasons {
+          season.offset == offset
+            and season.span.low <= first.times.depot
+            and last.times.depot <= season.span.high
+        }
+      }
+    }
+  }
+}
+
+// The season has enough files of its own, so its offset is adopted.
+pub spec fn is_established(season: Season, found: [Offset]) -> Bool {
+  found.get(season.offset) is some(offset)
+    and offset.is_adopted()
+    and season.files.size >= offset.min_files
+}
+
+// `other` took over before this time. If the two overlap, it has to outlast `season` by 45 days.
+spec fn follows(other: Range, season: Range, time: Int) -> Bool {
+  if season.high < other.low {
+    other.low < time
+  } else {
+    season.high + 45 * day <= other.high and season.high + 45 * day < time
+  }
+}
+
+// This is `follows` with time running backward.
+spec fn precedes(other: Range, season: Range, time: Int) -> Bool {
+  if other.high < season.low {
+    time < other.high
+  } else {
+    other.low <= season.low - 45 * day and time < season.low - 45 * day
+  }
+}
+
+spec fn has_fair_limits(season: Season, seasons: [Season], found: [Offset]) -> Bool {
+  (if season.from is some(from) {
+    any other in seasons {
+      is_established(other, found) and precedes(other.span, season.span, from - 1)
+    }
+  })
+    and (if season.until is some(until) {
+      any other in seasons {
+        is_established(other, found) and follows(other.span, season.span, until + 1)
+      }
+    })
+}
+
+spec fn adopts(found: [Offset], low: Int) -> Bool {
+  any offset in found { offset.is_adopted() and offset.range.low == low }
+}
+
+// The range has every adopted offset, and an hour either side of one that has no such neighbor.
+spec fn allows_for_adopted(range: Range, found: [Offset]) -> Bool {
+  every offset in found {
+    if offset.is_adopted() {
+      range.low <= offset.range.low
+        and offset.range.high <= range.high
+        and ((range.low <= offset.range.low - hour and offset.range.high + hour <= range.high)
+          or adopts(found, offset.range.low - hour)
+          or adopts(found, offset.range.low + hour))
+    }
+  }
+}
 
 // Why an offset has to be considered for an edit.
 pub type Source =
@@ -39,9 +133,16 @@ pub data Candidate { range: Range, source: Source }
 
 // `local` is the depot's time zone, which can cast doubt on an offset but never supplies one.
 pub fn Model.new(witnesses: [Witness], min_files: MinFiles, local: Zone) -> Model {
+  claim identical(result.offsets, offsets.infer(witnesses, min_files))
+
   found = offsets.infer(witnesses, min_files)
   var seasons = List<Season>()
   for at, offset in found {
+    invariant every season in seasons { is_drawn_from(season, found) }
+    invariant every done in 0..at {
+      found[done].is_stray() or spans_all(seasons, done, found[done].support)
+    }
+
     if not offset.is_stray() { seasons.append(split_into_seasons(at, offset.support)) }
   }
 
@@ -51,17 +152,52 @@ pub fn Model.new(witnesses: [Witness], min_files: MinFiles, local: Zone) -> Mode
   established = seasons
     .filter(season => season.files.size >= found[season.offset].min_files)
     .map(season => season.span)
-  for edit season in seasons {
-    season.from = established.filter_map(other => preceded_at(season.span, other)).max()
-    season.until = established.filter_map(other => replaced_at(season.span, other)).min()
+  spec unlimited = seasons
+  prove every span in established {
+    any other in unlimited { is_established(other, found) and other.span == span }
+  }
+
+  for at, edit season in seasons {
+    invariant seasons.size == unlimited.size
+    invariant every i in 0..seasons.size {
+      seasons[i].offset == unlimited[i].offset
+        and seasons[i].span == unlimited[i].span
+        and identical(seasons[i].files, unlimited[i].files)
+    }
+
+    invariant every i in 0..at { has_fair_limits(seasons[i], unlimited, found) }
+
+    season.from = latest_start(season.span, established)
+    season.until = earliest_end(season.span, established)
   }
 
   Model { unseen: unseen_range(found), offsets: found, seasons, local }
 }
 
 fn split_into_seasons(offset: Size, support: [Witness]) -> List<Season> {
+  proved require every j in 0..support.size {
+    every i in 0..j { support[i].times.depot <= support[j].times.depot }
+  }
+
+  claim every season in result { season.offset == offset and is_season_of(season, support) }
+  claim spans_all(result, offset, support)
+
   var seasons = List<Season>()
-  for file in support {
+  for at, file in support {
+    invariant every season in seasons {
+      season.offset == offset and is_season_of(season, support[..at])
+    }
+
+    invariant (at == 0) == seasons.is_empty()
+    invariant if seasons.last() is some(season) { season.span.high == support[at - 1].times.depot }
+    invariant if seasons.last() is some(season) {
+      every done in support[..at] {
+        season.span.low <= done.times.depot or done.times.depot + 90 * day < season.span.low
+      }
+    }
+
+    invariant spans_all(seasons, offset, support[..at])
+
     time = Range.exactly(file.times.depot)
     if edit seasons.last() is some(season) and time.low - season.span.high <= 2 * reach {
       season.files.push(file)
@@ -72,6 +208,22 @@ fn split_into_seasons(offset: Size, support: [Witness]) -> List<Season> {
   }
 
   seasons
+}
+
+fn latest_start(season: Range, others: [Range]) -> Nanos? {
+  claim if result is some(from) {
+    any other in others { precedes(other, season, from - 1) }
+  }
+
+  others.filter_map(other => preceded_at(season, other)).max()
+}
+
+fn earliest_end(season: Range, others: [Range]) -> Nanos? {
+  claim if result is some(until) {
+    any other in others { follows(other, season, until + 1) }
+  }
+
+  others.filter_map(other => replaced_at(season, other)).min()
 }
 
 // Returns when `other` shows that the season is over. Seasons that overlap are two clocks in use
@@ -90,22 +242,112 @@ fn preceded_at(season: Range, other: Range) -> Nanos? {
 // An unseen season may have any adopted offset, or be an hour from one, unless an offset that's an
 // hour from that one is adopted too. Then both its summer and its winter are known.
 fn unseen_range(found: [Offset]) -> Range? {
+  claim (result is none) == every offset in found { not offset.is_adopted() }
+  claim if result is some(range) { allows_for_adopted(range, found) }
+
   adopted = found.filter(offset => offset.is_adopted()).map(offset => offset.range)
   if adopted.is_empty() { return none }
 
   known = Set.of(adopted.map(range => range.low))
-  order.hull(adopted.map(range => {
+  prove every offset in found {
+    if offset.is_adopted() { adopted.has(offset.range) }
+  }
+
+  prove every low in known { adopts(found, low) }
+
+  allowed = adopted.map(range => {
     is_paired = known.has(range.low - hour) or known.has(range.low + hour)
     if is_paired { range } else { range.widened(hour) }
-  }))
+  })
+
+  all = order.hull(allowed)
+  prove every at, range in adopted {
+    all.low <= allowed[at].low <= range.low and range.high <= allowed[at].high <= all.high
+  }
+
+  prove every at, range in adopted {
+    known.has(range.low - hour)
+      or known.has(range.low + hour)
+      or (allowed[at].low == range.low - hour and allowed[at].high == range.high + hour)
+  }
+
+  prove every range in adopted {
+    all.low <= range.low
+      and range.high <= all.high
+      and (known.has(range.low - hour)
+        or known.has(range.low + hour)
+        or (all.low <= range.low - hour and range.high + hour <= all.high))
+  }
+
+  all
+}
+
+// Under the season's offset, the edit may have been made before any established season took over.
+pub spec fn Model.may_apply(self, season: Season, stick: Int) -> Bool {
+  @offsets.get(season.offset) is some(offset) and every other in @seasons {
+    if is_established(other, @offsets) {
+      not follows(other.span, season.span, stick - offset.range.high - 4 * second)
+        and not precedes(other.span, season.span, stick - offset.range.low + 4 * second)
+    }
+  }
+}
+
+// The season's offset is adopted, and puts the edit within 45 days of the season.
+pub spec fn Model.vouches(self, season: Season, stick: Int) -> Bool {
+  @offsets.get(season.offset) is some(offset)
+    and offset.is_adopted()
+    and season.span.low - 45 * day <= stick - offset.range.low + 4 * second
+    and stick - offset.range.high - 4 * second <= season.span.high + 45 * day
+}
+
+// The edit falls between two of the offset's files that are at most 90 days apart.
+pub spec fn was_in_use(offset: Offset, stick: Int) -> Bool {
+  any first in offset.support {
+    any last in offset.support {
+      0 <= last.times.depot - first.times.depot <= 90 * day
+        and first.times.depot + offset.range.low - 4 * second <= stick
+        and stick <= last.times.depot + offset.range.high + 4 * second
+    }
+  }
 }
 
 // Returns the offsets that may have applied to an edit with this time on the stick.
 pub fn Model.candidates(self, stick: Nanos) -> List<Candidate> {
   claim result.size > 0
 
+  // No rival is left out, adopted or not, until a season with enough files has taken over.
+  claim every at, season in @seasons {
+    if @may_apply(season, stick) {
+      result.has(Candidate { range: @offsets[season.offset].range, source: :season(at) })
+    }
+  }
+
+  // However the seasons fall, a clock that was seen both before and after the edit is allowed for.
+  claim every offset in @offsets {
+    if not offset.is_stray() and was_in_use(offset, stick) {
+      any candidate in result { candidate.range == offset.range }
+    }
+  }
+
+  // An offset with too little support is never all that a verdict rests on.
+  claim result.has(@fallback()) or any at, season in @seasons {
+    @vouches(season, stick)
+      and result.has(Candidate { range: @offsets[season.offset].range, source: :season(at) })
+  }
+
   var found = List<Candidate>(), is_spoken_for = false
   for at, season in @seasons {
+    invariant every done, earlier in @seasons[..at] {
+      if @may_apply(earlier, stick) {
+        found.has(Candidate { range: @offsets[earlier.offset].range, source: :season(done) })
+      }
+    }
+
+    invariant not is_spoken_for or any done, earlier in @seasons[..at] {
+      @vouches(earlier, stick)
+        and found.has(Candidate { range: @offsets[earlier.offset].range, source: :season(done) })
+    }
+
     offset = @offsets[season.offset]
 
     // The edit's real time depends on the offset, so each season is tried with its own. Both the
@@ -142,6 +384,11 @@ fn clocks_change_in(span: Range, local: Zone) -> Bool {
 
 // Returns what the offset may be at a time that no identical file speaks for.
 pub fn Model.fallback(self) -> Candidate {
+  claim allows_for_adopted(result.range, @offsets)
+  claim if every offset in @offsets { not offset.is_adopted() } {
+    result.range.low == -26 * hour and result.range.high == 26 * hour
+  }
+
   if @unseen is some(range) { return Candidate { range, source: :unseen_season } }
   Candidate { range: Range.exactly(0).widened(widest_zone_shift), source: :any_zone }
 }

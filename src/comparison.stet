@@ -1,7 +1,7 @@
 // Learns the clocks from the identical files, and applies them to the files that differ.
 import zone { Zone }
-import ./offsets { MinFiles, Witness }
-import ./order { Order }
+import ./offsets { MinFiles, Witness, is_under_one_of }
+import ./order { Order, holds_under }
 import ./restamps { Restamps }
 import ./seasons { Model }
 import ./stamps { Stamps }
@@ -11,6 +11,44 @@ import ./survey { Item, Side }
 pub data Edit { name: Text, times: Stamps, order: Order, restamped: Side? }
 
 pub data Comparison { model: Model, edits: List<Edit> }
+
+// The item's copies were found identical, and the witness has their name, times and ids.
+spec fn stands_behind(item: Item, file: Witness) -> Bool {
+  item.finding is :compared(pair)
+    and pair.is_identical
+    and not pair.is_empty
+    and pair.stick_id != pair.depot_id
+    and file.name == item.name
+    and file.times == pair.times
+    and file.stick_id == pair.stick_id
+    and file.depot_id == pair.depot_id
+}
+
+spec fn name_and_times_if_edited(item: Item) -> (Text, Stamps)? {
+  if item.finding is :compared(pair) and not pair.is_identical {
+    (item.name, pair.times)
+  } else {
+    none
+  }
+}
+
+// The verdict is true under each offset that the evidence leaves open.
+spec fn is_safe(verdict: Order, times: Stamps, model: Model) -> Bool {
+  (every offset in model.offsets {
+    if not offset.is_stray() and seasons.was_in_use(offset, times.stick) {
+      holds_under(verdict, times, offset.range)
+    }
+  })
+    and (every season in model.seasons {
+      if model.may_apply(season, times.stick) {
+        holds_under(verdict, times, model.offsets[season.offset].range)
+      }
+    })
+    and (holds_under(verdict, times, model.fallback().range) or any season in model.seasons {
+      model.vouches(season, times.stick)
+        and holds_under(verdict, times, model.offsets[season.offset].range)
+    })
+}
 
 pub fn compare(items: [Item], min_files: MinFiles, local: Zone) -> Comparison {
   // Only a file whose contents differ is reported as edited, and every such file is.
@@ -23,10 +61,64 @@ pub fn compare(items: [Item], min_files: MinFiles, local: Zone) -> Comparison {
   claim result.edits.size
     == items.count(item => item.finding is :compared(pair) and not pair.is_identical)
 
+  // Each edit has its own file's times, and the verdict that they give unless one is a copy's.
+  claim result.edits.map(change => (change.name, change.times))
+    == items.filter_map(name_and_times_if_edited)
+  claim every change in result.edits {
+    if change.restamped is none {
+      change.order == judge(result.model, change.times)
+    } else {
+      change.order is :unclear
+    }
+  }
+
+  claim every change in result.edits { is_safe(change.order, change.times, result.model) }
+
+  // No time is taken for a copy's if a clock explains every identical file.
+  claim if every offset in result.model.offsets { restamps.is_a_clock(offset) } {
+    every change in result.edits { change.restamped is none }
+  }
+
+  // The offsets come from identical files alone, and from all of those that can be evidence.
+  claim every offset in result.model.offsets {
+    every file in offset.support {
+      any item in items { stands_behind(item, file) }
+    }
+  }
+
+  claim every item in items {
+    every file: Witness {
+      if stands_behind(item, file) { is_under_one_of(file, result.model.offsets) }
+    }
+  }
+
+  claim every offset in result.model.offsets {
+    if offset.is_adopted() {
+      offset.support.size >= min_files
+    } else {
+      offset.kind is :irregular or offset.support.size < min_files
+    }
+  }
+
   model = Model(items.filter_map(witness_in), min_files, local)
   copies = Restamps(model.offsets, model.fallback().range, min_files)
   var edits = List<Edit>()
-  for item in items {
+  for at, item in items {
+    invariant edits.map(change => (change.name, change.times))
+      == items[..at].filter_map(name_and_times_if_edited)
+    invariant if copies.is_empty() {
+      every change in edits { change.restamped is none }
+    }
+
+    invariant every change in edits { is_safe(change.order, change.times, model) }
+    invariant every change in edits {
+      if change.restamped is none {
+        change.order == judge(model, change.times)
+      } else {
+        change.order is :unclear
+      }
+    }
+
     if item.finding is :compared(pair) and not pair.is_identical {
       restamped = copies.suspect(pair.times)
       verdict = if restamped is none { judge(model, pair.times) } else { :unclear }
@@ -38,13 +130,24 @@ pub fn compare(items: [Item], min_files: MinFiles, local: Zone) -> Comparison {
 }
 
 fn judge(model: Model, times: Stamps) -> Order {
+  claim is_safe(result, times, model)
+
+  // A side is named just when it leads under every offset that's considered.
+  claim (result is :stick_newer(_))
+    == model.candidates(times.stick).all(candidate => times.gap().low > candidate.range.high)
+  claim (result is :depot_newer(_))
+    == model.candidates(times.stick).all(candidate => times.gap().high < candidate.range.low)
+
   order.decide(times, model.candidates(times.stick).map(candidate => candidate.range))
 }
 
 // Empty files match by accident, and a file that's linked into both folders has only one time, so
 // neither says anything about the clocks.
 fn witness_in(item: Item) -> Witness? {
-  claim if result is not none { item.finding is :compared(pair) and pair.is_identical }
+  claim if result is some(file) { stands_behind(item, file) }
+  claim every file: Witness {
+    if stands_behind(item, file) { result == file }
+  }
 
   :compared(pair) = item.finding else return none
   if not pair.is_identical or pair.is_empty or pair.stick_id == pair.depot_id { return none }

@@ -13,6 +13,15 @@ import ./survey { Item }
 
 claim never uses files except [files.read]
 
+// The report is of the comparison of its own items, under the --min-files that was given.
+claim before report.write(items, found, _) {
+  any cli.read<Options>(_, _, _, _, _) returned options {
+    any comparison.compare(compared, min_files, _) returned outcome {
+      identical(compared, items) and min_files == options.min_files and identical(outcome, found)
+    }
+  }
+}
+
 // Compares a memory stick with the depot's folder, allowing for clock offsets and rounding.
 // Exits with 0 if all files are identical, 1 if not, and 2 if something couldn't be read.
 data Options {

@@ -89,7 +89,7 @@ spec fn is_drawn_from(offset: Offset, witnesses: [Witness]) -> Bool {
     and (every file in offset.repeats { witnesses.has(file) })
 }
 
-spec fn is_under_one_of(file: Witness, found: [Offset]) -> Bool {
+pub spec fn is_under_one_of(file: Witness, found: [Offset]) -> Bool {
   any offset in found { offset.support.has(file) or offset.repeats.has(file) }
 }
 

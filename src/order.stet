@@ -4,6 +4,22 @@ import ./stamps { Grain, Nanos, Range, Stamps, may_round_to }
 // A side that's newer comes with its lead, under every offset and any rounding.
 pub type Order = stick_newer(lead: Range) | depot_newer(lead: Range) | unclear
 
+// The verdict is true of any two edits that could have got these times, under any shift in
+// `offset`.
+pub spec fn holds_under(verdict: Order, times: Stamps, offset: Range) -> Bool {
+  every stick: Nanos, depot: Nanos, shift: Nanos, stick_grain: Grain, depot_grain: Grain {
+    if may_round_to(stick + shift, times.stick, stick_grain)
+        and may_round_to(depot, times.depot, depot_grain)
+        and offset.low <= shift <= offset.high {
+      match verdict {
+        :stick_newer(lead) => 0 < lead.low <= stick - depot <= lead.high
+        :depot_newer(lead) => 0 < lead.low <= depot - stick <= lead.high
+        :unclear => true
+      }
+    }
+  }
+}
+
 // Each of `offsets` is a range that may hold how far the stick's clock was ahead of the depot's.
 pub fn decide(times: Stamps, offsets: [Range]) -> Order {
   require offsets.size > 0
@@ -13,17 +29,7 @@ pub fn decide(times: Stamps, offsets: [Range]) -> Order {
   claim (result is :depot_newer(_)) == offsets.all(offset => times.gap().high < offset.low)
 
   // The side that's named really was edited later, whichever offset and rounding were at work.
-  claim every stick: Nanos, depot: Nanos, shift: Nanos, stick_grain: Grain, depot_grain: Grain {
-    if may_round_to(stick + shift, times.stick, stick_grain)
-        and may_round_to(depot, times.depot, depot_grain)
-        and offsets.any(offset => offset.low <= shift <= offset.high) {
-      match result {
-        :stick_newer(lead) => 0 < lead.low <= stick - depot <= lead.high
-        :depot_newer(lead) => 0 < lead.low <= depot - stick <= lead.high
-        :unclear => true
-      }
-    }
-  }
+  claim every offset in offsets { holds_under(result, times, offset) }
 
   gap = times.gap()
   all = hull(offsets)

@@ -7,12 +7,22 @@ import ./survey { Side }
 // The times, in order, of the identical files that no clock explains.
 pub type Restamps { stick: List<Nanos>, depot: List<Nanos>, min_files: MinFiles }
 
+pub spec fn Restamps.is_empty(self) -> Bool { @stick.size == 0 and @depot.size == 0 }
+
+pub spec fn is_a_clock(offset: Offset) -> Bool {
+  offset.kind is :zone or (offset.is_adopted() and offset.support.size > 1)
+}
+
 // `stick_clock` covers the offsets that the stick's clock may have had.
 pub fn Restamps.new(found: [Offset], stick_clock: Range, min_files: MinFiles) -> Restamps {
+  claim if every offset in found { is_a_clock(offset) } { result.is_empty() }
+
   // The depot's own computer may have stamped either side.
   shifts = stick_clock.joined(Range.exactly(0))
   var stick = List<Nanos>(), depot = List<Nanos>()
   for offset in found {
+    invariant if every seen in found { is_a_clock(seen) } { stick.is_empty() and depot.is_empty() }
+
     // Every copied file has a shift of its own, so one file doesn't show a clock, even if it's
     // enough to adopt an offset.
     if offset.kind is :zone or (offset.is_adopted() and offset.support.size > 1) { continue }
@@ -31,6 +41,8 @@ pub fn Restamps.new(found: [Offset], stick_clock: Range, min_files: MinFiles) ->
 
 // Returns a side on which enough of those files were stamped within a minute of this one.
 pub fn Restamps.suspect(self, times: Stamps) -> Side? {
+  claim if @is_empty() { result is none }
+
   if count_near(@stick, times.stick) >= @min_files { return :stick }
   if count_near(@depot, times.depot) >= @min_files { return :depot }
   none

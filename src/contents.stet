@@ -22,6 +22,11 @@ pub fn compare(stick: io.File, depot: io.File) -> Pair fails io.Error {
     }
   }
 
+  // A failed read is never taken for a match or for a difference.
+  claim if succeeds {
+    io.File.stat never failed and io.File.size never failed and io.File.read_exact never failed
+  }
+
   (stick_stat, depot_stat) = (stick.stat(), depot.stat())
   is_identical = have_same_bytes(stick, depot)
   if stick.stat() != stick_stat { fail stick.error(:changed) }

@@ -27,3 +27,13 @@ test "a file that changes while it's compared gets no answer" {
   Disk.stat_file.answer_next(:ok(io.Stat { ..a.stat(), size: 2 }))
   expect compare(a, b) fails io.Error { reason: :changed, .. }
 }
+
+test "a change at the depot is noticed too" {
+  Fs.write_file("a", "same")
+  Fs.write_file("b", "same")
+  (a, b) = (io.open("a"), io.open("b"))
+  (of_a, of_b) = (a.stat(), b.stat())
+  Disk.stat_file.answer_next(:ok(of_a))
+  Disk.stat_file.answer_next(:ok(io.Stat { ..of_b, modified: system.FileTime.from_seconds(7) }))
+  expect compare(a, b) fails io.Error { path: "b", reason: :changed, .. }
+}

@@ -58,6 +58,11 @@ fn run(options: Options) -> u8 {
 }
 
 fn exit_code(items: [Item]) -> u8 {
+  claim (result == 2) == any item in items { item.finding is :unreadable(_) }
+  claim (result == 0) == every item in items {
+    item.finding is :compared(pair) and pair.is_identical and item.depot_name is none
+  }
+
   if items.any(item => item.finding is :unreadable(_)) { return trouble }
   if items.all(is_in_step) { 0 } else { 1 }
 }

@@ -210,6 +210,24 @@ test "a file that can't be read is named, and the rest are still compared" with 
   })
 }
 
+test "the files behind a folder that can't be read aren't called missing" with scenarios {
+  with_folders(() => {
+    write_file("stick/north/7", "1")
+    write_file("depot/north/7", "1")
+    file_details.chmod("depot/north", 0)
+    result = run_command("stick depot")
+    expect result.exit_code == 2
+    expect result.stdout.ends_with("""
+      Not compared
+        north: can't read depot/north: access is denied
+        north/7: its folder is a link or can't be read at the depot
+
+      2 not compared.
+
+      """)
+  })
+}
+
 test "folders that can't be compared are refused" with scenarios {
   with_folders(() => {
     write_file("stick/inner/file", "1")

@@ -62,6 +62,16 @@ pub fn write(items: [Item], found: Comparison, style: Style) -> Text {
 
 // Returns an item's section, and what follows the name there. It's none for an edit.
 fn place(item: Item) -> (Section, Text)? {
+  // What wasn't read goes in no section that says what a file holds, or that it's missing.
+  claim match result {
+    none => item.finding is :compared(pair) and not pair.is_identical
+    some((:identical | :renamed, _)) => item.finding is :compared(pair) and pair.is_identical
+    some((:only_stick, _)) => item.finding is :only(:stick, _)
+    some((:only_depot, _)) => item.finding is :only(:depot, _)
+    some((:not_compared, _)) => item.finding is not (:compared(_) | :only(_, _))
+    else => false
+  }
+
   renaming = if item.depot_name is some(name) { " -> {wording.name(name)}" } else { "" }
   match item.finding {
     :compared(pair) if not pair.is_identical => none

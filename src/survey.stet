@@ -22,6 +22,8 @@ pub data Item { name: Text, finding: Finding, depot_name: Text? = none }
 type Listing { side: Side, entries: Map<Text, io.Stat>, failures: Map<Text, io.Error> }
 
 fn list(side: Side, folder: io.Folder) -> Listing {
+  claim if succeeds { result.side == side }
+
   var failures = Map<Text, io.Error>()
   entries = folder.walk(enter: _ => true, on_failure: (name, e) => { failures[name] = e })
   Listing { side, entries: Map.of(entries, entry => (entry.name, entry.stat)), failures }
@@ -29,12 +31,52 @@ fn list(side: Side, folder: io.Folder) -> Listing {
 
 fn Listing.has(self, name: Str, kind: system.FileKind) -> Bool { @entries.get(name)?.kind == kind }
 
+// No folder on the way to this name is a link, or couldn't be read.
+spec fn Listing.sees(self, name: Str) -> Bool {
+  every at in 0..name.size {
+    if name.bytes[at] == '/' {
+      not @failures.has(name[..at]) and not @has(name[..at], :link)
+    }
+  }
+}
+
+// The listing would have shown anything with this name, and has nothing.
+spec fn Listing.lacks(self, name: Str) -> Bool {
+  not @entries.has(name) and not @failures.has(name) and @sees(name)
+}
+
+// A file is said to be on one side only just when it's there, and is known not to be on the other.
+spec fn is_fair(finding: Finding?, name: Str, stick: Listing, depot: Listing) -> Bool {
+  (finding is some(:only(:stick, _)))
+      == (stick.has(name, :file) and not stick.failures.has(name) and depot.lacks(name))
+    and (finding is some(:only(:depot, _)))
+      == (depot.has(name, :file) and not depot.failures.has(name) and stick.lacks(name))
+}
+
+// The two files were opened and compared without a failure, and this is what was found.
+pub spec fn was_compared(pair: Pair, stick_name: Str, depot_name: Str) -> Bool {
+  any contents.compare(stick, depot) returned found {
+    found == pair and stick.name == stick_name and depot.name == depot_name
+  }
+}
+
 // Says what to report of a file that only the other side's listing has.
 fn Listing.lacking(self, name: Str, other: Listing) -> Finding {
+  claim (result is :only(_, _)) == (not @entries.has(name) and @sees(name))
+  claim if result is :only(side, _) { side == other.side }
+  claim result is not :compared(_)
+
   if @entries.has(name) { return :not_a_file(@side) }
 
   var path = name
   while path.cut_last('/') is (parent, some(_)) {
+    invariant path.size <= name.size and path.bytes == name.bytes[..path.size]
+    invariant every at in path.size..name.size {
+      if name.bytes[at] == '/' {
+        not @failures.has(name[..at]) and not @has(name[..at], :link)
+      }
+    }
+
     if @failures.has(parent) or @has(parent, :link) { return :out_of_sight(@side) }
     path = parent
   }
@@ -42,15 +84,74 @@ fn Listing.lacking(self, name: Str, other: Listing) -> Finding {
   :only(other.side, other.entries[name].size)
 }
 
+pub spec fn is_one_per_path(items: [Item]) -> Bool {
+  (every item in items { item.depot_name is none }) and every j in 0..items.size {
+    every i in 0..j { items[i].name != items[j].name }
+  }
+}
+
+spec fn needs_an_item(name: Str, stick: Listing, depot: Listing) -> Bool {
+  stick.has(name, :file)
+    or depot.has(name, :file)
+    or ((stick.entries.has(name) or depot.entries.has(name))
+      and (stick.failures.has(name) or depot.failures.has(name)))
+}
+
+spec fn accounts_for(items: [Item], stick: Listing, depot: Listing) -> Bool {
+  (every item in items { is_fair(item.finding, item.name, stick, depot) }) and every name: Text {
+    if needs_an_item(name, stick, depot) {
+      any item in items { item.name == name }
+    }
+  }
+}
+
 // Returns an item for every path that isn't just a readable folder, sorted by name.
 pub fn survey(stick: io.Folder, depot: io.Folder) -> List<Item> fails io.Error {
+  // Each name is listed once.
+  claim if succeeds { is_one_per_path(result) }
+
+  // A file is identical or edited only if both copies were read.
+  claim if succeeds {
+    every item in result {
+      if item.finding is :compared(pair) {
+        was_compared(pair, stick.name_of(item.name), depot.name_of(item.name))
+      }
+    }
+  }
+
+  // Every file that was listed has an item, which calls it missing just when it's known to be.
+  claim if succeeds {
+    any list(_, first) returned on_stick {
+      any list(_, second) returned at_depot {
+        identical(first, stick)
+          and identical(second, depot)
+          and accounts_for(result, on_stick, at_depot)
+      }
+    }
+  }
+
   (on_stick, at_depot) = (list(:stick, stick), list(:depot, depot))
   var names = on_stick.entries.keys() + at_depot.entries.keys()
   names.sort()
   names.dedup()
 
   var items = List<Item>()
-  for name in names {
+  for at, name in names {
+    invariant is_one_per_path(items)
+    invariant every item in items { names[..at].has(item.name) }
+    invariant every item in items { is_fair(item.finding, item.name, on_stick, at_depot) }
+    invariant every done in names[..at] {
+      if needs_an_item(done, on_stick, at_depot) {
+        any item in items { item.name == done }
+      }
+    }
+
+    invariant every item in items {
+      if item.finding is :compared(pair) {
+        was_compared(pair, stick.name_of(item.name), depot.name_of(item.name))
+      }
+    }
+
     if on_stick.has(name, :file) and at_depot.has(name, :file) {
       items.push(Item { name, finding: compare_files(stick, name, depot, name) })
     } else if unpaired(name, on_stick, at_depot) is some(finding) {
@@ -58,6 +159,11 @@ pub fn survey(stick: io.Folder, depot: io.Folder) -> List<Item> fails io.Error {
     }
   }
 
+  prove every name: Text {
+    if needs_an_item(name, on_stick, at_depot) { names.has(name) }
+  }
+
+  prove accounts_for(items, on_stick, at_depot)
   items
 }
 
@@ -67,6 +173,12 @@ pub fn compare_files(
   depot: io.Folder,
   depot_name: Str,
 ) -> Finding {
+  claim match result {
+    :compared(pair) => was_compared(pair, stick.name_of(stick_name), depot.name_of(depot_name))
+    :unreadable(_) => io.Folder.open failed _ or contents.compare failed _
+    else => false
+  }
+
   pair = contents.compare(stick.open(stick_name), depot.open(depot_name)) catch e {
     return :unreadable(e)
   }
@@ -76,6 +188,12 @@ pub fn compare_files(
 
 // Says what to report of a path that isn't a file on both sides. A folder needs no report.
 fn unpaired(name: Str, stick: Listing, depot: Listing) -> Finding? {
+  proved require stick.side is :stick and depot.side is :depot
+  claim is_fair(result, name, stick, depot)
+  claim result is not some(:compared(_))
+  claim if needs_an_item(name, stick, depot) { result is not none }
+  claim if stick.failures.has(name) or depot.failures.has(name) { result is some(:unreadable(_)) }
+
   if (stick.failures.get(name) else depot.failures.get(name)) is some(e) { return :unreadable(e) }
   if stick.has(name, :file) { return depot.lacking(name, stick) }
   if depot.has(name, :file) { return stick.lacking(name, depot) }

@@ -59,3 +59,12 @@ test "whichever call to the disk fails, nothing false is found" {
   expect found.any(finding => finding.starts_with("a/b "))
     and found.last()?.starts_with("c ") == true
 }
+
+test "nothing is called missing from a folder whose names can be listed, but not looked up" {
+  write([("stick/a/b", "1"), ("depot/a/b", "1"), ("depot/a/c/d", "2")])
+  file_details.chmod("stick/a", 0x100)
+  expect findings() == ["a denied", "a/b out of sight stick", "a/c/d out of sight stick"]
+
+  file_details.chmod("stick", 0x100)
+  expect findings() fails io.Error { reason: :denied, .. }
+}

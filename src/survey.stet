@@ -131,10 +131,7 @@ pub fn survey(stick: io.Folder, depot: io.Folder) -> List<Item> fails io.Error {
   }
 
   (on_stick, at_depot) = (list(:stick, stick), list(:depot, depot))
-  var names = on_stick.entries.keys() + at_depot.entries.keys()
-  names.sort()
-  names.dedup()
-
+  names = names_in(on_stick, at_depot)
   var items = List<Item>()
   for at, name in names {
     invariant is_one_per_path(items)
@@ -165,6 +162,22 @@ pub fn survey(stick: io.Folder, depot: io.Folder) -> List<Item> fails io.Error {
 
   prove accounts_for(items, on_stick, at_depot)
   items
+}
+
+// Returns the names that either listing has, in order.
+fn names_in(stick: Listing, depot: Listing) -> List<Text> {
+  claim every j in 0..result.size {
+    every i in 0..j { result[i] != result[j] }
+  }
+
+  claim every name: Text {
+    result.has(name) == (stick.entries.has(name) or depot.entries.has(name))
+  }
+
+  var names = stick.entries.keys() + depot.entries.keys()
+  names.sort()
+  names.dedup()
+  names
 }
 
 pub fn compare_files(

@@ -244,3 +244,96 @@ test "folders that can't be compared are refused" with scenarios {
     expect run_command("stick depot --min-files 0").exit_code == 2
   })
 }
+
+// With so few paths and contents, generated folders often share them.
+const paths: List<Text> = ["a", "b", "c", "d/a", "d/e/a"]
+type Sheet = blank | lamp | bell | chain
+type Slot = absent | readable(Sheet) | locked(Sheet)
+type Slots = [Slot; 5]
+
+fn Slot.text(self) -> Str? {
+  match self {
+    :absent => none
+    :readable(sheet) | :locked(sheet) => if sheet is :blank { "" } else { sheet.name }
+  }
+}
+
+fn fill(folder: Path, slots: Slots) {
+  for at, slot in slots {
+    text = slot.text() else continue
+    path = folder.inside(paths[at]) else panic("a bad path")
+    if paths[at].cut_last('/') is (parent, some(_)) {
+      io.make_folders(folder.inside(parent) else panic("a bad path"))
+    }
+
+    put(path, text, "07-01T10:00:00")
+    if slot is :locked(_) { file_details.chmod(path, 0) }
+  }
+}
+
+// Returns the positions that only `here` has a file at.
+fn alone(here: Slots, there: Slots) -> List<Int> {
+  [0, 1, 2, 3, 4].filter(at => here[at] is not :absent and there[at] is :absent)
+}
+
+// Returns the position in `there` of the file that `here[at]` was renamed to or from.
+fn twin_of(at: Int, here: Slots, there: Slots) -> Int? {
+  if here[at] is not :readable(_) or here[at].text() == "" { return none }
+  if alone(here, there).count(other => here[other] == here[at]) > 1 { return none }
+  [twin] = alone(there, here).filter(other => there[other] == here[at]) else return none
+  twin
+}
+
+// A file with no partner is only opened if one on the other side has its size.
+fn fails_alone(at: Int, here: Slots, there: Slots) -> Bool {
+  size = here[at].text()?.size
+  here[at] is :locked(_)
+    and size != 0
+    and alone(there, here).any(other => there[other].text()?.size == size)
+}
+
+// A plain version of the rules. It returns a path's heading and entry, if it should have one.
+fn expected_entry(at: Int, stick: Slots, depot: Slots) -> Text? {
+  heading = match (stick[at], depot[at]) {
+    (:absent, :absent) => return none
+    (:absent, _) if twin_of(at, depot, stick) is not none => return none
+    (_, :absent) if twin_of(at, stick, depot) is some(twin) =>
+      return "Identical, under another name at the depot: {paths[at]} -> {paths[twin]}"
+    (:absent, _) if not fails_alone(at, depot, stick) => "Only at the depot"
+    (_, :absent) if not fails_alone(at, stick, depot) => "Only on the stick"
+    (:readable(a), :readable(b)) if a == b => "Identical"
+    (:readable(_), :readable(_)) => "Different, but neither can be called newer"
+    else => "Not compared"
+  }
+
+  "{heading}: {paths[at]}"
+}
+
+// Returns each file that the report lists, after its section's heading.
+fn entries_in(printed: Str) -> List<Text> {
+  var heading = "", entries = List<Text>()
+  for line in printed.lines() {
+    if not line.starts_with(" ") {
+      heading = line
+    } else if not line.starts_with("   ") and not heading.starts_with("Clock offsets") {
+      entries.push("{heading}: {line.trim().cut(':').0}")
+    }
+  }
+
+  entries
+}
+
+test "the report lists each file once, where a plain version puts it" (stick: Slots, depot: Slots)
+    with scenarios {
+  with_folders(() => {
+    fill("stick", stick)
+    fill("depot", depot)
+    expected = [0, 1, 2, 3, 4].filter_map(at => expected_entry(at, stick, depot))
+    result = run_command("stick depot --all")
+    expect entries_in(result.stdout).sorted() == expected.sorted()
+
+    has_trouble = expected.any(entry => entry.starts_with("Not compared:"))
+    is_same = expected.all(entry => entry.starts_with("Identical:"))
+    expect result.exit_code == if has_trouble { 2 } else if is_same { 0 } else { 1 }
+  })
+}

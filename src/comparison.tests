@@ -1,3 +1,4 @@
+import system { FileTime }
 import ./contents { Pair }
 import ./offsets { FileId }
 import ./samples { on_day, shifted }
@@ -33,6 +34,22 @@ test "edited, empty and shared files are no evidence" {
   }
 
   expect compare(items, 1, Zone.new_utc()).model.offsets.is_empty()
+}
+
+test "the earliest and latest times that a disk can store are judged like any others" {
+  earliest = stamps.stamp_of(FileTime.from_seconds(Int.min_value()))
+  latest = stamps.stamp_of(FileTime.from_seconds(Int.max_value(), 999_999_999))
+  start = each(earliest, latest - 9 * day)
+  var items = List<Item>()
+  for number in 1..=3 {
+    add_identical(edit items, start + on_day(number), start + on_day(number) + hour)
+  }
+
+  items.push(edited_item(start + on_day(4) + 50 * minute, start + on_day(4)))
+  items.push(edited_item(earliest, latest))
+  items.push(edited_item(latest, earliest))
+  verdicts = compare(items, 3, samples.london()).edits.map(change => change.order)
+  expect verdicts is [:depot_newer(_), :depot_newer(_), :stick_newer(_)]
 }
 
 // A world in which the truth is known. The stick's clock has an offset for each 150 days.

@@ -110,6 +110,32 @@ test "the report shows what each rival offset would mean" with scenarios {
   })
 }
 
+test "the report shows an irregular offset, and an edit that it doesn't reach" with scenarios {
+  with_folders(() => {
+    put_identical("first", "01-01T10:07:12", "01-01T10:00:00.001")
+    put_identical("batch", "01-01T10:07:32", "01-01T10:00:20.001")
+    put_identical("second", "01-02T10:07:14", "01-02T10:00:01.501")
+    put_identical("third", "01-03T10:07:12", "01-03T10:00:00.501")
+    put_edited("lamp", "07-01T10:37:12", "07-01T10:00:00.001")
+    expect run_command("stick depot").stdout == """
+      Clock offsets (how far the stick's times are ahead of the depot's)
+        about +7m 12s: adopted, 3 separate files (3 needed)
+          2026-01-01 to 2026-01-03: first, second, third
+          not counted again, as hard links or one batch: batch
+          2 times rounded to even seconds on the stick
+
+      Different, but neither can be called newer
+        lamp: rival offsets could reverse the order
+          stick 2026-07-01 10:37:12 UTC, depot 2026-07-01 10:00:00.001 UTC
+          with offset about +7m 12s (3 files, 2026-01-01 to 2026-01-03): the stick's edit is later by 29m 55s to 30m 5s
+          with offset -52m 50s to +1h 7m 14s (no adopted offset was seen in this season): either edit may be later
+
+      1 unclear, 4 identical.
+
+      """
+  })
+}
+
 test "long lists of evidence are cut short, unless all is asked for" with scenarios {
   with_folders(() => {
     for n in 1..=6 {

@@ -83,6 +83,7 @@ test "times, however strange" {
   expect date_and_time(day + 2 * second, utc) == "1970-01-02 00:00:02 UTC"
   expect date_and_time(-250 * millisecond, utc) == "1969-12-31 23:59:59.750 UTC"
   expect date(1_000_000_000_000 * second, utc) == "1000000000000 seconds from 1970"
+  expect date_and_time(-1_000_000_000_000 * second, utc) == "-1000000000000 seconds from 1970"
 }
 
 test "names can't break a line" {

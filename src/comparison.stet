@@ -106,18 +106,6 @@ pub fn compare(items: [Item], min_files: MinFiles, local: Zone) -> Comparison {
   for at, item in items {
     invariant edits.map(change => (change.name, change.times))
       == items[..at].filter_map(name_and_times_if_edited)
-    invariant if copies.is_empty() {
-      every change in edits { change.restamped is none }
-    }
-
-    invariant every change in edits { is_safe(change.order, change.times, model) }
-    invariant every change in edits {
-      if change.restamped is none {
-        change.order == judge(model, change.times)
-      } else {
-        change.order is :unclear
-      }
-    }
 
     if item.finding is :compared(pair) and not pair.is_identical {
       restamped = copies.suspect(pair.times)

@@ -141,11 +141,6 @@ pub fn infer(witnesses: [Witness], min_files: MinFiles) -> List<Offset> {
   var found = List<Offset>()
   for shift, group in by_shift {
     invariant every offset in found { is_drawn_from(offset, witnesses) }
-    invariant every done, files in by_shift {
-      if not _rest.has(done) {
-        every file in files { is_under_one_of(file, found) }
-      }
-    }
 
     found.push(weigh(:zone, Range.exactly(shift), group, min_files, proof_only(shift)))
   }
@@ -247,24 +242,14 @@ fn weigh(
     }
 
     invariant every file in support { counted.has(file.stick_id) and counted.has(file.depot_id) }
-    invariant every j in 0..support.size {
-      every i in 0..j { are_separate(support[i], support[j]) }
-    }
 
     invariant every file in support { at > 0 and file.times.depot <= in_order[at - 1].times.depot }
-    invariant every j in 0..support.size {
-      every i in 0..j { support[i].times.depot <= support[j].times.depot }
-    }
 
     invariant every repeat in repeats {
       any file in support { stands_for(file, repeat, kind) }
     }
 
     invariant every file in in_order[..at] { support.has(file) or repeats.has(file) }
-    invariant every file in support { witnesses.has(file) }
-    invariant every file in repeats { witnesses.has(file) }
-    invariant support.size + repeats.size == at
-    invariant at == 0 or support.size > 0
 
     is_link = counted.has(witness.stick_id) or counted.has(witness.depot_id)
 

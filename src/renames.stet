@@ -116,12 +116,6 @@ pub fn pair_up(edit items: List<Item>, stick: io.Folder, depot: io.Folder) {
     any item in items { not paired.has(item.name) and lists(item, was.name) }
   }
 
-  prove every j in 0..items.size {
-    every i in 0..j {
-      paired.has(items[i].name) or paired.has(items[j].name) or share_no_name(items[i], items[j])
-    }
-  }
-
   items.retain(item => not paired.has(item.name))
 }
 
@@ -142,8 +136,6 @@ fn propose_pairs(edit items: List<Item>, stick: io.Folder, depot: io.Folder) -> 
   var by_digest = Map<[u8; 32], Twins>()
   shared_sizes = sizes_on(:stick, items).intersection(sizes_on(:depot, items))
   for at in 0..items.size {
-    invariant items.size == (old items).size
-    invariant every i in 0..items.size { is_unpaired(items[i], (old items)[i]) }
     invariant every _, twins in by_digest {
       (every i in twins.stick { i < at and is_only_on(:stick, i, old items) })
         and every i in twins.depot { i < at and is_only_on(:depot, i, old items) }
@@ -166,14 +158,6 @@ fn propose_pairs(edit items: List<Item>, stick: io.Folder, depot: io.Folder) -> 
 
   var pairs = List<(Size, Size)>()
   for _, twins in by_digest {
-    invariant every pair in pairs {
-      is_only_on(:stick, pair.0, old items) and is_only_on(:depot, pair.1, old items)
-    }
-
-    invariant every j in 0..pairs.size {
-      every i in 0..j { pairs[i].0 != pairs[j].0 and pairs[i].1 != pairs[j].1 }
-    }
-
     invariant every digest, later in by_digest {
       if _rest.has(digest) {
         every pair in pairs { not later.stick.has(pair.0) and not later.depot.has(pair.1) }

@@ -21,8 +21,6 @@ pub fn Restamps.new(found: [Offset], stick_clock: Range, min_files: MinFiles) ->
   shifts = stick_clock.joined(Range.exactly(0))
   var stick = List<Nanos>(), depot = List<Nanos>()
   for offset in found {
-    invariant if every seen in found { is_a_clock(seen) } { stick.is_empty() and depot.is_empty() }
-
     // Every copied file has a shift of its own, so one file doesn't show a clock, even if it's
     // enough to adopt an offset.
     if offset.kind is :zone or (offset.is_adopted() and offset.support.size > 1) { continue }

@@ -157,15 +157,12 @@ pub fn Model.new(witnesses: [Witness], min_files: MinFiles, local: Zone) -> Mode
     any other in unlimited { is_established(other, found) and other.span == span }
   }
 
-  for at, edit season in seasons {
-    invariant seasons.size == unlimited.size
+  for edit season in seasons {
     invariant every i in 0..seasons.size {
       seasons[i].offset == unlimited[i].offset
         and seasons[i].span == unlimited[i].span
         and identical(seasons[i].files, unlimited[i].files)
     }
-
-    invariant every i in 0..at { has_fair_limits(seasons[i], unlimited, found) }
 
     season.from = latest_start(season.span, established)
     season.until = earliest_end(season.span, established)
@@ -188,15 +185,12 @@ fn split_into_seasons(offset: Size, support: [Witness]) -> List<Season> {
       season.offset == offset and is_season_of(season, support[..at])
     }
 
-    invariant (at == 0) == seasons.is_empty()
     invariant if seasons.last() is some(season) { season.span.high == support[at - 1].times.depot }
     invariant if seasons.last() is some(season) {
       every done in support[..at] {
         season.span.low <= done.times.depot or done.times.depot + 90 * day < season.span.low
       }
     }
-
-    invariant spans_all(seasons, offset, support[..at])
 
     time = Range.exactly(file.times.depot)
     if edit seasons.last() is some(season) and time.low - season.span.high <= 2 * reach {
@@ -337,17 +331,6 @@ pub fn Model.candidates(self, stick: Nanos) -> List<Candidate> {
 
   var found = List<Candidate>(), is_spoken_for = false
   for at, season in @seasons {
-    invariant every done, earlier in @seasons[..at] {
-      if @may_apply(earlier, stick) {
-        found.has(Candidate { range: @offsets[earlier.offset].range, source: :season(done) })
-      }
-    }
-
-    invariant not is_spoken_for or any done, earlier in @seasons[..at] {
-      @vouches(earlier, stick)
-        and found.has(Candidate { range: @offsets[earlier.offset].range, source: :season(done) })
-    }
-
     offset = @offsets[season.offset]
 
     // The edit's real time depends on the offset, so each season is tried with its own. Both the

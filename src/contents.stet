@@ -13,6 +13,15 @@ pub data Pair {
   is_empty: Bool,
 }
 
+spec fn describes(name: Str, time: Int, id: FileId) -> Bool {
+  any io.File.stat(file) returned stat {
+    file.name == name
+      and time == stat.modified.seconds * 1_000_000_000 + stat.modified.subsecond_nanos
+      and id.device == stat.device
+      and id.inode == stat.inode
+  }
+}
+
 // Fails with `changed` if either file changes meanwhile, since the times wouldn't belong to the
 // bytes that were compared.
 pub fn compare(stick: io.File, depot: io.File) -> Pair fails io.Error {
@@ -25,6 +34,12 @@ pub fn compare(stick: io.File, depot: io.File) -> Pair fails io.Error {
   // A failed read is never taken for a match or for a difference.
   claim if succeeds {
     io.File.stat never failed and io.File.size never failed and io.File.read_exact never failed
+  }
+
+  // Each side's time and id are those of its own file.
+  claim if succeeds {
+    describes(stick.name, result.times.stick, result.stick_id)
+      and describes(depot.name, result.times.depot, result.depot_id)
   }
 
   (stick_stat, depot_stat) = (stick.stat(), depot.stat())

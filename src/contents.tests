@@ -20,6 +20,11 @@ test "a file differs from its beginning" {
   expect not compare_bytes("ab", each("", "a", "abc")).is_identical
 }
 
+test "empty files are identical, and are marked as empty" {
+  expect compare_bytes("", "") is Pair { is_identical: true, is_empty: true, .. }
+  expect not compare_bytes("a", "a").is_empty
+}
+
 test "a file that changes while it's compared gets no answer" {
   Fs.write_file("a", "same")
   Fs.write_file("b", "same")

@@ -204,6 +204,22 @@ test "a stale file doesn't win by being copied without its time" with scenarios 
   })
 }
 
+test "a depot that was restored without its times doesn't win either" with scenarios {
+  with_folders(() => {
+    for n in 1..=3 { put_identical("{n}", "07-0{n}T10:00:00", "09-01T08:07:0{n}") }
+    put_edited("stale", "08-01T10:00:00", "09-01T08:07:04")
+    expect run_command("stick depot").stdout.ends_with("""
+      Different, but neither can be called newer
+        stale: its time at the depot seems to be that of a copy, not an edit
+          stick 2026-08-01 10:00:00 UTC, depot 2026-09-01 08:07:04 UTC
+          identical files were given new times at the depot within a minute of it
+
+      1 unclear, 3 identical.
+
+      """)
+  })
+}
+
 test "a copy is still spotted when one file is enough for an offset" with scenarios {
   with_folders(() => {
     for n in 1..=3 { put_identical("{n}", "09-01T08:07:0{n}", "07-0{n}T10:00:00") }

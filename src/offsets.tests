@@ -56,6 +56,27 @@ test "three irregular shifts among very many may agree by chance" {
   expect adopted(shifted(hour, [1, 2, 3]) + noise) == [Range.exactly(hour)]
 }
 
+test "an irregular offset needs a twentieth of the irregular files, and no more" {
+  noise = List.filled_by(58, id => witness(10 + id, on_day(id), on_day(200) + 77 * second))
+  expect adopted(shifted(433 * second, [1, 2, 3]) + noise[..57]) == [Range.exactly(433 * second)]
+  expect adopted(shifted(433 * second, [1, 2, 3]) + noise) == []
+}
+
+test "a batch ends after a minute" {
+  (apart, expected) = each((minute - 2, 1), (minute, 2))
+  times = [on_day(1), on_day(1) + apart]
+  files = List.filled_by(2, id => witness(id, times[id], times[id] + 433 * second))
+  expect infer(files, 3).map(offset => offset.support.size) == [expected]
+}
+
+test "a zone's shift is a whole number of quarter hours, up to 26 hours" {
+  sign = each(1, -1)
+  expect infer(shifted(i128(sign) * each(15 * minute, 26 * hour), [1]), 3)[0].kind == :zone
+  for shift in [10 * minute, hour + 2, 26 * hour + 15 * minute] {
+    expect infer(shifted(i128(sign) * shift, [1]), 3)[0].kind == :irregular
+  }
+}
+
 test "files that were saved together can still show a time zone's shift" {
   batch = [1, 2, 3].map(id => witness(id, on_day(1), on_day(1) + hour))
   expect adopted(batch) == [Range.exactly(hour)]

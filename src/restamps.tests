@@ -41,3 +41,22 @@ test "files that a clock explains cast no doubt" {
   witnesses = shifted(hour, [1, 1, 1])
   expect suspect(witnesses, on_day(1) + hour, on_day(1)) is none
 }
+
+test "the depot's own computer may have made the copy, whatever the stick's offset" {
+  to_stick = [4, 5, 6].map(id => witness(id, on_day(9) - i128(id) * 10 * minute, copied_at))
+  expect suspect(shifted(5 * hour, [1, 2, 3]) + to_stick, copied_at, on_day(5)) == :stick
+}
+
+test "each of several copies is spotted, whatever the order of their files" {
+  var to_stick = List<offsets.Witness>(), to_depot = List<offsets.Witness>()
+  for id in 0..9 {
+    (saved, copied) = (on_day(-10 * id), copied_at + i128(id % 3) * hour)
+    to_stick.push(witness(id, saved, copied))
+    to_depot.push(witness(id, copied, saved))
+  }
+
+  copied = copied_at + each(0, hour, 2 * hour)
+  expect suspect(to_stick, copied, on_day(5)) == :stick
+  expect suspect(to_depot, on_day(5), copied) == :depot
+  expect suspect(to_stick, copied + hour / 2, on_day(5)) is none
+}

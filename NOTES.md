@@ -11,9 +11,9 @@
 - **How far does evidence reach?** Edits are usually later than every identical file, so an offset is
   trusted for 45 days past its files, unless the depot's own clocks change first. If only the crew's
   clock changed in those days, and no identical file shows it, a verdict can be wrong by that change.
-- **What if a clock is only a few seconds from a time zone's?** A file whose shift rounding could make
-  a zone's is taken to show exactly that zone's. So if the real offset is up to 6 seconds from it,
-  two edits that are closer together than that error can be put in the wrong order.
+- **What if a clock is only a few seconds from a time zone's?** A file whose shift rounding could
+  make a zone's is taken to show exactly that. So if the real offset is up to 6 seconds from it, two
+  edits that are closer together than that error can be put in the wrong order.
 - **Which side did a copy stamp, if no offset is adopted?** Either, if a file's two times are within
   26 hours. So if sheets are made in one batch and copied that day without their times, later edits
   of them get no verdict. That's safer than letting a stale copy win.
@@ -36,7 +36,7 @@
 - The depot's clock is the reference. An offset is a time zone's if it's a whole number of quarter
   hours, up to 26 hours. Any other is irregular.
 - For an irregular offset, files saved within a minute of each other count once, and the support has
-  to be at least a twentieth of all the files with irregular shifts.
+  to be at least a twentieth of all the files with irregular shifts, counting each of their names.
 - A season is a run of an offset's files with no gap of over 90 days. An offset's support is counted
   over all its seasons.
 - A season's offset stays a rival until a season with enough files of its own takes over. So between

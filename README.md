@@ -47,20 +47,60 @@ NOTES.md has the rules for seasons, rival offsets, renamed files and copies that
 
 ## What's proved
 
+**Identical or edited**
 - Two files are found identical just when all their bytes are equal, provided that nothing changes
-  them meanwhile. Only a pair that was found to differ is judged as an edit.
-- An adopted offset has at least the required number of supporting files. Each shows that offset to
-  within 4 seconds, and no two of them share a device and inode, as hard links do.
-- Given the offsets that may apply to an edit, the side that's called newer really is later under
-  every one of them, and under any rounding to 2 s, 1 s, 10 ms, 1 ms, 1 µs or 100 ns, up or down, on
-  either side. Choosing those offsets is only tested.
+  them meanwhile. Each side's time and inode are those of its own file.
+- Each pair that was found to differ is judged once, by its own two times, and no other pair is.
+
+**Offsets**
+- Their support comes from identical files alone. Each identical file is under some offset, unless
+  it's empty or is one file that's linked into both folders.
+- An adopted offset has at least as many supporting files as `--min-files` asks for. No two of them
+  share a device and inode, as hard links do, and a file only goes uncounted as such a link or as
+  part of a batch. A time zone's offset with that many files is always adopted.
+- All of an offset's files show one shift, to within 4 seconds. A time zone's offset is exactly that
+  shift, and an irregular one is a range within 8 seconds of it.
+
+**Which side is newer**
+- The side that's called newer really is later, by the lead that's worked out. That holds under any
+  rounding to 2 s, 1 s, 10 ms, 1 ms, 1 µs or 100 ns, up or down, on either side, and under each of
+  these offsets:
+  - Any that was seen before and after the edit, in supporting files at most 90 days apart.
+  - Any season's, adopted or not, unless a season with enough files of its own has taken over.
+  - An adopted one with a season within 45 days of the edit, or else all that an unseen season
+    allows for. With none adopted, that's every shift up to 26 hours. So an offset with too little
+    support is never all that a verdict rests on.
+- A side is called newer whenever it leads under every offset that's considered, unless one of its
+  file's times is taken for a copy's.
+- This stops at the evidence. It leaves out an irregular offset that isn't adopted and has only one
+  file or batch, a clock that no identical file shows, and a time that a copy stamped. NOTES.md has
+  the rules for those.
+
+**Files that can't be read, and renamed ones**
+- A file is only found identical or edited if both copies were opened, and compared with no failure.
+- It's only found to be on one side if the other's listing has nothing by that name, and has no link
+  or unreadable folder on the way to it. Every file in either listing is accounted for.
+- Pairing renamed files loses no name and lists none twice. It only joins a file that's on the stick
+  alone with one that's at the depot alone, and never two that were found to differ.
+- What couldn't be compared is assigned to "Not compared". Once the folders are listed, the exit
+  code that's worked out is 2 just when something was found unreadable, and 0 just when all files
+  are identical under the same names.
+
+**No writes**
 - The program makes no call that changes a file. The system may still update access times.
 
 ## What's only tested
 
-- Choosing the offsets for an edit's season, against made-up worlds whose true order is known.
-- Walking the folders, pairing files, and reporting what can't be read, also on a failing disk.
-- Spotting times that a copy stamped, describing the rounding, and writing the report.
+- That the offsets which are considered include the real one, and not many more. That's tried in
+  made-up worlds whose true order is known, with seasons, irregular offsets, two clocks at once,
+  hard links and copies that lost their times.
+- That evidence stops at a change of the local clocks, which shifts count as a time zone's, and the
+  extra support that an irregular offset needs.
+- Spotting times that a copy stamped, and describing the rounding.
+- That the listings have every file and every unreadable folder, and that renamed files are found,
+  also on a failing disk.
+- That the findings reach the report unchanged, and its text. Where each file is listed is compared
+  with a plain version's answer, for generated folders.
 - The built program on a real disk, with links, pipes, odd names and 20,000 files a side. FAT's
   rounding is imitated there: no real stick has been tried.
 

@@ -136,6 +136,28 @@ test "the report shows an irregular offset, and an edit that it doesn't reach" w
   })
 }
 
+test "after summer's last file, winter may be back, though the depot keeps UTC" with scenarios {
+  with_folders(() => {
+    for n in 1..=3 {
+      put_identical("winter{n}", "0{n}-10T10:00:00", "0{n}-10T10:00:00")
+      put_identical("summer{n}", "10-1{n}T11:00:00", "10-1{n}T10:00:00")
+    }
+
+    // The crew's clock has gone back, so their edit is 20 minutes after the depot's.
+    put_edited("lamp", "11-10T10:20:00", "11-10T10:00:00")
+    expect run_command("stick depot").stdout.ends_with("""
+      Different, but neither can be called newer
+        lamp: rival offsets could reverse the order
+          stick 2026-11-10 10:20:00 UTC, depot 2026-11-10 10:00:00 UTC
+          with offset +1h (3 files, 2026-10-11 to 2026-10-13): the depot's edit is later by 39m 56s to 40m 4s
+          with offset +0s (3 files in another season, which may be back): the stick's edit is later by 19m 56s to 20m 4s
+
+      1 unclear, 6 identical.
+
+      """)
+  })
+}
+
 test "long lists of evidence are cut short, unless all is asked for" with scenarios {
   with_folders(() => {
     for n in 1..=6 {

@@ -127,6 +127,36 @@ test "if the stick follows the local clocks, the verdict is right even in an uns
   }
 }
 
+// Within four years, in milliseconds.
+type LongInstant = Int where 0 <= it < 1461 * 86_400_000
+type YearNumber = Int where 0 <= it < 4
+
+fn next_change(local: Zone, after: Nanos) -> Nanos {
+  moment = stamps.moment_of(after) else panic("a time outside the calendar")
+  millis((local.next_change(moment) else panic("a zone with no seasons")).ms())
+}
+
+test "once both seasons have left a file, the verdict is right at a depot that keeps UTC" (
+  files: List<LongInstant>,
+  year: YearNumber,
+  edited_ms: LongInstant,
+  lead: Lead,
+) {
+  change = next_change(samples.london(), on_day(365 * year + each(0, 180)))
+  last_file = change - each(1, 10 * day)
+  var items = List<Item>()
+  for time in [on_day(20), on_day(200), last_file - day, last_file] + files.map(millis) {
+    add_identical(edit items, time, on_london_stick(time))
+  }
+
+  edited = each(millis(edited_ms), change + 30 * minute, change + 20 * day, change - 365 * day)
+  true_lead = i128(lead) * second
+  items.push(edited_item(on_london_stick(edited), edited - true_lead))
+
+  verdict = compare(items, each(1, 3), Zone.new_utc()).edits[0].order
+  expect_right(verdict, true_lead, 2 * hour + 8 * second)
+}
+
 // More worlds, in which a crew's laptop may be set to anything. `drift` is how far its clock is
 // past a quarter hour, in milliseconds. The last test of these covers the drifts that this leaves
 // out.

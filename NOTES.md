@@ -9,8 +9,9 @@
   never gives one. The exception is a lone file whose shift no time zone could cause, which was
   most likely touched or copied without its time.
 - **How far does evidence reach?** Edits are usually later than every identical file, so an offset is
-  trusted for 45 days past its files, unless the depot's own clocks change first. If only the crew's
-  clock changed in those days, and no identical file shows it, a verdict can be wrong by that change.
+  trusted for 45 days past its files, unless the depot's own clocks change first. A verdict can be
+  wrong by a change of the crew's clock in those days, if no file has ever shown the new offset, if
+  it isn't a change of an hour, or if the depot's clocks change too but on another date.
 - **What if a clock is only a few seconds from a time zone's?** A file whose shift rounding could
   make a zone's is taken to show exactly that. So if the real offset is up to 6 seconds from it, two
   edits that are closer together than that error can be put in the wrong order.
@@ -41,6 +42,9 @@
   over all its seasons.
 - A season's offset stays a rival until a season with enough files of its own takes over. So between
   two seasons both are rivals. If the two overlap, it stays one for 45 days past its own files.
+- If the depot's clocks never change, a season may be over at any time beyond its own files. So an
+  offset that was seen an hour from it is a rival there, unless another year's files show the
+  season lasting through that date and 8 days either side.
 - Where no adopted offset reaches, every adopted offset is allowed for. So is an hour either side of
   each, unless an offset an hour from it is adopted too.
 - Any time may have been rounded, either way, by the coarsest step that it falls on. So two times on

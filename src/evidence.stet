@@ -110,9 +110,19 @@ fn basis(candidate: Candidate, model: Model, style: Style) -> Text {
     :unseen_season => "{limits} (no adopted offset was seen in this season)"
     :season(at) => {
       season = model.seasons[at]
-      status = if model.offsets[season.offset].is_adopted() { "" } else { "not adopted, " }
-      files = wording.count(season.files.size, "file")
-      "{wording.offset(candidate.range)} ({status}{files}, {dates(season, style)})"
+      files = backing(model.offsets[season.offset], season.files)
+      "{wording.offset(candidate.range)} ({files}, {dates(season, style)})"
+    }
+    :returning(at) => {
+      offset = model.offsets[at]
+      files = backing(offset, offset.support)
+      "{wording.offset(candidate.range)} ({files} in another season, which may be back)"
     }
   }
+}
+
+// Counts some of an offset's files, and says so if it isn't adopted.
+fn backing(offset: Offset, files: [Witness]) -> Text {
+  status = if offset.is_adopted() { "" } else { "not adopted, " }
+  "{status}{wording.count(files.size, "file")}"
 }

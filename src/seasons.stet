@@ -8,6 +8,11 @@ import ./stamps { Nanos, Range, day, hour, moment_of, second }
 // than a summer or a winter, so a whole season can't hide between two files that are joined.
 pub const reach: Nanos = 45 * day
 
+const year: Nanos = 365 * day + 6 * hour
+
+// Clocks change on a set weekday, so the date can differ by this much between two years.
+const date_drift: Nanos = 8 * day
+
 // A stretch of the depot's time in which an offset was seen.
 // - `offset`: its position in the model's offsets.
 // - `files`: the part of the offset's support that's in the stretch, from the oldest.
@@ -125,9 +130,10 @@ spec fn allows_for_adopted(range: Range, found: [Offset]) -> Bool {
 
 // Why an offset has to be considered for an edit.
 pub type Source =
-  | season(Size)   // the model's season at this position
-  | unseen_season  // no adopted offset was seen at that time of year
-  | any_zone       // no offset is adopted at all
+  | season(Size)     // the model's season at this position
+  | returning(Size)  // the model's offset at this position, whose season may have come again
+  | unseen_season    // no adopted offset was seen at that time of year
+  | any_zone         // no offset is adopted at all
 
 pub data Candidate { range: Range, source: Source }
 
@@ -329,7 +335,7 @@ pub fn Model.candidates(self, stick: Nanos) -> List<Candidate> {
       and result.has(Candidate { range: @offsets[season.offset].range, source: :season(at) })
   }
 
-  var found = List<Candidate>(), is_spoken_for = false
+  var found = List<Candidate>(), is_spoken_for = false, returning = List<Size>()
   for at, season in @seasons {
     offset = @offsets[season.offset]
 
@@ -340,10 +346,47 @@ pub fn Model.candidates(self, stick: Nanos) -> List<Candidate> {
     if season.is_ruled_out(edited) { continue }
 
     found.push(Candidate { range: offset.range, source: :season(at) })
-    if offset.is_adopted() and season.speaks_for(edited, @local) { is_spoken_for = true }
+    if offset.is_adopted() and season.speaks_for(edited, @local) {
+      is_spoken_for = true
+      if @may_be_over(season, edited) { returning.append(@offsets_an_hour_from(offset.range)) }
+    }
   }
 
   if not is_spoken_for { found.push(@fallback()) }
+  for at in returning {
+    range = @offsets[at].range
+    if not found.any(candidate => candidate.range == range) {
+      found.push(Candidate { range, source: :returning(at) })
+    }
+  }
+
+  found
+}
+
+// Beyond a season's own files, only the local clocks or another year's files can tell that it
+// lasted. If it didn't, the time was worked out with the wrong offset, and is an hour out.
+fn Model.may_be_over(self, season: Season, time: Range) -> Bool {
+  if season.span.covers(time.widened(hour)) { return false }
+  if clocks_change_in(Range { low: time.low, high: time.high + year }, @local) { return false }
+
+  not @seasons.any(other => {
+    other.offset == season.offset and other.covers_in_some_year(time.widened(date_drift))
+  })
+}
+
+fn Season.covers_in_some_year(self, time: Range) -> Bool {
+  years = (time.low - @span.low).floor_div(year)
+  @span.covers(time.shifted(-years * year))
+}
+
+// Returns the positions of the offsets that may be this one's summer or winter.
+fn Model.offsets_an_hour_from(self, range: Range) -> List<Size> {
+  var found = List<Size>()
+  for at, other in @offsets {
+    is_an_hour_off = [-hour, hour].any(change => other.range.overlaps(range.shifted(change)))
+    if is_an_hour_off and not other.is_stray() { found.push(at) }
+  }
+
   found
 }
 

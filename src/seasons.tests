@@ -9,8 +9,27 @@ fn hours_at(witnesses: [Witness], stick: Nanos, local: Zone = Zone.new_utc()) ->
 fn winter_and_summer() -> List<Witness> { shifted(0, [10, 50, 85]) + shifted(hour, [95, 150, 200]) }
 
 test "an edit takes the offset of its own season" {
-  expect hours_at(winter_and_summer(), on_day(each(-30, 20, 84))) == [(0, 0)]
-  expect hours_at(winter_and_summer(), on_day(each(96, 170, 240))) == [(1, 1)]
+  expect hours_at(winter_and_summer(), on_day(each(20, 84))) == [(0, 0)]
+  expect hours_at(winter_and_summer(), on_day(each(96, 170))) == [(1, 1)]
+}
+
+test "beyond a season's files the other may be back, unless the local clocks would show it" {
+  expect hours_at(winter_and_summer(), on_day(-30)) == [(0, 0), (1, 1)]
+  expect hours_at(winter_and_summer(), on_day(240)) == [(1, 1), (0, 0)]
+  expect hours_at(winter_and_summer(), on_day(-30), samples.london()) == [(0, 0)]
+  expect hours_at(winter_and_summer(), on_day(240), samples.london()) == [(1, 1)]
+}
+
+test "another year's files show that a season lasts, except within 8 days of their ends" {
+  witnesses = winter_and_summer() + shifted(0, [375, 400, 450]) + shifted(hour, [460, 500, 540])
+  expect hours_at(witnesses, on_day(365 + 191)) == [(1, 1)]
+  expect hours_at(witnesses, on_day(365 + 193)) == [(1, 1), (0, 0)]
+}
+
+test "only an offset that's an hour away is expected back, and not a stray" {
+  stray = samples.witness(10, on_day(10), on_day(10) + second)
+  earlier = each(shifted(-hour, [10, 50, 85]), [stray])
+  expect hours_at(earlier + shifted(hour + second, [95, 150, 200]), on_day(240)) == [(1, 1)]
 }
 
 test "between two seasons, both offsets are rivals" {

@@ -24,10 +24,16 @@ pub fn Range.exactly(value: Nanos) -> Range { Range { low: value, high: value } 
 
 pub fn Range.overlaps(self, other: Range) -> Bool { @low <= other.high and other.low <= @high }
 
+pub fn Range.covers(self, other: Range) -> Bool { @low <= other.low and other.high <= @high }
+
 pub fn Range.middle(self) -> Nanos { @low + (@high - @low) / 2 }
 
 pub fn Range.widened(self, margin: Nanos) -> Range {
   Range { low: @low - margin, high: @high + margin }
+}
+
+pub fn Range.shifted(self, change: Nanos) -> Range {
+  Range { low: @low + change, high: @high + change }
 }
 
 // Returns the smallest range that includes both.

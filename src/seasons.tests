@@ -85,3 +85,11 @@ test "the evidence doesn't reach past a change of the local clocks" {
 test "files on both sides of a change show that the stick ignored it" {
   expect hours_at(shifted(0, [80, 81, 90]), on_day(each(88, 95)), samples.london()) == [(0, 0)]
 }
+
+// Morocco's clocks go back for about five weeks, as this zone's do from day 45 to day 80.
+test "the files around a short season don't speak for it" {
+  morocco = zone.parse_posix("<+01>-1<+00>0,J46,J81") else panic("a bad rule")
+  witnesses = shifted(hour, [19, 31, 40, 88])
+  expect hours_at(witnesses, on_day(each(42, 85)), morocco) == [(1, 1)]
+  expect hours_at(witnesses, on_day(59), morocco) == [(1, 1), (0, 2)]
+}

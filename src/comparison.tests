@@ -98,10 +98,12 @@ test "if each season left a file, the verdict is never wrong" (
   }
 }
 
-fn on_london_stick(time: Nanos) -> Nanos {
+fn on_stick_in(local: Zone, time: Nanos) -> Nanos {
   moment = stamps.moment_of(time) else panic("a time outside the calendar")
-  time + i128(samples.london().offset_at(moment).seconds) * second
+  time + i128(local.offset_at(moment).seconds) * second
 }
+
+fn on_london_stick(time: Nanos) -> Nanos { on_stick_in(samples.london(), time) }
 
 test "if the stick follows the local clocks, the verdict is right even in an unseen season" (
   files: List<Instant>,
@@ -125,6 +127,26 @@ test "if the stick follows the local clocks, the verdict is right even in an uns
     :depot_newer(range) => expect range.low <= -true_lead <= range.high
     :unclear => expect true_lead.abs() < 2 * hour + 4 * second
   }
+}
+
+type SummerDays = Int where 1 <= it <= 300
+
+test "if the stick follows the local clocks, the verdict is right however short a season is" (
+  summer: SummerDays,
+  files: List<Instant>,
+  edited_ms: Instant,
+  lead: Lead,
+) {
+  local = zone.parse_posix("WIN0SUM,J50,J{50 + summer}") else panic("a bad rule")
+  var items = List<Item>()
+  for time in [on_day(47), on_day(48), on_day(50 + summer)] + files.map(millis) {
+    add_identical(edit items, time, on_stick_in(local, time))
+  }
+
+  (edited, true_lead) = (each(millis(edited_ms), on_day(49) + 12 * hour), i128(lead) * second)
+  items.push(edited_item(on_stick_in(local, edited), edited - true_lead))
+
+  expect_right(compare(items, each(1, 3), local).edits[0].order, true_lead, 2 * hour + 8 * second)
 }
 
 // Within four years, in milliseconds.

@@ -11,7 +11,8 @@
 - **How far does evidence reach?** Edits are usually later than every identical file, so an offset is
   trusted for 45 days past its files, unless the depot's own clocks change first. A verdict can be
   wrong by a change of the crew's clock in those days, if no file has ever shown the new offset, if
-  it isn't a change of an hour, or if the depot's clocks change too but on another date.
+  it isn't a change of an hour, or if the depot's clocks change too but on another date. Nor is a
+  spell on another clock noticed between two files, unless the depot's clocks had it too.
 - **What if a clock is only a few seconds from a time zone's?** A file whose shift rounding could
   make a zone's is taken to show exactly that. So if the real offset is up to 6 seconds from it, two
   edits that are closer together than that error can be put in the wrong order.

@@ -5,7 +5,7 @@ import ./order
 import ./stamps { Nanos, Range, day, hour, moment_of, second }
 
 // An identical file speaks for this long before and after its time. Twice this is still shorter
-// than a summer or a winter, so a whole season can't hide between two files that are joined.
+// than a summer or a winter, so neither can hide between two files that are joined.
 pub const reach: Nanos = 45 * day
 
 const year: Nanos = 365 * day + 6 * hour
@@ -394,13 +394,15 @@ fn Season.is_ruled_out(self, time: Range) -> Bool {
   (@from is some(from) and time.high < from) or (@until is some(until) and until < time.low)
 }
 
-// A season's reach stops where the local clocks change. If the season is over, the edit's time was
-// worked out with the wrong offset, so a change within an hour of it counts too.
+// A file's reach stops where the local clocks change, even on the way to the season's next file. If
+// the edit is past a change, its time was worked out with the wrong offset, so a change within an
+// hour of it counts too.
 fn Season.speaks_for(self, time: Range, local: Zone) -> Bool {
   if not @span.widened(reach).overlaps(time) { return false }
 
-  nearest = Range.exactly(time.low.clamp(@span.low, @span.high))
-  not clocks_change_in(time.widened(hour).joined(nearest), local)
+  next = @files.partition_point(file => file.times.depot < time.low)
+  neighbors = [next - 1, next].filter_map(at => @files.get(at)?.times.depot)
+  neighbors.any(seen => not clocks_change_in(time.widened(hour).joined(Range.exactly(seen)), local))
 }
 
 fn clocks_change_in(span: Range, local: Zone) -> Bool {

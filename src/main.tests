@@ -251,6 +251,15 @@ test "a copy is still spotted when one file is enough for an offset" with scenar
   })
 }
 
+test "asking for more files doesn't hide a copy" with scenarios {
+  with_folders(() => {
+    for n in 1..=8 { put_identical("{n}", "09-01T08:07:0{n}", "07-0{n}T10:00:00") }
+    put_edited("stale", "09-01T08:07:09", "08-01T10:00:00")
+    expect run_command("stick depot --min-files 10").stdout
+      .ends_with("within a minute of it\n\n1 unclear, 8 identical.\n")
+  })
+}
+
 test "hard links don't make enough files" with scenarios {
   with_folders(() => {
     for name in ["a", "b", "c"] { put("stick/{name}", "same", "07-01T11:00:00") }

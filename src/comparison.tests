@@ -331,6 +331,7 @@ test "a time that a copy stamped gives no verdict" (
   side: Side,
   ages: [Age; 3],
   lead: Lead,
+  min_files: MinFiles,
 ) {
   var items = List<Item>()
   if has_kept_files {
@@ -354,6 +355,6 @@ test "a time that a copy stamped gives no verdict" (
   (stick, depot) = if side is :stick { (copied, other) } else { (other, copied) }
   items.push(edited_item(laptop.stamp(stick), depot))
 
-  change = compare(items, each(1, 2, 3), Zone.new_utc()).edits[0]
+  change = compare(items, each(1, 2, 3, min_files), Zone.new_utc()).edits[0]
   expect change.order is :unclear and change.restamped is not none
 }

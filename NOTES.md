@@ -50,8 +50,8 @@
   each, unless an offset an hour from it is adopted too.
 - Any time may have been rounded, either way, by the coarsest step that it falls on. So two times on
   even seconds have to be at least 4 seconds apart, after the offset, for one to be newer.
-- If enough identical files (`--min-files`) got new times that no clock explains, on one side and
-  within a minute of a differing file's time there, that time is taken for a copy's, and neither
-  side is called newer. A file's new time is the later of its two. Both are suspect if the offset
-  decides which is later, where the offset may be zero or any that an unseen season allows for.
+- If three identical files (or `--min-files`, if that's fewer) got new times that no clock explains,
+  on one side and within a minute of a differing file's time there, that time is taken for a copy's,
+  and neither side is called newer. A file's new time is the later of its two. Both are suspect if
+  the offset decides which is later, where it may be zero or any that an unseen season allows for.
   An irregular offset with one file explains nothing here, even if `--min-files 1` adopts it.

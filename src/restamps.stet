@@ -4,8 +4,11 @@ import ./offsets { MinFiles, Offset }
 import ./stamps { Nanos, Range, Stamps, minute }
 import ./survey { Side }
 
-// The times, in order, of the identical files that no clock explains.
-pub type Restamps { stick: List<Nanos>, depot: List<Nanos>, min_files: MinFiles }
+// This many files always show a copy. Asking more of an offset mustn't let a stale file win.
+const enough_for_a_copy = 3
+
+// The times, in order, of the identical files that no clock explains, and how many show a copy.
+pub type Restamps { stick: List<Nanos>, depot: List<Nanos>, needed: MinFiles }
 
 pub spec fn Restamps.is_empty(self) -> Bool { @stick.size == 0 and @depot.size == 0 }
 
@@ -34,15 +37,19 @@ pub fn Restamps.new(found: [Offset], stick_clock: Range, min_files: MinFiles) ->
     }
   }
 
-  Restamps { stick: stick.sorted(), depot: depot.sorted(), min_files }
+  Restamps {
+    stick: stick.sorted(),
+    depot: depot.sorted(),
+    needed: min(min_files, enough_for_a_copy),
+  }
 }
 
 // Returns a side on which enough of those files were stamped within a minute of this one.
 pub fn Restamps.suspect(self, times: Stamps) -> Side? {
   claim if @is_empty() { result is none }
 
-  if count_near(@stick, times.stick) >= @min_files { return :stick }
-  if count_near(@depot, times.depot) >= @min_files { return :depot }
+  if count_near(@stick, times.stick) >= @needed { return :stick }
+  if count_near(@depot, times.depot) >= @needed { return :depot }
   none
 }
 

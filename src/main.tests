@@ -251,6 +251,19 @@ test "a copy is still spotted when one file is enough for an offset" with scenar
   })
 }
 
+test "a touched file doesn't end a season, even when one file is enough" with scenarios {
+  with_folders(() => {
+    put_summer()
+    put_identical("touched", "08-16T10:01:17", "08-02T10:00:00")
+
+    // The crew's edit is two days after the depot's.
+    put_edited("lamp", "08-20T11:00:00", "08-18T10:00:00")
+    printed = run_command("stick depot --min-files 1").stdout
+    expect printed.contains("lamp: rival offsets could reverse the order")
+    expect printed.contains("offset +1h (3 files, 2026-06-01 to 2026-08-01): the stick's edit is")
+  })
+}
+
 test "asking for more files doesn't hide a copy" with scenarios {
   with_folders(() => {
     for n in 1..=8 { put_identical("{n}", "09-01T08:07:0{n}", "07-0{n}T10:00:00") }

@@ -325,6 +325,38 @@ test "a clock that's within rounding of a zone's misleads by no more than it's o
 // How long before a copy a file was saved, in seconds.
 type Age = Int where 60 <= it <= 30 * 86_400
 
+test "a file that was touched never leads to a wrong verdict" (
+  laptop: Laptop,
+  saved_ms: SeasonInstant,
+  age: Age,
+  side: Side,
+  edited_ms: Instant,
+  lead: Lead,
+) {
+  var items = List<Item>()
+  for number in 1..=3 {
+    add_identical(edit items, on_day(number), laptop.stamp(on_day(number)))
+  }
+
+  (saved, touched) = (millis(saved_ms), millis(saved_ms) + i128(age) * second)
+  (stick, depot) = if side is :stick { (touched, saved) } else { (saved, touched) }
+
+  // Such a file can't be told from one that kept its time, in a zone or in the laptop's summer.
+  shift = laptop.stamp(stick) - depot
+  if (shift + 4 * second).floor_mod(15 * minute) <= 8 * second { return }
+  if ((shift - laptop.shift()).abs() - hour).abs() <= 8 * second { return }
+  add_identical(edit items, depot, laptop.stamp(stick))
+
+  // Long after the files, the crew's clock may be in another season.
+  edited = each(millis(edited_ms), saved + day)
+  change = if edited > on_day(50) { each(-hour, 0, hour) } else { 0 }
+  true_lead = i128(lead) * each(second, hour)
+  items.push(edited_item(laptop.stamp(edited + change), edited - true_lead))
+
+  verdict = compare(items, each(1, 3), Zone.new_utc()).edits[0].order
+  if verdict is not :unclear { expect_right(verdict, true_lead, 0) }
+}
+
 test "a time that a copy stamped gives no verdict" (
   laptop: Laptop,
   has_kept_files: Bool,

@@ -73,10 +73,15 @@ spec fn spans_all(seasons: [Season], offset: Int, support: [Witness]) -> Bool {
   }
 }
 
-// The season has enough files of its own, so its offset is adopted.
+// The offset is adopted, and isn't just one file's irregular shift, which any touched file has.
+spec fn is_trusted(offset: Offset) -> Bool {
+  offset.is_adopted() and (offset.kind is :zone or offset.support.size > 1)
+}
+
+// The season has enough files of its own, and its offset is trusted.
 pub spec fn is_established(season: Season, found: [Offset]) -> Bool {
   found.get(season.offset) is some(offset)
-    and offset.is_adopted()
+    and is_trusted(offset)
     and season.files.size >= offset.min_files
 }
 
@@ -292,10 +297,10 @@ pub spec fn Model.may_apply(self, season: Season, stick: Int) -> Bool {
   }
 }
 
-// The season's offset is adopted, and puts the edit within 45 days of the season.
+// The season's offset is trusted, and puts the edit within 45 days of the season.
 pub spec fn Model.vouches(self, season: Season, stick: Int) -> Bool {
   @offsets.get(season.offset) is some(offset)
-    and offset.is_adopted()
+    and is_trusted(offset)
     and season.span.low - 45 * day <= stick - offset.range.low + 4 * second
     and stick - offset.range.high - 4 * second <= season.span.high + 45 * day
 }

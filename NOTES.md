@@ -54,4 +54,5 @@
   on one side and within a minute of a differing file's time there, that time is taken for a copy's,
   and neither side is called newer. A file's new time is the later of its two. Both are suspect if
   the offset decides which is later, where it may be zero or any that an unseen season allows for.
-  An irregular offset with one file explains nothing here, even if `--min-files 1` adopts it.
+- `--min-files 1` may adopt an irregular offset with one file. But that explains no new time, ends no
+  season and reaches no edit, so it's allowed for as in an unseen season.

@@ -76,6 +76,12 @@ pub type Offset {
 
 pub fn Offset.is_adopted(self) -> Bool { @support.size >= @min_files }
 
+// Any touched or copied file has an irregular shift of its own, so one such file doesn't show a
+// clock, even if it's enough to adopt an offset.
+pub fn Offset.is_adopted_clock(self) -> Bool {
+  @is_adopted() and (@kind is :zone or @support.size > 1)
+}
+
 // A lone irregular shift is most likely a file that was touched, or copied without its time.
 pub fn Offset.is_stray(self) -> Bool {
   claim if @kind is :zone or @support.size > 1 or @is_adopted() { not result }

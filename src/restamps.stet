@@ -24,9 +24,7 @@ pub fn Restamps.new(found: [Offset], stick_clock: Range, min_files: MinFiles) ->
   shifts = stick_clock.joined(Range.exactly(0))
   var stick = List<Nanos>(), depot = List<Nanos>()
   for offset in found {
-    // Every copied file has a shift of its own, so one file doesn't show a clock, even if it's
-    // enough to adopt an offset.
-    if offset.kind is :zone or (offset.is_adopted() and offset.support.size > 1) { continue }
+    if offset.kind is :zone or offset.is_adopted_clock() { continue }
 
     // A copy is made after its original, so the later of the two times is the false one. If the
     // offset decides which is later, either may be.

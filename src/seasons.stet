@@ -161,7 +161,10 @@ pub fn Model.new(witnesses: [Witness], min_files: MinFiles, local: Zone) -> Mode
 
   // One or two odd files mustn't end a season, even if their offset is adopted from another year.
   established = seasons
-    .filter(season => season.files.size >= found[season.offset].min_files)
+    .filter(season => {
+      offset = found[season.offset]
+      offset.is_adopted_clock() and season.files.size >= offset.min_files
+    })
     .map(season => season.span)
   spec unlimited = seasons
   prove every span in established {
@@ -351,7 +354,7 @@ pub fn Model.candidates(self, stick: Nanos) -> List<Candidate> {
     if season.is_ruled_out(edited) { continue }
 
     found.push(Candidate { range: offset.range, source: :season(at) })
-    if offset.is_adopted() and season.speaks_for(edited, @local) {
+    if offset.is_adopted_clock() and season.speaks_for(edited, @local) {
       is_spoken_for = true
       if @may_be_over(season, edited) { returning.append(@offsets_an_hour_from(offset.range)) }
     }

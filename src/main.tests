@@ -285,6 +285,17 @@ test "hard links don't make enough files" with scenarios {
   })
 }
 
+test "a file counts once if it has one link on the stick and another at the depot" with scenarios {
+  with_folders(() => {
+    put_identical("other", "07-02T11:00:00", "07-02T10:00:00")
+    for name in ["sheet", "b"] { put("stick/{name}", "same", "07-01T11:00:00") }
+    for name in ["sheet", "a"] { put("depot/{name}", "same", "07-01T10:00:00") }
+    file_details.make_hard_link("stick/sheet", "stick/a")
+    file_details.make_hard_link("depot/sheet", "depot/b")
+    expect run_command("stick depot").stdout.contains("+1h: not adopted, 2 separate files")
+  })
+}
+
 test "a file that can't be read is named, and the rest are still compared" with scenarios {
   with_folders(() => {
     put_summer()

@@ -288,11 +288,6 @@ test "hard links neither adopt an offset nor change a verdict" (
   [offset] = found.model.offsets else panic("expected one offset")
   expect offset.support.size <= Set.of(all.map(file => file.stick_id)).size
   expect offset.support.size <= Set.of(all.map(file => file.depot_id)).size
-
-  // Names that are linked to one file on opposite sides share nothing, so both of them may count.
-  sides = links.map(((number, link)) => (number % files.size, link))
-  if sides.any(((number, link)) => link is :on_stick and sides.has((number, :at_depot))) { return }
-
   expect offset.support.size == files.size and offset.is_adopted() == (files.size >= 3)
   expect found.edits == alone.edits
 }

@@ -1,4 +1,5 @@
 // Finds the clock offsets that identical files reveal, and adopts those with enough support.
+import ./links { are_linked }
 import ./order
 import ./stamps { Nanos, Range, Stamps, hour, minute, second }
 
@@ -62,9 +63,14 @@ pub type Offset {
 }
   // The files agree with one another, and with the range.
   claim explains(@shift, @kind, @range, @support) and explains(@shift, @kind, @range, @repeats)
-  // No two that count are links to one another.
+  // No two that count are links to one another, directly or by way of other names.
   claim every j in 0..@support.size {
     every i in 0..j { are_separate(@support[i], @support[j]) }
+  }
+  claim every j in 0..@support.size {
+    every i in 0..j {
+      not are_linked(@support[i].stick_id, @support[j].stick_id, @support + @repeats)
+    }
   }
   claim every j in 0..@support.size {
     every i in 0..j { @support[i].times.depot <= @support[j].times.depot }

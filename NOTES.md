@@ -32,8 +32,7 @@
   renamed, if they aren't empty and neither side has another such unpaired copy.
 - Symbolic links, pipes and devices are listed as not compared. Empty folders aren't mentioned.
 - Two folders that are the same, or one inside the other, are refused.
-- Two files are separate unless they share an inode. So a link to a file on the stick, and another
-  to the same file at the depot, may both count in its place.
+- Names count as one file if they share an inode on either side, or a chain of such names joins them.
 - Empty files, and a file that's hard linked into both folders, are no evidence.
 - The depot's clock is the reference. An offset is a time zone's if it's a whole number of quarter
   hours, up to 26 hours. Any other is irregular.

@@ -1,5 +1,5 @@
 // Finds the clock offsets that identical files reveal, and adopts those with enough support.
-import ./links { are_linked }
+import ./links { are_linked, splits_none }
 import ./order
 import ./stamps { Nanos, Range, Stamps, hour, minute, second }
 
@@ -41,8 +41,8 @@ spec fn explains(shift: Int, kind: Kind, range: Range, files: [Witness]) -> Bool
   }
 }
 
-spec fn stands_for(file: Witness, repeat: Witness, kind: Kind) -> Bool {
-  not are_separate(file, repeat)
+spec fn stands_for(file: Witness, repeat: Witness, kind: Kind, files: [Witness]) -> Bool {
+  are_linked(file.stick_id, repeat.stick_id, files)
     or (kind is :irregular and 0 <= repeat.times.depot - file.times.depot < minute)
 }
 
@@ -77,7 +77,7 @@ pub type Offset {
   }
   // A file only goes uncounted as a link to one that counts, or as part of its batch.
   claim every repeat in @repeats {
-    any file in @support { stands_for(file, repeat, @kind) }
+    any file in @support { stands_for(file, repeat, @kind, @support + @repeats) }
   }
 
 pub fn Offset.is_adopted(self) -> Bool { @support.size >= @min_files }
@@ -247,10 +247,18 @@ fn weigh(
   claim witnesses.size == 0 or result.support.size > 0
 
   var support = List<Witness>(), repeats = List<Witness>(), counted = Set<FileId>()
+  opposites = links.opposites_in(witnesses)
   in_order = witnesses.sorted_by(witness => witness.times.depot)
   for at, witness in in_order {
     invariant every id in counted {
-      any file in support { file.stick_id == id or file.depot_id == id }
+      any file in support { are_linked(file.stick_id, id, witnesses) }
+    }
+
+    invariant splits_none(counted, witnesses)
+    invariant every j in 0..support.size {
+      every i in 0..j {
+        not are_linked(support[i].stick_id, support[j].stick_id, witnesses)
+      }
     }
 
     invariant every file in support { counted.has(file.stick_id) and counted.has(file.depot_id) }
@@ -258,12 +266,12 @@ fn weigh(
     invariant every file in support { at > 0 and file.times.depot <= in_order[at - 1].times.depot }
 
     invariant every repeat in repeats {
-      any file in support { stands_for(file, repeat, kind) }
+      any file in support { stands_for(file, repeat, kind, witnesses) }
     }
 
     invariant every file in in_order[..at] { support.has(file) or repeats.has(file) }
 
-    is_link = counted.has(witness.stick_id) or counted.has(witness.depot_id)
+    is_link = counted.has(witness.stick_id)
 
     // Files that were saved together, and then copied together without their times, all show the
     // same irregular shift. It's just the delay before the copy, so such a batch counts once.
@@ -274,10 +282,13 @@ fn weigh(
     if is_link or is_same_batch {
       repeats.push(witness)
     } else {
-      counted.add(witness.stick_id)
-      counted.add(witness.depot_id)
+      counted.add_all(links.family_of(witness.stick_id, opposites, proof_only(witnesses)))
       support.push(witness)
     }
+  }
+
+  prove every ids: Set<FileId> {
+    splits_none(ids, witnesses) == splits_none(ids, support + repeats)
   }
 
   Offset { kind, range, support, repeats, min_files, shift }

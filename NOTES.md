@@ -7,7 +7,8 @@
   leads by more than any two time zones differ, which is 26 hours.
 - **Is an offset with too little support still a rival?** Yes. It can withhold a verdict, but it
   never gives one. The exception is a lone file whose shift no time zone could cause, which was
-  most likely touched or copied without its time.
+  most likely touched or copied without its time. A batch counts as one such file. So if only one
+  batch shows that a crew's clock is days behind, their later edit can lose to the depot's.
 - **How far does evidence reach?** Edits are usually later than every identical file, so an offset is
   trusted for 45 days past its files, unless the depot's own clocks change first. A verdict can be
   wrong by a change of the crew's clock in those days, if no file has ever shown the new offset, if
@@ -16,6 +17,13 @@
 - **What if a clock is only a few seconds from a time zone's?** A file whose shift rounding could
   make a zone's is taken to show exactly that. So if the real offset is up to 6 seconds from it, two
   edits that are closer together than that error can be put in the wrong order.
+- **Should more times be distrusted as a copy's?** These aren't spotted, so the wrong side can be
+  called newer: a copy of fewer than three identical files a minute, a copy whose delays are all
+  whole quarter hours (as between two scheduled jobs), and a device with no clock that stamps every
+  file 1980-01-01. Distrusting any time near an unexplained file's would catch most of these, and
+  would withhold some true verdicts.
+- **Should hard links raise the support that an irregular offset needs?** They do, since the
+  twentieth below counts names. 60 links to one of its three files keep an offset from being adopted.
 - **Which side did a copy stamp, if no offset is adopted?** Either, if a file's two times are within
   26 hours. So if sheets are made in one batch and copied that day without their times, later edits
   of them get no verdict. That's safer than letting a stale copy win.
@@ -42,9 +50,9 @@
   over all its seasons.
 - A season's offset stays a rival until a season with enough files of its own takes over. So between
   two seasons both are rivals. If the two overlap, it stays one for 45 days past its own files.
-- If the depot's clocks never change, a season may be over at any time beyond its own files. So an
-  offset that was seen an hour from it is a rival there, unless another year's files show the
-  season lasting through that date and 8 days either side.
+- If the depot's clocks don't change in the year after an edit, as under UTC, a season may be over at
+  any time beyond its own files. So an offset that was seen an hour from it is a rival there, unless
+  another year's files show the season lasting through that date and 8 days either side.
 - Where no adopted offset reaches, every adopted offset is allowed for. So is an hour either side of
   each, unless an offset an hour from it is adopted too.
 - Any time may have been rounded, either way, by the coarsest step that it falls on. So two times on

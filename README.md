@@ -56,8 +56,9 @@ NOTES.md has the rules for seasons, rival offsets, renamed files and copies that
 - Their support comes from identical files alone. Each identical file is under some offset, unless
   it's empty or is one file that's linked into both folders.
 - An adopted offset has at least as many supporting files as `--min-files` asks for. No two of them
-  share a device and inode, as hard links do, and a file only goes uncounted as such a link or as
-  part of a batch. A time zone's offset with that many files is always adopted.
+  are hard links to one another, directly or by way of the offset's other files, and a file only
+  goes uncounted as such a link or as part of a batch. A time zone's offset with that many files is
+  always adopted.
 - All of an offset's files show one shift, to within 4 seconds. A time zone's offset is exactly that
   shift, and an irregular one is a range within 8 seconds of it.
 
@@ -66,15 +67,17 @@ NOTES.md has the rules for seasons, rival offsets, renamed files and copies that
   rounding to 2 s, 1 s, 10 ms, 1 ms, 1 µs or 100 ns, up or down, on either side, and under each of
   these offsets:
   - Any that was seen before and after the edit, in supporting files at most 90 days apart.
-  - Any season's, adopted or not, unless a season with enough files of its own has taken over.
+  - Any season's, adopted or not, unless a season with enough files of its own has taken over. One
+    file with an irregular shift is never enough for that.
   - An adopted one with a season within 45 days of the edit, or else all that an unseen season
     allows for. With none adopted, that's every shift up to 26 hours. So an offset with too little
     support is never all that a verdict rests on.
 - A side is called newer whenever it leads under every offset that's considered, unless one of its
   file's times is taken for a copy's.
 - This stops at the evidence. It leaves out an irregular offset that isn't adopted and has only one
-  file or batch, a clock that no identical file shows, and a time that a copy stamped. NOTES.md has
-  the rules for those.
+  file or batch, a clock that no identical file shows, one that's a few seconds from a time zone's,
+  an earlier season that comes back, and a time that a copy stamped. NOTES.md has the rules for
+  those, and says where a verdict can still be wrong.
 
 **Files that can't be read, and renamed ones**
 - A file is only found identical or edited if both copies were opened, and compared with no failure.
@@ -93,9 +96,10 @@ NOTES.md has the rules for seasons, rival offsets, renamed files and copies that
 
 - That the offsets which are considered include the real one, and not many more. That's tried in
   made-up worlds whose true order is known, with seasons, irregular offsets, two clocks at once,
-  hard links and copies that lost their times.
-- That evidence stops at a change of the local clocks, which shifts count as a time zone's, and the
-  extra support that an irregular offset needs.
+  hard links, touched files and copies that lost their times.
+- That evidence stops at a change of the local clocks, however short the season, and that a season
+  which may be back is a rival.
+- Which shifts count as a time zone's, and the extra support that an irregular offset needs.
 - Spotting times that a copy stamped, and describing the rounding.
 - That the listings have every file and every unreadable folder, and that renamed files are found,
   also on a failing disk.

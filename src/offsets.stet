@@ -271,6 +271,7 @@ fn weigh(
 
     invariant every file in in_order[..at] { support.has(file) or repeats.has(file) }
 
+    // `counted` has whole families, so it has both of a file's ids or neither.
     is_link = counted.has(witness.stick_id)
 
     // Files that were saved together, and then copied together without their times, all show the

@@ -1,7 +1,7 @@
 import system { FileTime }
 import ./contents { Pair }
 import ./offsets { FileId }
-import ./samples { on_day, shifted }
+import ./samples { on_day, origin, shifted }
 import ./stamps { Nanos, Range, day, hour, minute, second }
 
 fn identical_item(witness: Witness, is_empty: Bool = false) -> Item {
@@ -71,7 +71,7 @@ fn Rounding.apply(self, time: Nanos) -> Nanos {
 }
 
 fn World.on_stick(self, time: Nanos) -> Nanos {
-  @rounding.apply(time + i128(@quarters[Int(time / (150 * day))]) * 15 * minute)
+  @rounding.apply(time + i128(@quarters[Int((time - origin) / (150 * day))]) * 15 * minute)
 }
 
 test "if each season left a file, the verdict is never wrong" (
@@ -80,14 +80,14 @@ test "if each season left a file, the verdict is never wrong" (
   edited_ms: Instant,
   lead: Lead,
 ) {
-  times = [0, on_day(200), 450 * day - 1] + more_files.map(ms => i128(ms) * 1_000_000)
+  times = [origin, on_day(200), origin + 450 * day - 1] + more_files.map(instant)
   var items = List<Item>()
   for id, time in times {
     items.push(identical_item(samples.witness(id, time, world.on_stick(time))))
   }
 
   // Edits close to a change of season are the hardest.
-  edited = each(i128(edited_ms) * 1_000_000, 150 * day - minute, 150 * day, 300 * day + minute)
+  edited = origin + each(millis(edited_ms), 150 * day - minute, 150 * day, 300 * day + minute)
   true_lead = i128(lead) * each(1_000_000, second, hour)
   items.push(edited_item(world.on_stick(edited), edited - true_lead))
 
@@ -111,14 +111,14 @@ test "if the stick follows the local clocks, the verdict is right even in an uns
   lead: Lead,
 ) {
   // The clocks go forward at 01:00 on day 87, and back on day 297.
-  change = each(87, 297) * day + hour
-  times = [change + each(-day, -1, 0, day)] + files.map(ms => i128(ms) * 1_000_000)
+  change = origin + each(87, 297) * day + hour
+  times = [change + each(-day, -1, 0, day)] + files.map(instant)
   var items = List<Item>()
   for id, time in times {
     items.push(identical_item(samples.witness(id, time, on_london_stick(time))))
   }
 
-  edited = each(i128(edited_ms) * 1_000_000, change - 30 * minute, change + 30 * minute)
+  edited = each(instant(edited_ms), change - 30 * minute, change + 30 * minute)
   true_lead = i128(lead) * second
   items.push(edited_item(on_london_stick(edited), edited - true_lead))
 
@@ -139,11 +139,11 @@ test "if the stick follows the local clocks, the verdict is right however short 
 ) {
   local = zone.parse_posix("WIN0SUM,J50,J{50 + summer}") else panic("a bad rule")
   var items = List<Item>()
-  for time in [on_day(47), on_day(48), on_day(50 + summer)] + files.map(millis) {
+  for time in [on_day(47), on_day(48), on_day(50 + summer)] + files.map(instant) {
     add_identical(edit items, time, on_stick_in(local, time))
   }
 
-  (edited, true_lead) = (each(millis(edited_ms), on_day(49) + 12 * hour), i128(lead) * second)
+  (edited, true_lead) = (each(instant(edited_ms), on_day(49) + 12 * hour), i128(lead) * second)
   items.push(edited_item(on_stick_in(local, edited), edited - true_lead))
 
   expect_right(compare(items, each(1, 3), local).edits[0].order, true_lead, 2 * hour + 8 * second)
@@ -167,11 +167,11 @@ test "once both seasons have left a file, the verdict is right at a depot that k
   change = next_change(samples.london(), on_day(365 * year + each(0, 180)))
   last_file = change - each(1, 10 * day)
   var items = List<Item>()
-  for time in [on_day(20), on_day(200), last_file - day, last_file] + files.map(millis) {
+  for time in [on_day(20), on_day(200), last_file - day, last_file] + files.map(instant) {
     add_identical(edit items, time, on_london_stick(time))
   }
 
-  edited = each(millis(edited_ms), change + 30 * minute, change + 20 * day, change - 365 * day)
+  edited = each(instant(edited_ms), change + 30 * minute, change + 20 * day, change - 365 * day)
   true_lead = i128(lead) * second
   items.push(edited_item(on_london_stick(edited), edited - true_lead))
 
@@ -190,6 +190,8 @@ type SeasonFiles = List<SeasonInstant> where it.size <= 20
 data Laptop { quarters: Quarters, drift: Drift?, rounding: Rounding }
 
 fn millis(count: Int) -> Nanos { i128(count) * 1_000_000 }
+
+fn instant(ms: Int) -> Nanos { origin + millis(ms) }
 
 fn Laptop.shift(self) -> Nanos { i128(@quarters) * 15 * minute + millis(@drift else 0) }
 
@@ -218,12 +220,12 @@ test "an irregular offset gives the right verdict, even if the date is wrong" (
 ) {
   (crew, wrong_date) = (Laptop { ..laptop, drift }, i128(days) * day)
   var items = List<Item>()
-  for time in [on_day(30), on_day(45), on_day(60)] + more_files.map(millis) {
+  for time in [on_day(30), on_day(45), on_day(60)] + more_files.map(instant) {
     add_identical(edit items, time, crew.stamp(time + wrong_date))
   }
 
   // The second edit is far from all of the evidence.
-  (edited, doubt) = each((millis(edited_ms), 20 * second), (on_day(300), hour + 20 * second))
+  (edited, doubt) = each((instant(edited_ms), 20 * second), (on_day(300), hour + 20 * second))
   true_lead = i128(lead) * each(1_000_000, second)
   items.push(edited_item(crew.stamp(edited + wrong_date), edited - true_lead))
 
@@ -239,16 +241,16 @@ test "with two clocks in use at once, the verdict is right whichever made the ed
   lead: Lead,
 ) {
   var items = List<Item>()
-  for time in [on_day(30), on_day(45), on_day(60)] + usual_files.map(millis) {
+  for time in [on_day(30), on_day(45), on_day(60)] + usual_files.map(instant) {
     add_identical(edit items, time, usual.stamp(time))
   }
 
   // The spare may have too few files to be adopted.
-  for time in [on_day(40), on_day(50)] + spare_files.map(millis) {
+  for time in [on_day(40), on_day(50)] + spare_files.map(instant) {
     add_identical(edit items, time, spare.stamp(time))
   }
 
-  edited = each(millis(edited_ms), on_day(-5), on_day(95))
+  edited = each(instant(edited_ms), on_day(-5), on_day(95))
   true_lead = i128(lead) * each(1_000_000, second)
   items.push(edited_item(each(usual, spare).stamp(edited), edited - true_lead))
 
@@ -303,11 +305,11 @@ test "a clock that's within rounding of a zone's misleads by no more than it's o
 ) {
   shift = hour + millis(drift)
   var items = List<Item>()
-  for time in [on_day(30), on_day(45), on_day(60)] + more_files.map(millis) {
+  for time in [on_day(30), on_day(45), on_day(60)] + more_files.map(instant) {
     add_identical(edit items, time, rounding.apply(time + shift))
   }
 
-  (edited, true_lead) = (millis(edited_ms), millis(lead))
+  (edited, true_lead) = (instant(edited_ms), millis(lead))
   items.push(edited_item(rounding.apply(edited + shift), edited - true_lead))
 
   match compare(items, 3, Zone.new_utc()).edits[0].order {
@@ -333,7 +335,7 @@ test "a file that was touched never leads to a wrong verdict" (
     add_identical(edit items, on_day(number), laptop.stamp(on_day(number)))
   }
 
-  (saved, touched) = (millis(saved_ms), millis(saved_ms) + i128(age) * second)
+  (saved, touched) = (instant(saved_ms), instant(saved_ms) + i128(age) * second)
   (stick, depot) = if side is :stick { (touched, saved) } else { (saved, touched) }
 
   // Such a file can't be told from one that kept its time, in a zone or in the laptop's summer.
@@ -343,7 +345,7 @@ test "a file that was touched never leads to a wrong verdict" (
   add_identical(edit items, depot, laptop.stamp(stick))
 
   // Long after the files, the crew's clock may be in another season.
-  edited = each(millis(edited_ms), saved + day)
+  edited = each(instant(edited_ms), saved + day)
   change = if edited > on_day(50) { each(-hour, 0, hour) } else { 0 }
   true_lead = i128(lead) * each(second, hour)
   items.push(edited_item(laptop.stamp(edited + change), edited - true_lead))

@@ -1,4 +1,4 @@
-import ./samples { on_day, shifted, witness }
+import ./samples { on_day, origin, shifted, witness }
 import ./stamps { day, second }
 
 fn adopted(witnesses: [Witness], min_files: MinFiles = 3) -> List<Range> {
@@ -44,7 +44,7 @@ test "files agree on an offset whichever way they were rounded" {
 }
 
 test "a batch that was copied without its times shows no offset" {
-  copied_at = day + 434 * second  // The stick has rounded it.
+  copied_at = origin + day + 434 * second  // The stick has rounded it.
   batch = [1, 2, 3, 4].map(id => witness(id, on_day(1) + i128(id), copied_at))
   expect infer(batch, 3).map(offset => offset.is_stray()) == [true]
 }

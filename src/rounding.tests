@@ -1,10 +1,13 @@
 import ./offsets
-import ./samples { shifted, witness }
+import ./samples { origin, shifted, witness }
 import ./stamps { Nanos, hour, second }
 
 // Each pair is a file's time at the depot and on the stick, before the stick's hour is added.
 fn seen(times: [(Nanos, Nanos)]) -> List<Rounding> {
-  witnesses = List.filled_by(times.size, id => witness(id, times[id].0, times[id].1 + hour))
+  witnesses = List.filled_by(times.size, id => {
+    witness(id, origin + times[id].0, origin + times[id].1 + hour)
+  })
+
   seen_in(offsets.infer(witnesses, 1)[0])
 }
 

@@ -3,8 +3,11 @@ import zone { Zone }
 import ./offsets { FileId, Witness }
 import ./stamps { Nanos, Stamps, day }
 
-// Returns a time on this day after 1970. It's odd, so that it doesn't look rounded.
-pub fn on_day(number: Int) -> Nanos { i128(number) * day + 1 }
+// The start of 1998, from which the tests count their times.
+pub const origin: Nanos = 10_227 * day
+
+// Returns a time on this day after the origin. It's odd, so that it doesn't look rounded.
+pub fn on_day(number: Int) -> Nanos { origin + i128(number) * day + 1 }
 
 // Returns a witness whose copies have no other links, as long as `id` isn't used again.
 pub fn witness(id: Int, depot: Nanos, stick: Nanos) -> Witness {

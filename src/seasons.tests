@@ -75,7 +75,7 @@ test "an edit in the hour that the stick's clock repeats may be from either seas
   expect hours_at(witnesses, on_day(4) + 2 * hour) == [(0, 0)]
 }
 
-// In 1970, this zone's summer starts on day 87.
+// In 1998, this zone's summer starts on day 87.
 test "the evidence doesn't reach past a change of the local clocks" {
   expect hours_at(shifted(0, [80, 81, 82]), on_day(86), samples.london()) == [(0, 0)]
   expect hours_at(shifted(0, [80, 81, 82]), on_day(88), samples.london()) == [(0, 0), (-1, 1)]

@@ -51,7 +51,7 @@ mkfifo stick/pipe depot/pipe
 ln -s .. stick/loop
 put "stick/$(printf 'bad\377\nname')" odd '2026-10-27 12:00:00'
 put stick/future crew '2400-01-01 00:00:00'
-put depot/future shed '1960-01-01 00:00:00'
+put depot/future shed '1981-01-01 00:00:00'
 before=$(snapshot)
 run 1 stick depot
 has "pipe: it isn't a regular file"

@@ -185,6 +185,49 @@ test "identical files aren't edits, whatever their times" with scenarios {
   })
 }
 
+const no_offsets = """
+  Clock offsets (how far the stick's times are ahead of the depot's)
+    none is adopted: too few identical files agree
+
+  """
+
+test "empty files show no offset" with scenarios {
+  with_folders(() => {
+    for side in ["stick", "depot"] { write_file("{side}/a.txt", "") }
+    expect run_command("stick depot --min-files 1 --all")
+      == CommandResult { stdout: "{no_offsets}\nIdentical\n  a.txt\n\n1 identical.\n" }
+
+    for side in ["stick", "depot"] {
+      for name in ["b.txt", "c.txt"] { write_file("{side}/{name}", "") }
+    }
+
+    expect run_command("stick depot") == CommandResult { stdout: "{no_offsets}\n3 identical.\n" }
+  })
+}
+
+test "files that are on one side only show no offset" with scenarios {
+  with_folders(() => {
+    write_file("stick/north/07.txt", "lamp replaced\n")
+    write_file("depot/south/09.txt", "chain worn\n")
+    expect run_command("stick depot") == CommandResult {
+      exit_code: 1,
+      stdout: "{no_offsets}\nOnly on the stick\n  north/07.txt\n\n"
+        + "Only at the depot\n  south/09.txt\n\n1 only on the stick, 1 only at the depot.\n",
+    }
+  })
+}
+
+test "several copies of a form, under other names, show no offset" with scenarios {
+  with_folders(() => {
+    for path in ["stick/a.txt", "stick/b.txt", "depot/c.txt"] { write_file(path, "blank sheet\n") }
+    expect run_command("stick depot --min-files 1") == CommandResult {
+      exit_code: 1,
+      stdout: "{no_offsets}\nOnly on the stick\n  a.txt\n  b.txt\n\n"
+        + "Only at the depot\n  c.txt\n\n2 only on the stick, 1 only at the depot.\n",
+    }
+  })
+}
+
 test "a renamed file is identical, and is evidence" with scenarios {
   with_folders(() => {
     put("stick/SHEET.TXT", "sheet", "07-01T11:00:00")

@@ -11,10 +11,11 @@ fn with_folders(scene: fn()) {
   })
 }
 
-// `at` is a time in 2026, such as "07-01T10:00:00".
+// `at` is a time such as "1980-01-01T00:00:00", or "07-01T10:00:00" for one in 2026.
 fn put(path: Path, text: Str, at: Str) {
   io.save(path, text)
-  modified = system.FileTime.of(time.parse("2026-{at}Z") else panic("a bad time"))
+  moment = time.parse("{at}Z") else time.parse("2026-{at}Z") else panic("a bad time")
+  modified = system.FileTime.of(moment)
   file_details.set_times(path, modified, modified)
 }
 
@@ -33,6 +34,12 @@ fn put_summer() {
   put_identical("june", "06-01T11:00:00", "06-01T10:00:01.5")
   put_identical("july", "07-01T11:00:00", "07-01T10:00:00.25")
   put_identical("august", "08-01T11:00:02", "08-01T10:00:03")
+}
+
+fn put_july() {
+  for n in 1..=3 {
+    put_identical("july{n}", "07-0{n}T11:00:00", "07-0{n}T10:00:01")
+  }
 }
 
 test "each kind of file has its place in the report" with scenarios {
@@ -254,6 +261,46 @@ test "files aren't paired across names if they're empty, unlike or among several
 
     file_details.chmod("depot/e", 0)
     expect run_command("stick depot").stdout.contains("  e: can't read depot/e: access is denied\n")
+  })
+}
+
+test "a file with a time before 1981 gets no verdict" with scenarios {
+  with_folders(() => {
+    put_july()
+    put_edited("bell", "1980-01-01T00:00:00", "07-04T10:20:00")
+    put_edited("chain", "07-04T11:10:00", "1970-01-01T00:00:00")
+    put_edited("lamp", "1980-12-31T23:59:59", "07-04T10:20:00")
+    put_edited("mast", "1980-01-01T00:00:00", "1970-01-01T00:00:00")
+    put_edited("sinker", "1981-01-01T00:00:00", "07-04T10:20:00")
+    printed = run_command("stick depot").stdout
+    expect printed.contains("sinker: the depot's edit is later")
+    expect printed.ends_with("""
+      Different, but neither can be called newer
+        bell: the stick's time is unknown, as it's before 1981
+          stick 1980-01-01 00:00:00 UTC, depot 2026-07-04 10:20:00 UTC
+        chain: the depot's time is unknown, as it's before 1981
+          stick 2026-07-04 11:10:00 UTC, depot 1970-01-01 00:00:00 UTC
+        lamp: the stick's time is unknown, as it's before 1981
+          stick 1980-12-31 23:59:59 UTC, depot 2026-07-04 10:20:00 UTC
+        mast: both times are unknown, as they're before 1981
+          stick 1980-01-01 00:00:00 UTC, depot 1970-01-01 00:00:00 UTC
+
+      1 newer at the depot, 4 unclear, 3 identical.
+
+      """)
+  })
+}
+
+test "identical files from before 1981 show no offset" with scenarios {
+  with_folders(() => {
+    for n in 1..=3 {
+      put_identical("{n}", "1980-01-01T00:00:00", "1980-01-01T00:00:00")
+    }
+
+    put_edited("lamp", "07-04T12:00:00", "07-04T10:00:00")
+    printed = run_command("stick depot").stdout
+    expect printed.starts_with("{no_offsets}\n")
+    expect printed.ends_with("\n1 unclear, 3 identical.\n")
   })
 }
 

@@ -4,13 +4,18 @@ import ./offsets { MinFiles, Witness, is_under_one_of }
 import ./order { Order, holds_under }
 import ./restamps { Restamps }
 import ./seasons { Model }
-import ./stamps { Stamps }
+import ./stamps { Stamps, second }
 import ./survey { Item, Side }
 
 // `restamped` is a side whose time seems to be that of a copy, which leaves the order unclear.
 pub data Edit { name: Text, times: Stamps, order: Order, restamped: Side? }
 
 pub data Comparison { model: Model, edits: List<Edit> }
+
+// One of the times is before 1981-01-01 00:00:00 UTC.
+spec fn predates_1981(times: Stamps) -> Bool {
+  min(times.stick, times.depot) < 347_155_200 * second
+}
 
 // The item's copies were found identical, and the witness has their name, times and ids.
 spec fn stands_behind(item: Item, file: Witness) -> Bool {
@@ -73,6 +78,15 @@ pub fn compare(items: [Item], min_files: MinFiles, local: Zone) -> Comparison {
   }
 
   claim every change in result.edits { is_safe(change.order, change.times, result.model) }
+
+  // A time before 1981 never makes a side newer, and is under no offset.
+  claim every change in result.edits {
+    if predates_1981(change.times) { change.order is :unclear }
+  }
+
+  claim every file: Witness {
+    if is_under_one_of(file, result.model.offsets) { not predates_1981(file.times) }
+  }
 
   // No time is taken for a copy's if a clock explains every identical file.
   claim if every offset in result.model.offsets { restamps.is_a_clock(offset) } {

@@ -18,10 +18,9 @@
   make a zone's is taken to show exactly that. So if the real offset is up to 6 seconds from it, two
   edits that are closer together than that error can be put in the wrong order.
 - **Should more times be distrusted as a copy's?** These aren't spotted, so the wrong side can be
-  called newer: a copy of fewer than three identical files a minute, a copy whose delays are all
-  whole quarter hours (as between two scheduled jobs), and a device with no clock that stamps every
-  file 1980-01-01. Distrusting any time near an unexplained file's would catch most of these, and
-  would withhold some true verdicts.
+  called newer: a copy of fewer than three identical files a minute, and a copy whose delays are all
+  whole quarter hours (as between two scheduled jobs). Distrusting any time near an unexplained
+  file's would catch most of these, and would withhold some true verdicts.
 - **Should hard links raise the support that an irregular offset needs?** They do, since the
   twentieth below counts names. 60 links to one of its three files keep an offset from being adopted.
 - **Which side did a copy stamp, if no offset is adopted?** Either, if a file's two times are within
@@ -34,6 +33,7 @@
 3. If rounding or a rival offset could reverse the order, neither side is called newer.
 4. A file that couldn't be read is never passed off as identical, edited or missing.
 5. Nothing on the stick or at the depot is written, renamed or removed.
+6. A time before 1981 never makes a side newer, and never supports an offset.
 
 ## Other rules
 - Files are paired by their exact paths. Of the rest, two with the same contents are paired as
@@ -41,7 +41,10 @@
 - Symbolic links, pipes and devices are listed as not compared. Empty folders aren't mentioned.
 - Two folders that are the same, or one inside the other, are refused.
 - Names count as one file if they share an inode on either side, or a chain of such names joins them.
-- Empty files, and a file that's hard linked into both folders, are no evidence.
+- A time before 1981-01-01 00:00:00 UTC is unknown. A differing file's entry then says which time is
+  unknown, in place of any other reason.
+- A file is no evidence, of an offset or of a copy, if it's empty, has an unknown time, or is hard
+  linked into both folders.
 - The depot's clock is the reference. An offset is a time zone's if it's a whole number of quarter
   hours, up to 26 hours. Any other is irregular.
 - For an irregular offset, files saved within a minute of each other count once, and the support has

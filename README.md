@@ -54,7 +54,7 @@ NOTES.md has the rules for seasons, rival offsets, renamed files and copies that
 
 **Offsets**
 - Their support comes from identical files alone. Each identical file is under some offset, unless
-  it's empty or is one file that's linked into both folders.
+  it's empty, has a time before 1981 or is one file that's linked into both folders. Those never are.
 - An adopted offset has at least as many supporting files as `--min-files` asks for. No two of them
   are hard links to one another, directly or by way of the offset's other files, and a file only
   goes uncounted as such a link or as part of a batch. A time zone's offset with that many files is
@@ -63,6 +63,7 @@ NOTES.md has the rules for seasons, rival offsets, renamed files and copies that
   shift, and an irregular one is a range within 8 seconds of it.
 
 **Which side is newer**
+- Neither is, if one of the file's times is before 1981.
 - The side that's called newer really is later, by the lead that's worked out. That holds under any
   rounding to 2 s, 1 s, 10 ms, 1 ms, 1 µs or 100 ns, up or down, on either side, and under each of
   these offsets:
@@ -73,7 +74,7 @@ NOTES.md has the rules for seasons, rival offsets, renamed files and copies that
     allows for. With none adopted, that's every shift up to 26 hours. So an offset with too little
     support is never all that a verdict rests on.
 - A side is called newer whenever it leads under every offset that's considered, unless one of its
-  file's times is taken for a copy's.
+  file's times is before 1981 or is taken for a copy's.
 - This stops at the evidence. It leaves out an irregular offset that isn't adopted and has only one
   file or batch, a clock that no identical file shows, one that's a few seconds from a time zone's,
   an earlier season that comes back, and a time that a copy stamped. NOTES.md has the rules for

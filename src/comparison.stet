@@ -4,11 +4,17 @@ import ./offsets { MinFiles, Witness, is_under_one_of }
 import ./order { Order, holds_under }
 import ./restamps { Restamps }
 import ./seasons { Model }
-import ./stamps { Stamps, second }
+import ./stamps { Stamps, is_known, second }
 import ./survey { Item, Side }
 
-// `restamped` is a side whose time seems to be that of a copy, which leaves the order unclear.
-pub data Edit { name: Text, times: Stamps, order: Order, restamped: Side? }
+// Why a file's times can't be taken for those of its edits.
+pub type Distrust =
+  | unknown(Side)
+  | both_unknown
+  | restamped(Side)  // the time there seems to be that of a copy
+
+// Any distrust leaves the order unclear.
+pub data Edit { name: Text, times: Stamps, order: Order, distrust: Distrust? }
 
 pub data Comparison { model: Model, edits: List<Edit> }
 
@@ -23,6 +29,7 @@ spec fn stands_behind(item: Item, file: Witness) -> Bool {
     and pair.is_identical
     and not pair.is_empty
     and pair.stick_id != pair.depot_id
+    and not predates_1981(pair.times)
     and file.name == item.name
     and file.times == pair.times
     and file.stick_id == pair.stick_id
@@ -66,11 +73,11 @@ pub fn compare(items: [Item], min_files: MinFiles, local: Zone) -> Comparison {
   claim result.edits.size
     == items.count(item => item.finding is :compared(pair) and not pair.is_identical)
 
-  // Each edit has its own file's times, and the verdict that they give unless one is a copy's.
+  // Each edit has its own file's times, and the verdict that they give unless one is distrusted.
   claim result.edits.map(change => (change.name, change.times))
     == items.filter_map(name_and_times_if_edited)
   claim every change in result.edits {
-    if change.restamped is none {
+    if change.distrust is none {
       change.order == judge(result.model, change.times)
     } else {
       change.order is :unclear
@@ -90,7 +97,7 @@ pub fn compare(items: [Item], min_files: MinFiles, local: Zone) -> Comparison {
 
   // No time is taken for a copy's if a clock explains every identical file.
   claim if every offset in result.model.offsets { restamps.is_a_clock(offset) } {
-    every change in result.edits { change.restamped is none }
+    every change in result.edits { change.distrust is not some(:restamped(_)) }
   }
 
   // The offsets come from identical files alone, and from all of those that can be evidence.
@@ -122,13 +129,22 @@ pub fn compare(items: [Item], min_files: MinFiles, local: Zone) -> Comparison {
       == items[..at].filter_map(name_and_times_if_edited)
 
     if item.finding is :compared(pair) and not pair.is_identical {
-      restamped = copies.suspect(pair.times)
-      verdict = if restamped is none { judge(model, pair.times) } else { :unclear }
-      edits.push(Edit { name: item.name, times: pair.times, order: verdict, restamped })
+      distrust = distrust_of(pair.times, copies)
+      verdict = if distrust is none { judge(model, pair.times) } else { :unclear }
+      edits.push(Edit { name: item.name, times: pair.times, order: verdict, distrust })
     }
   }
 
   Comparison { model, edits }
+}
+
+fn distrust_of(times: Stamps, copies: Restamps) -> Distrust? {
+  match (is_known(times.stick), is_known(times.depot)) {
+    (false, false) => :both_unknown
+    (false, true) => :unknown(:stick)
+    (true, false) => :unknown(:depot)
+    (true, true) => :restamped(try copies.suspect(times))
+  }
 }
 
 fn judge(model: Model, times: Stamps) -> Order {
@@ -144,7 +160,7 @@ fn judge(model: Model, times: Stamps) -> Order {
 }
 
 // Empty files match by accident, and a file that's linked into both folders has only one time, so
-// neither says anything about the clocks.
+// neither says anything about the clocks. Nor does a file with an unknown time.
 fn witness_in(item: Item) -> Witness? {
   claim if result is some(file) { stands_behind(item, file) }
   claim every file: Witness {
@@ -153,5 +169,6 @@ fn witness_in(item: Item) -> Witness? {
 
   :compared(pair) = item.finding else return none
   if not pair.is_identical or pair.is_empty or pair.stick_id == pair.depot_id { return none }
+  if not is_known(pair.times.stick) or not is_known(pair.times.depot) { return none }
   Witness { name: item.name, times: pair.times, stick_id: pair.stick_id, depot_id: pair.depot_id }
 }

@@ -2,7 +2,7 @@ import system { FileTime }
 import ./contents { Pair }
 import ./offsets { FileId }
 import ./samples { on_day, origin, shifted }
-import ./stamps { Nanos, Range, day, hour, minute, second }
+import ./stamps { Nanos, Range, day, earliest_known, hour, minute, second }
 
 fn identical_item(witness: Witness, is_empty: Bool = false) -> Item {
   Witness { name, times, stick_id, depot_id } = witness
@@ -36,20 +36,47 @@ test "edited, empty and shared files are no evidence" {
   expect compare(items, 1, Zone.new_utc()).model.offsets.is_empty()
 }
 
-test "the earliest and latest times that a disk can store are judged like any others" {
-  earliest = stamps.stamp_of(FileTime.from_seconds(Int.min_value()))
+test "the earliest known time and the latest that a disk can store are judged like any others" {
   latest = stamps.stamp_of(FileTime.from_seconds(Int.max_value(), 999_999_999))
-  start = each(earliest, latest - 9 * day)
+  start = each(earliest_known, latest - 9 * day)
   var items = List<Item>()
   for number in 1..=3 {
     add_identical(edit items, start + on_day(number), start + on_day(number) + hour)
   }
 
   items.push(edited_item(start + on_day(4) + 50 * minute, start + on_day(4)))
-  items.push(edited_item(earliest, latest))
-  items.push(edited_item(latest, earliest))
+  items.push(edited_item(earliest_known, latest))
+  items.push(edited_item(latest, earliest_known))
   verdicts = compare(items, 3, samples.london()).edits.map(change => change.order)
   expect verdicts is [:depot_newer(_), :depot_newer(_), :stick_newer(_)]
+}
+
+fn unknown_times() -> List<Nanos> {
+  [stamps.stamp_of(FileTime.from_seconds(Int.min_value())), 0, earliest_known - 1]
+}
+
+test "an unknown time is the reason that's given, even if the other time is a copy's" {
+  (unknown, copied_at) = (each(unknown_times()), on_day(9) + 77 * second)
+  var items = List<Item>()
+  for number in 1..=3 {
+    add_identical(edit items, on_day(number), copied_at)
+    add_identical(edit items, copied_at, on_day(number))
+  }
+
+  items.push(edited_item(unknown, copied_at))
+  items.push(edited_item(copied_at, unknown))
+  items.push(edited_item(unknown, unknown))
+  expect compare(items, 3, samples.london()).edits.filter_map(change => change.distrust)
+    == [:unknown(:stick), :unknown(:depot), :both_unknown]
+}
+
+test "an identical file with an unknown time shows neither an offset nor a copy" {
+  unknown = each(unknown_times())
+  (depot, stick) = each((unknown, on_day(9)), (on_day(5), unknown), (unknown, unknown))
+  var items: List<Item> = [edited_item(on_day(9), on_day(5))]
+  add_identical(edit items, depot, stick)
+  found = compare(items, 1, Zone.new_utc())
+  expect found.model.offsets.is_empty() and found.edits[0].order is :stick_newer(_)
 }
 
 // A world in which the truth is known. The stick's clock has an offset for each 150 days.
@@ -258,7 +285,7 @@ test "with two clocks in use at once, the verdict is right whichever made the ed
   doubt = (usual.shift() - spare.shift()).abs() + 20 * second
 
   // A batch of files from an irregular clock that isn't adopted looks like a copy.
-  looks_copied = change.restamped is not none and spare.drift is not none
+  looks_copied = change.distrust is some(:restamped(_)) and spare.drift is not none
   expect_right(change.order, true_lead, if looks_copied { day } else { doubt })
 }
 
@@ -385,5 +412,5 @@ test "a time that a copy stamped gives no verdict" (
   items.push(edited_item(laptop.stamp(stick), depot))
 
   change = compare(items, each(1, 2, 3, min_files), Zone.new_utc()).edits[0]
-  expect change.order is :unclear and change.restamped is not none
+  expect change.order is :unclear and change.distrust is some(:restamped(_))
 }

@@ -86,14 +86,25 @@ fn place(item: Item) -> (Section, Text)? {
 
 fn edit_entry(change: Edit, model: Model, style: Style) -> Text {
   (name, times) = (wording.name(change.name), both_times(change.times, style))
-  if change.restamped is some(side) {
-    return "  {name}: its time {side.place} seems to be that of a copy, not an edit\n    {times}\n"
-      + "    identical files were given new times {side.place} within a minute of it\n"
-  }
+  (conclusion, grounds) = explain(change, model, style)
+  "  {name}: {conclusion}\n    {times}\n{grounds}"
+}
 
-  candidates = model.candidates(change.times.stick)
-  conclusion = lead_text(change.order) else doubt(candidates)
-  "  {name}: {conclusion}\n    {times}\n" + candidate_lines(change.times, candidates, model, style)
+// Returns what's concluded of an edit, and the lines of evidence for that.
+fn explain(change: Edit, model: Model, style: Style) -> (Text, Text) {
+  match change.distrust {
+    some(:unknown(side)) => ("the {side.name}'s time is unknown, as it's before 1981", "")
+    some(:both_unknown) => ("both times are unknown, as they're before 1981", "")
+    some(:restamped(side)) => (
+      "its time {side.place} seems to be that of a copy, not an edit",
+      "    identical files were given new times {side.place} within a minute of it\n",
+    )
+    none => {
+      candidates = model.candidates(change.times.stick)
+      conclusion = lead_text(change.order) else doubt(candidates)
+      (conclusion, candidate_lines(change.times, candidates, model, style))
+    }
+  }
 }
 
 fn both_times(times: Stamps, style: Style) -> Text {

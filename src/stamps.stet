@@ -14,6 +14,11 @@ pub const day: Nanos = 24 * hour
 pub type Stamp = Nanos where -latest_stamp <= it <= latest_stamp
 const latest_stamp: Nanos = 1 << 93
 
+// A device with no clock counts from 1970 or 1980, so a time before 1981 in UTC says nothing.
+pub const earliest_known: Stamp = 4018 * day
+
+pub fn is_known(stamp: Stamp) -> Bool { stamp >= earliest_known }
+
 // The modification times of one file's two copies.
 pub data Stamps { stick: Stamp, depot: Stamp }
 

@@ -52,12 +52,15 @@ ln -s .. stick/loop
 put "stick/$(printf 'bad\377\nname')" odd '2026-10-27 12:00:00'
 put stick/future crew '2400-01-01 00:00:00'
 put depot/future shed '1981-01-01 00:00:00'
+put stick/past crew '2400-01-01 00:00:00'
+put depot/past shed '1960-01-01 00:00:00'
 before=$(snapshot)
 run 1 stick depot
 has "pipe: it isn't a regular file"
 has "loop: it isn't a regular file"
 has 'bad\xff\x0aname'
 has "future: the stick's edit is later"
+has "past: the depot's time is unknown"
 [ "$before" = "$(snapshot)" ] || { echo 'the folders were changed'; exit 1; }
 
 # A folder may be named through a link, but it still can't be compared with itself.

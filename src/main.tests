@@ -316,6 +316,30 @@ test "a stale file doesn't win by being copied without its time" with scenarios 
   })
 }
 
+test "one file shows a copy, if it's certain which side got the new time" with scenarios {
+  with_folders(() => {
+    put_july()
+    put_identical("copied", "07-10T16:00:00", "07-04T09:13:27")
+    put_edited("bell", "07-10T16:00:02", "07-08T10:00:00")
+    put_edited("chain", "07-10T16:01:00", "07-08T10:00:00")
+    put_edited("lamp", "07-10T16:01:02", "07-08T10:00:00")
+    printed = run_command("stick depot").stdout
+    expect printed.contains("bell: its time on the stick seems to be that of a copy")
+    expect printed.contains("chain: its time on the stick seems to be that of a copy")
+    expect printed.contains("lamp: the stick's edit is later")
+    expect printed.ends_with("\n1 newer on the stick, 2 unclear, 4 identical.\n")
+  })
+}
+
+test "one file shows no copy, if the offset decides which side got the new time" with scenarios {
+  with_folders(() => {
+    put_july()
+    put_identical("copied", "07-04T09:40:10", "07-04T08:00:00")
+    put_edited("lamp", "07-06T12:00:00", "07-04T08:00:00")
+    expect run_command("stick depot").stdout.ends_with("\n1 newer on the stick, 4 identical.\n")
+  })
+}
+
 test "a depot that was restored without its times doesn't win either" with scenarios {
   with_folders(() => {
     for n in 1..=3 { put_identical("{n}", "07-0{n}T10:00:00", "09-01T08:07:0{n}") }

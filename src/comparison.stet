@@ -62,6 +62,11 @@ spec fn is_safe(verdict: Order, times: Stamps, model: Model) -> Bool {
     })
 }
 
+spec fn is_near_a_copy(times: Stamps, side: Side, model: Model) -> Bool {
+  time = if side is :stick { times.stick } else { times.depot }
+  restamps.shows_copy(model.offsets, model.fallback().range, side, time)
+}
+
 pub fn compare(items: [Item], min_files: MinFiles, local: Zone) -> Comparison {
   // Only a file whose contents differ is reported as edited, and every such file is.
   claim every change in result.edits {
@@ -93,6 +98,13 @@ pub fn compare(items: [Item], min_files: MinFiles, local: Zone) -> Comparison {
 
   claim every file: Witness {
     if is_under_one_of(file, result.model.offsets) { not predates_1981(file.times) }
+  }
+
+  // No verdict rests on a time at which even one file is known to have been copied to that side.
+  claim every change in result.edits {
+    every side: Side {
+      if is_near_a_copy(change.times, side, result.model) { change.order is :unclear }
+    }
   }
 
   // No time is taken for a copy's if a clock explains every identical file.

@@ -414,3 +414,38 @@ test "a time that a copy stamped gives no verdict" (
   change = compare(items, each(1, 2, 3, min_files), Zone.new_utc()).edits[0]
   expect change.order is :unclear and change.distrust is some(:restamped(_))
 }
+
+// How long a copy took to get from one file to another, in seconds.
+type Pause = Int where -58 <= it <= 58
+
+test "a stale file doesn't win by a copy, however small or slow" (
+  laptop: Laptop,
+  has_kept_files: Bool,
+  side: Side,
+  age: Age,
+  pause: Pause,
+  lead: Lead,
+  min_files: MinFiles,
+) {
+  var items = List<Item>()
+  if has_kept_files {
+    for number in 1..=3 {
+      add_identical(edit items, on_day(number), laptop.stamp(on_day(number)))
+    }
+  }
+
+  // The one identical file in the copy is so old that no offset could make it the later.
+  copied = on_day(40)
+  saved = copied - 29 * hour - i128(age) * second
+  (stamped, other) = (copied + i128(pause) * second, copied - i128(lead) * each(second, hour))
+  if side is :stick {
+    add_identical(edit items, saved, laptop.stamp(copied))
+    items.push(edited_item(laptop.stamp(stamped), other))
+  } else {
+    add_identical(edit items, copied, laptop.stamp(saved))
+    items.push(edited_item(laptop.stamp(other), stamped))
+  }
+
+  change = compare(items, each(1, 2, 3, min_files), Zone.new_utc()).edits[0]
+  expect change.order is :unclear and change.distrust is some(:restamped(_))
+}

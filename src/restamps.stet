@@ -16,6 +16,29 @@ pub spec fn is_a_clock(offset: Offset) -> Bool {
   offset.kind is :zone or (offset.is_adopted() and offset.support.size > 1)
 }
 
+// The file's time on this side is the later of its two under any rounding, whether the stick's was
+// given by the depot's clock or by one in `stick_clock`.
+spec fn is_surely_later(file: Stamps, side: Side, stick_clock: Range) -> Bool {
+  match side {
+    :stick => file.gap().low >= max(stick_clock.high, 0)
+    :depot => file.gap().high <= min(stick_clock.low, 0)
+  }
+}
+
+spec fn time_on(side: Side, times: Stamps) -> Int {
+  if side is :stick { times.stick } else { times.depot }
+}
+
+// A file that no clock explains surely got a new time on this side, within a minute of `time`.
+pub spec fn shows_copy(found: [Offset], stick_clock: Range, side: Side, time: Int) -> Bool {
+  any offset in found {
+    not is_a_clock(offset) and any file in offset.support + offset.repeats {
+      is_surely_later(file.times, side, stick_clock)
+        and time - minute <= time_on(side, file.times) <= time + minute
+    }
+  }
+}
+
 // `stick_clock` covers the offsets that the stick's clock may have had.
 pub fn Restamps.new(found: [Offset], stick_clock: Range, min_files: MinFiles) -> Restamps {
   claim if every offset in found { is_a_clock(offset) } { result.is_empty() }

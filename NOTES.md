@@ -18,9 +18,8 @@
   make a zone's is taken to show exactly that. So if the real offset is up to 6 seconds from it, two
   edits that are closer together than that error can be put in the wrong order.
 - **Should more times be distrusted as a copy's?** These aren't spotted, so the wrong side can be
-  called newer: a copy of fewer than three identical files a minute, and a copy whose delays are all
-  whole quarter hours (as between two scheduled jobs). Distrusting any time near an unexplained
-  file's would catch most of these, and would withhold some true verdicts.
+  called newer: a copy that left no identical file within a minute, and a copy whose delays are all
+  whole quarter hours (as between two scheduled jobs).
 - **Should hard links raise the support that an irregular offset needs?** They do, since the
   twentieth below counts names. 60 links to one of its three files keep an offset from being adopted.
 - **Which side did a copy stamp, if no offset is adopted?** Either, if a file's two times are within
@@ -60,9 +59,11 @@
   each, unless an offset an hour from it is adopted too.
 - Any time may have been rounded, either way, by the coarsest step that it falls on. So two times on
   even seconds have to be at least 4 seconds apart, after the offset, for one to be newer.
-- If three identical files (or `--min-files`, if that's fewer) got new times that no clock explains,
-  on one side and within a minute of a differing file's time there, that time is taken for a copy's,
-  and neither side is called newer. A file's new time is the later of its two. Both are suspect if
-  the offset decides which is later, where it may be zero or any that an unseen season allows for.
+- If one identical file got a new time that no clock explains, within a minute of a differing file's
+  time on the same side, that time is taken for a copy's, and neither side is called newer. A file's
+  new time is the later of its two.
+- That side is uncertain if the offset decides which is later, where it may be zero or any that an
+  unseen season allows for, or with none adopted up to 26 hours. Both times are then suspect, but it
+  takes three such files (or `--min-files`, if that's fewer) to show a copy.
 - `--min-files 1` may adopt an irregular offset with one file. But that explains no new time, ends no
   season and reaches no edit, so it's allowed for as in an unseen season.

@@ -63,7 +63,9 @@ NOTES.md has the rules for seasons, rival offsets, renamed files and copies that
   shift, and an irregular one is a range within 8 seconds of it.
 
 **Which side is newer**
-- Neither is, if one of the file's times is before 1981.
+- Neither is, if one of the file's times is before 1981, or is within a minute of a new time on that
+  side. That's the time of an identical file that no clock explains, if it's the later of that
+  file's two under zero and under every offset that an unseen season allows for.
 - The side that's called newer really is later, by the lead that's worked out. That holds under any
   rounding to 2 s, 1 s, 10 ms, 1 ms, 1 µs or 100 ns, up or down, on either side, and under each of
   these offsets:
@@ -101,7 +103,7 @@ NOTES.md has the rules for seasons, rival offsets, renamed files and copies that
 - That evidence stops at a change of the local clocks, however short the season, and that a season
   which may be back is a rival.
 - Which shifts count as a time zone's, and the extra support that an irregular offset needs.
-- Spotting times that a copy stamped, and describing the rounding.
+- Spotting a copy by files whose side is uncertain, and describing the rounding.
 - That the listings have every file and every unreadable folder, and that renamed files are found,
   also on a failing disk.
 - That the findings reach the report unchanged, and its text. Where each file is listed is compared

@@ -1,80 +1,142 @@
 // Finds the moments at which files were copied without their times. A file that was stamped then
 // shows when it was copied, and not when it was edited.
 import ./offsets { MinFiles, Offset }
-import ./stamps { Nanos, Range, Stamps, minute }
+import ./stamps { Nanos, Range, Stamp, Stamps, minute }
 import ./survey { Side }
 
 // This many files always show a copy. Asking more of an offset mustn't let a stale file win.
 const enough_for_a_copy = 3
 
-// The times, in order, of the identical files that no clock explains, and how many show a copy.
-pub type Restamps { stick: List<Nanos>, depot: List<Nanos>, needed: MinFiles }
+// One side's times, in order, of the identical files that no clock explains.
+// - `sure`: those that are new whatever the offset.
+// - `unsure`: those whose file may have got its new time on the other side instead.
+type NewTimes { sure: List<Nanos>, unsure: List<Nanos> }
+  claim are_in_order(@sure)
 
-pub spec fn Restamps.is_empty(self) -> Bool { @stick.size == 0 and @depot.size == 0 }
+// One sure time shows a copy, and so do `needed` unsure ones.
+pub type Restamps { stick: NewTimes, depot: NewTimes, needed: MinFiles }
+
+pub spec fn Restamps.is_empty(self) -> Bool {
+  @stick.sure.size + @stick.unsure.size + @depot.sure.size + @depot.unsure.size == 0
+}
+
+spec fn are_in_order(times: [Nanos]) -> Bool {
+  every j in 0..times.size {
+    every i in 0..j { times[i] <= times[j] }
+  }
+}
+
+spec fn has_near(times: [Nanos], time: Int) -> Bool {
+  any other in times { time - minute <= other <= time + minute }
+}
+
+pub spec fn Restamps.is_sure_of(self, side: Side, time: Int) -> Bool {
+  if side is :stick { has_near(@stick.sure, time) } else { has_near(@depot.sure, time) }
+}
 
 pub spec fn is_a_clock(offset: Offset) -> Bool {
   offset.kind is :zone or (offset.is_adopted() and offset.support.size > 1)
+}
+
+// These are the times of an identical file that no clock explains.
+spec fn is_unexplained(times: Stamps, found: [Offset]) -> Bool {
+  any offset in found {
+    not is_a_clock(offset) and any file in offset.support + offset.repeats { file.times == times }
+  }
 }
 
 // The file's time on this side is the later of its two under any rounding, whether the stick's was
 // given by the depot's clock or by one in `stick_clock`.
 spec fn is_surely_later(file: Stamps, side: Side, stick_clock: Range) -> Bool {
   match side {
-    :stick => file.gap().low >= max(stick_clock.high, 0)
-    :depot => file.gap().high <= min(stick_clock.low, 0)
+    :stick => file.gap().low > max(stick_clock.high, 0)
+    :depot => file.gap().high < min(stick_clock.low, 0)
   }
-}
-
-spec fn time_on(side: Side, times: Stamps) -> Int {
-  if side is :stick { times.stick } else { times.depot }
 }
 
 // A file that no clock explains surely got a new time on this side, within a minute of `time`.
 pub spec fn shows_copy(found: [Offset], stick_clock: Range, side: Side, time: Int) -> Bool {
-  any offset in found {
-    not is_a_clock(offset) and any file in offset.support + offset.repeats {
-      is_surely_later(file.times, side, stick_clock)
-        and time - minute <= time_on(side, file.times) <= time + minute
-    }
+  any file: Stamps {
+    is_unexplained(file, found)
+      and is_surely_later(file, side, stick_clock)
+      and time - minute <= time_on(side, file) <= time + minute
   }
 }
 
 // `stick_clock` covers the offsets that the stick's clock may have had.
 pub fn Restamps.new(found: [Offset], stick_clock: Range, min_files: MinFiles) -> Restamps {
   claim if every offset in found { is_a_clock(offset) } { result.is_empty() }
+  claim every side: Side, time: Nanos {
+    if shows_copy(found, stick_clock, side, time) { result.is_sure_of(side, time) }
+  }
+
+  unexplained = unexplained_times(found)
 
   // The depot's own computer may have stamped either side.
   shifts = stick_clock.joined(Range.exactly(0))
-  var stick = List<Nanos>(), depot = List<Nanos>()
-  for offset in found {
-    if offset.kind is :zone or offset.is_adopted_clock() { continue }
-
-    // A copy is made after its original, so the later of the two times is the false one. If the
-    // offset decides which is later, either may be.
-    for file in offset.support + offset.repeats {
-      gap = file.times.gap()
-      if gap.high > shifts.low { stick.push(file.times.stick) }
-      if gap.low < shifts.high { depot.push(file.times.depot) }
-    }
-  }
-
   Restamps {
-    stick: stick.sorted(),
-    depot: depot.sorted(),
+    stick: NewTimes(unexplained, :stick, shifts),
+    depot: NewTimes(unexplained, :depot, shifts),
     needed: min(min_files, enough_for_a_copy),
   }
+}
+
+fn unexplained_times(found: [Offset]) -> List<Stamps> {
+  claim every times: Stamps { result.has(times) == is_unexplained(times, found) }
+
+  found
+    .filter(offset => offset.kind is :irregular and not offset.is_adopted_clock())
+    .flat_map(offset => offset.support + offset.repeats)
+    .map(file => file.times)
+}
+
+fn NewTimes.new(files: [Stamps], side: Side, shifts: Range) -> NewTimes {
+  claim every file in files {
+    if restamped_side(file, shifts) == side { result.sure.has(time_on(side, file)) }
+  }
+
+  sure = files.filter(file => restamped_side(file, shifts) == side)
+  unsure = files.filter(file => restamped_side(file, shifts) is none)
+  NewTimes {
+    sure: sure.map(file => time_on(side, file)).sorted(),
+    unsure: unsure.map(file => time_on(side, file)).sorted(),
+  }
+}
+
+// A copy is made after its original, so the later of the two times is the false one. Returns none
+// if the offset decides which is later.
+fn restamped_side(file: Stamps, shifts: Range) -> Side? {
+  gap = file.gap()
+  if gap.low > shifts.high { :stick } else if gap.high < shifts.low { :depot } else { none }
+}
+
+fn time_on(side: Side, times: Stamps) -> Nanos {
+  if side is :stick { times.stick } else { times.depot }
 }
 
 // Returns a side on which enough of those files were stamped within a minute of this one.
 pub fn Restamps.suspect(self, times: Stamps) -> Side? {
   claim if @is_empty() { result is none }
+  claim if @is_sure_of(:stick, times.stick) or @is_sure_of(:depot, times.depot) {
+    result is not none
+  }
 
-  if count_near(@stick, times.stick) >= @needed { return :stick }
-  if count_near(@depot, times.depot) >= @needed { return :depot }
+  if are_near(@stick.sure, times.stick, count: 1) { return :stick }
+  if are_near(@stick.unsure, times.stick, count: @needed) { return :stick }
+  if are_near(@depot.sure, times.depot, count: 1) { return :depot }
+  if are_near(@depot.unsure, times.depot, count: @needed) { return :depot }
   none
 }
 
-fn count_near(sorted: [Nanos], time: Nanos) -> Int {
-  sorted.partition_point(each => each <= time + minute)
-    - sorted.partition_point(each => each < time - minute)
+// Returns whether at least `count` of the times are within a minute of this one.
+fn are_near(sorted: [Nanos], time: Stamp, count: MinFiles) -> Bool {
+  claim if are_in_order(sorted) and count == 1 { result == has_near(sorted, time) }
+
+  first = sorted.partition_point(each => each < time - minute)
+  prove if are_in_order(sorted) { sorted.is_partitioned(each => each < time - minute) }
+  prove if are_in_order(sorted) {
+    every at, other in sorted { (at < first) == (other < time - minute) }
+  }
+
+  sorted.get(first + count - 1) is some(last) and last <= time + minute
 }

@@ -15,7 +15,7 @@ test "a time among those of a copy is suspect, on the side that was copied to" {
   expect suspect(to_stick, copied_at + each(-minute, 0, minute), on_day(5)) == :stick
   expect suspect(to_stick, copied_at + each(-minute - 1, minute + 1), on_day(5)) is none
   expect suspect(to_stick, on_day(5), copied_at) is none
-  expect suspect(to_stick[..2], copied_at, on_day(5)) is none
+  expect suspect(to_stick[..each(1, 2)], copied_at, on_day(5)) == :stick
 
   to_depot = [1, 2, 3].map(id => witness(id, copied_at, on_day(id)))
   expect suspect(to_depot, on_day(5), copied_at) == :depot
@@ -35,6 +35,7 @@ test "the originals of a copy aren't suspect, once the offset shows that they ca
   batch = [4, 5, 6].map(id => witness(id, saved_at, copied_at))
   expect suspect(shifted(hour, [1, 2, 3]) + batch, on_day(12), saved_at) is none
   expect suspect(batch, on_day(12), saved_at) == :depot
+  expect suspect(batch[..2], copied_at, saved_at) is none
 }
 
 test "files that a clock explains cast no doubt" {

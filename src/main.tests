@@ -165,6 +165,51 @@ test "after summer's last file, winter may be back, though the depot keeps UTC" 
   })
 }
 
+// The stick is 1h 5s ahead, which rounding has made look like an hour.
+fn put_nearly_an_hour() {
+  for n in 1..=3 { put_identical("{n}", "07-0{n}T11:00:02", "07-0{n}T10:00:00") }
+}
+
+test "a lead that may be under 6 seconds is too close to call" with scenarios {
+  with_folders(() => {
+    put_nearly_an_hour()
+    for n in [10, 12, 24, 28, 30] { put_edited("sheet{n}", "07-04T11:00:{n}", "07-04T10:00:20") }
+    printed = run_command("stick depot").stdout
+    for n in [12, 24, 28] {
+      expect printed.contains("sheet{n}: the edits are too close to call\n")
+    }
+
+    expect printed.contains("sheet30: the stick's edit is later by 6s to 14s\n")
+    expect printed.contains("sheet10: the depot's edit is later by 6s to 14s\n")
+    expect printed.ends_with(
+      "1 newer on the stick, 1 newer at the depot, 3 unclear, 3 identical.\n"
+    )
+  })
+}
+
+test "each rival offset's line needs 6 seconds too" with scenarios {
+  with_folders(() => {
+    put_nearly_an_hour()
+    put_identical("rival", "07-02T10:00:00", "07-02T10:00:00")
+    put_edited("bell", "07-04T11:00:24", "07-04T10:00:20")
+    put_edited("lamp", "07-04T11:00:12", "07-04T10:00:20")
+    expect run_command("stick depot").stdout.ends_with("""
+      Different, but neither can be called newer
+        bell: the edits are too close to call
+          stick 2026-07-04 11:00:24 UTC, depot 2026-07-04 10:00:20 UTC
+          with offset +1h (3 files, 2026-07-01 to 2026-07-03): the edits are too close to call
+          with offset +0s (not adopted, 1 file, 2026-07-02): the stick's edit is later by 1h to 1h 8s
+        lamp: rival offsets could reverse the order
+          stick 2026-07-04 11:00:12 UTC, depot 2026-07-04 10:00:20 UTC
+          with offset +1h (3 files, 2026-07-01 to 2026-07-03): the edits are too close to call
+          with offset +0s (not adopted, 1 file, 2026-07-02): the stick's edit is later by 59m 48s to 59m 56s
+
+      2 unclear, 4 identical.
+
+      """)
+  })
+}
+
 test "long lists of evidence are cut short, unless all is asked for" with scenarios {
   with_folders(() => {
     for n in 1..=6 {

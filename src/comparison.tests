@@ -323,8 +323,9 @@ test "hard links neither adopt an offset nor change a verdict" (
 
 type SlightDrift = Int where -6000 <= it <= 6000
 
-test "a clock that's within rounding of a zone's misleads by no more than it's out" (
+test "a clock that's within rounding of a zone's never gives a wrong verdict" (
   rounding: Rounding,
+  depot_rounding: Rounding,
   drift: SlightDrift,
   more_files: SeasonFiles,
   edited_ms: SeasonInstant,
@@ -333,16 +334,16 @@ test "a clock that's within rounding of a zone's misleads by no more than it's o
   shift = hour + millis(drift)
   var items = List<Item>()
   for time in [on_day(30), on_day(45), on_day(60)] + more_files.map(instant) {
-    add_identical(edit items, time, rounding.apply(time + shift))
+    add_identical(edit items, depot_rounding.apply(time), rounding.apply(time + shift))
   }
 
   (edited, true_lead) = (instant(edited_ms), millis(lead))
-  items.push(edited_item(rounding.apply(edited + shift), edited - true_lead))
+  items.push(edited_item(rounding.apply(edited + shift), depot_rounding.apply(edited - true_lead)))
 
   match compare(items, 3, Zone.new_utc()).edits[0].order {
-    :stick_newer(_) => expect true_lead > -millis(drift.abs())
-    :depot_newer(_) => expect true_lead < millis(drift.abs())
-    :unclear => {}
+    :stick_newer(_) => expect true_lead > 0
+    :depot_newer(_) => expect true_lead < 0
+    else => {}
   }
 }
 

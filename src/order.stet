@@ -1,19 +1,19 @@
 // Decides which of two differing copies has the later edit.
-import ./stamps { Grain, Nanos, Range, Stamps, may_round_to }
+import ./stamps { Grain, Nanos, Range, Stamps, may_round_to, second }
 
 // A side that's newer comes with its lead, under every offset and any rounding.
 pub type Order = stick_newer(lead: Range) | depot_newer(lead: Range) | unclear
 
 // The verdict is true of any two edits that could have got these times, under any shift in
-// `offset`.
+// `offset`, with 6 seconds to spare.
 pub spec fn holds_under(verdict: Order, times: Stamps, offset: Range) -> Bool {
   every stick: Nanos, depot: Nanos, shift: Nanos, stick_grain: Grain, depot_grain: Grain {
     if may_round_to(stick + shift, times.stick, stick_grain)
         and may_round_to(depot, times.depot, depot_grain)
         and offset.low <= shift <= offset.high {
       match verdict {
-        :stick_newer(lead) => 0 < lead.low <= stick - depot <= lead.high
-        :depot_newer(lead) => 0 < lead.low <= depot - stick <= lead.high
+        :stick_newer(lead) => 6 * second <= lead.low <= stick - depot <= lead.high
+        :depot_newer(lead) => 6 * second <= lead.low <= depot - stick <= lead.high
         :unclear => true
       }
     }

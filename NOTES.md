@@ -14,9 +14,6 @@
   wrong by a change of the crew's clock in those days, if no file has ever shown the new offset, if
   it isn't a change of an hour, or if the depot's clocks change too but on another date. Nor is a
   spell on another clock noticed between two files, unless the depot's clocks had it too.
-- **What if a clock is only a few seconds from a time zone's?** A file whose shift rounding could
-  make a zone's is taken to show exactly that. So if the real offset is up to 6 seconds from it, two
-  edits that are closer together than that error can be put in the wrong order.
 - **Should more times be distrusted as a copy's?** These aren't spotted, so the wrong side can be
   called newer: a copy that left no identical file within a minute, and a copy whose delays are all
   whole quarter hours (as between two scheduled jobs).
@@ -33,6 +30,7 @@
 4. A file that couldn't be read is never passed off as identical, edited or missing.
 5. Nothing on the stick or at the depot is written, renamed or removed.
 6. A time before 1981 never makes a side newer, and never supports an offset.
+7. No side is called newer on a lead that may be under 6 seconds.
 
 ## Other rules
 - Files are paired by their exact paths. Of the rest, two with the same contents are paired as
@@ -58,7 +56,9 @@
 - Where no adopted offset reaches, every adopted offset is allowed for. So is an hour either side of
   each, unless an offset an hour from it is adopted too.
 - Any time may have been rounded, either way, by the coarsest step that it falls on. So two times on
-  even seconds have to be at least 4 seconds apart, after the offset, for one to be newer.
+  even seconds have to be at least 10 seconds apart, after the offset, for one to be newer.
+- Where only the 6 seconds withhold a verdict, the entry says that the edits are too close to call.
+  So does each "with offset" line, for its own offset.
 - If one identical file got a new time that no clock explains, within a minute of a differing file's
   time on the same side, that time is taken for a copy's, and neither side is called newer. A file's
   new time is the later of its two.

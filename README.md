@@ -66,20 +66,20 @@ NOTES.md has the rules for seasons, rival offsets, renamed files and copies that
 - Neither is, if one of the file's times is before 1981, or is within a minute of a new time on that
   side. That's the time of an identical file that no clock explains, if it's the later of that
   file's two under zero and under every offset that an unseen season allows for.
-- The side that's called newer really is later, by the lead that's worked out. That holds under any
-  rounding to 2 s, 1 s, 10 ms, 1 ms, 1 µs or 100 ns, up or down, on either side, and under each of
-  these offsets:
+- The side that's called newer really is later, by the lead that's worked out, which is at least
+  6 seconds. That holds under any rounding to 2 s, 1 s, 10 ms, 1 ms, 1 µs or 100 ns, up or down, on
+  either side, and under each of these offsets:
   - Any that was seen before and after the edit, in supporting files at most 90 days apart.
   - Any season's, adopted or not, unless a season with enough files of its own has taken over. One
     file with an irregular shift is never enough for that.
   - An adopted one with a season within 45 days of the edit, or else all that an unseen season
     allows for. With none adopted, that's every shift up to 26 hours. So an offset with too little
     support is never all that a verdict rests on.
-- A side is called newer whenever it leads under every offset that's considered, unless one of its
-  file's times is before 1981 or is taken for a copy's.
+- A side is called newer whenever it leads by 6 seconds under every offset that's considered, unless
+  one of its file's times is before 1981 or is taken for a copy's.
 - This stops at the evidence. It leaves out an irregular offset that isn't adopted and has only one
-  file or batch, a clock that no identical file shows, one that's a few seconds from a time zone's,
-  an earlier season that comes back, and a time that a copy stamped. NOTES.md has the rules for
+  file or batch, a clock that no identical file shows, an earlier season that comes back,
+  and a time that a copy stamped. NOTES.md has the rules for
   those, and says where a verdict can still be wrong.
 
 **Files that can't be read, and renamed ones**

@@ -162,11 +162,11 @@ fn distrust_of(times: Stamps, copies: Restamps) -> Distrust? {
 fn judge(model: Model, times: Stamps) -> Order {
   claim is_safe(result, times, model)
 
-  // A side is named just when it leads under every offset that's considered.
-  claim (result is :stick_newer(_))
-    == model.candidates(times.stick).all(candidate => times.gap().low > candidate.range.high)
-  claim (result is :depot_newer(_))
-    == model.candidates(times.stick).all(candidate => times.gap().high < candidate.range.low)
+  // A side is named just when it leads by 6 seconds under every offset that's considered.
+  claim (result is :stick_newer(_)) == model.candidates(times.stick)
+    .all(candidate => times.gap().low - candidate.range.high >= 6 * second)
+  claim (result is :depot_newer(_)) == model.candidates(times.stick)
+    .all(candidate => candidate.range.low - times.gap().high >= 6 * second)
 
   order.decide(times, model.candidates(times.stick).map(candidate => candidate.range))
 }

@@ -121,7 +121,7 @@ test "if each season left a file, the verdict is never wrong" (
   match compare(items, each(1, 3), Zone.new_utc()).edits[0].order {
     :stick_newer(range) => expect 0 < range.low <= true_lead <= range.high
     :depot_newer(range) => expect 0 < range.low <= -true_lead <= range.high
-    :unclear => expect true_lead.abs() < 29 * hour
+    :too_close | :unclear => expect true_lead.abs() < 29 * hour
   }
 }
 
@@ -152,6 +152,7 @@ test "if the stick follows the local clocks, the verdict is right even in an uns
   match compare(items, 1, samples.london()).edits[0].order {
     :stick_newer(range) => expect range.low <= true_lead <= range.high
     :depot_newer(range) => expect range.low <= -true_lead <= range.high
+    :too_close => expect true_lead.abs() < 2 * hour + 10 * second
     :unclear => expect true_lead.abs() < 2 * hour + 4 * second
   }
 }
@@ -228,11 +229,13 @@ fn add_identical(edit items: List<Item>, depot: Nanos, stick: Nanos) {
   items.push(identical_item(samples.witness(items.size, depot, stick)))
 }
 
-// `true_lead` is how much later the stick's edit was. A lead of `clear_from` has to get a verdict.
+// `true_lead` is how much later the stick's edit was. A lead of `clear_from` can't be unclear, and
+// one that's 6 seconds more has to get a verdict.
 fn expect_right(verdict: Order, true_lead: Nanos, clear_from: Nanos) {
   expect match verdict {
     :stick_newer(range) => 0 < range.low <= true_lead <= range.high
     :depot_newer(range) => 0 < range.low <= -true_lead <= range.high
+    :too_close => true_lead.abs() < clear_from + 6 * second
     :unclear => true_lead.abs() < clear_from
   }
 }
@@ -343,7 +346,7 @@ test "a clock that's within rounding of a zone's never gives a wrong verdict" (
   match compare(items, 3, Zone.new_utc()).edits[0].order {
     :stick_newer(_) => expect true_lead > 0
     :depot_newer(_) => expect true_lead < 0
-    else => {}
+    :too_close | :unclear => {}
   }
 }
 
@@ -379,7 +382,7 @@ test "a file that was touched never leads to a wrong verdict" (
   items.push(edited_item(laptop.stamp(edited + change), edited - true_lead))
 
   verdict = compare(items, each(1, 3), Zone.new_utc()).edits[0].order
-  if verdict is not :unclear { expect_right(verdict, true_lead, 0) }
+  if verdict is not (:too_close | :unclear) { expect_right(verdict, true_lead, 0) }
 }
 
 test "a time that a copy stamped gives no verdict" (

@@ -1,8 +1,15 @@
 // Decides which of two differing copies has the later edit.
 import ./stamps { Grain, Nanos, Range, Stamps, may_round_to, second }
 
+// Rounding can make a clock look like a time zone's when it's almost this far from it.
+const least_lead: Nanos = 6 * second
+
 // A side that's newer comes with its lead, under every offset and any rounding.
-pub type Order = stick_newer(lead: Range) | depot_newer(lead: Range) | unclear
+pub type Order =
+  | stick_newer(lead: Range)
+  | depot_newer(lead: Range)
+  | too_close  // one side leads, but perhaps by less than `least_lead`
+  | unclear
 
 // The verdict is true of any two edits that could have got these times, under any shift in
 // `offset`, with 6 seconds to spare.
@@ -14,7 +21,7 @@ pub spec fn holds_under(verdict: Order, times: Stamps, offset: Range) -> Bool {
       match verdict {
         :stick_newer(lead) => 6 * second <= lead.low <= stick - depot <= lead.high
         :depot_newer(lead) => 6 * second <= lead.low <= depot - stick <= lead.high
-        :unclear => true
+        :too_close | :unclear => true
       }
     }
   }
@@ -24,21 +31,30 @@ pub spec fn holds_under(verdict: Order, times: Stamps, offset: Range) -> Bool {
 pub fn decide(times: Stamps, offsets: [Range]) -> Order {
   require offsets.size > 0
 
-  // A side is named just when it leads under every offset.
-  claim (result is :stick_newer(_)) == offsets.all(offset => times.gap().low > offset.high)
-  claim (result is :depot_newer(_)) == offsets.all(offset => times.gap().high < offset.low)
+  // A side is named just when it leads by 6 seconds under every offset.
+  claim (result is :stick_newer(_))
+    == offsets.all(offset => times.gap().low - offset.high >= 6 * second)
+  claim (result is :depot_newer(_))
+    == offsets.all(offset => offset.low - times.gap().high >= 6 * second)
+
+  // Any smaller lead is too close to call.
+  claim (result is not :unclear)
+    == (offsets.all(offset => times.gap().low > offset.high)
+      or offsets.all(offset => times.gap().high < offset.low))
 
   // The side that's named really was edited later, whichever offset and rounding were at work.
   claim every offset in offsets { holds_under(result, times, offset) }
 
   gap = times.gap()
   all = hull(offsets)
-  if gap.low > all.high {
+  if gap.low - all.high >= least_lead {
     :stick_newer(Range { low: gap.low - all.high, high: gap.high - all.low })
-  } else if gap.high < all.low {
+  } else if all.low - gap.high >= least_lead {
     :depot_newer(Range { low: all.low - gap.high, high: all.high - gap.low })
-  } else {
+  } else if gap.overlaps(all) {
     :unclear
+  } else {
+    :too_close
   }
 }
 

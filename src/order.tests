@@ -24,8 +24,17 @@ test "a lead that rounding could explain names neither side" {
   stick = hour + 10 * second
   expect decide(times_at(stick, 8 * second + 1), [summer]) == :unclear
   expect decide(times_at(stick, 12 * second - 1), [summer]) == :unclear
-  expect decide(times_at(stick, 8 * second - 1), [summer]) is :stick_newer(_)
-  expect decide(times_at(stick, 12 * second + 1), [summer]) is :depot_newer(_)
+  expect decide(times_at(stick, 8 * second - 1), [summer]) == :too_close
+  expect decide(times_at(stick, 12 * second + 1), [summer]) == :too_close
+}
+
+test "a side needs a lead of 6 seconds, past the nearer end of an offset" {
+  offset = each(summer, Range { low: 431 * second, high: 435 * second })
+  (ahead, behind) = (offset.high + 6 * second, offset.low - 6 * second)
+  expect decide(times_at(ahead + 2, 2), [offset]) is :stick_newer(_)
+  expect decide(times_at(ahead + 1, 2), [offset]) == :too_close
+  expect decide(times_at(behind + 2, 2), [offset]) is :depot_newer(_)
+  expect decide(times_at(behind + 3, 2), [offset]) == :too_close
 }
 
 test "an exact tie names neither side" {

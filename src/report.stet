@@ -26,6 +26,7 @@ table Section  | heading: Str                                 | in_summary: Str 
 table section_of(verdict: Order) -> Section {
   :stick_newer(_) => :stick_newer
   :depot_newer(_) => :depot_newer
+  :too_close      => :unclear
   :unclear        => :unclear
 }
 
@@ -116,6 +117,7 @@ fn lead_text(verdict: Order) -> Text? {
   match verdict {
     :stick_newer(lead) => "the stick's edit is later by {wording.lead(lead)}"
     :depot_newer(lead) => "the depot's edit is later by {wording.lead(lead)}"
+    :too_close => "the edits are too close to call"
     :unclear => none
   }
 }

@@ -401,6 +401,22 @@ test "a depot that was restored without its times doesn't win either" with scena
   })
 }
 
+test "no side is blamed for a copy, if the offset decides which got the new times" with scenarios {
+  with_folders(() => {
+    for n in 1..=3 { put_identical("{n}", "07-01T14:07:20", "07-01T09:00:00") }
+    put_edited("lamp", "07-08T12:00:00", "07-01T09:00:00")
+    expect run_command("stick depot").stdout.ends_with("""
+      Different, but neither can be called newer
+        lamp: its time at the depot may be a copy's, not an edit's
+          stick 2026-07-08 12:00:00 UTC, depot 2026-07-01 09:00:00 UTC
+          identical files within a minute of it got new times on one side or the other
+
+      1 unclear, 3 identical.
+
+      """)
+  })
+}
+
 test "a copy is still spotted when one file is enough for an offset" with scenarios {
   with_folders(() => {
     for n in 1..=3 { put_identical("{n}", "09-01T08:07:0{n}", "07-0{n}T10:00:00") }

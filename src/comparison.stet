@@ -107,6 +107,13 @@ pub fn compare(items: [Item], min_files: MinFiles, local: Zone) -> Comparison {
     }
   }
 
+  // A side is only said to have got new times if it did so whatever the offset.
+  claim every change in result.edits {
+    if change.distrust is some(:restamped(side)) {
+      is_near_a_copy(change.times, side, result.model)
+    }
+  }
+
   // No time is taken for a copy's if a clock explains every identical file.
   claim if every offset in result.model.offsets { restamps.is_a_clock(offset) } {
     every change in result.edits { change.distrust is not some(:restamped(_)) }

@@ -64,6 +64,7 @@
   new time is the later of its two.
 - That side is uncertain if the offset decides which is later, where it may be zero or any that an
   unseen season allows for, or with none adopted up to 26 hours. Both times are then suspect, but it
-  takes three such files (or `--min-files`, if that's fewer) to show a copy.
+  takes three such files (or `--min-files`, if that's fewer) to show a copy. If only they withhold
+  a verdict, the entry says that they got new times on one side or the other.
 - `--min-files 1` may adopt an irregular offset with one file. But that explains no new time, ends no
   season and reaches no edit, so it's allowed for as in an unseen season.

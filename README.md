@@ -65,7 +65,8 @@ NOTES.md has the rules for seasons, rival offsets, renamed files and copies that
 **Which side is newer**
 - Neither is, if one of the file's times is before 1981, or is within a minute of a new time on that
   side. That's the time of an identical file that no clock explains, if it's the later of that
-  file's two under zero and under every offset that an unseen season allows for.
+  file's two under zero and under every offset that an unseen season allows for. A side is only
+  found to have got new times where there's such a file.
 - The side that's called newer really is later, by the lead that's worked out, which is at least
   6 seconds. That holds under any rounding to 2 s, 1 s, 10 ms, 1 ms, 1 µs or 100 ns, up or down, on
   either side, and under each of these offsets:

@@ -2,16 +2,13 @@
 import zone { Zone }
 import ./offsets { MinFiles, Witness, is_under_one_of }
 import ./order { Order, holds_under }
-import ./restamps { Restamps }
+import ./restamps { Restamps, Suspect }
 import ./seasons { Model }
 import ./stamps { Stamps, is_known, second }
 import ./survey { Item, Side }
 
 // Why a file's times can't be taken for those of its edits.
-pub type Distrust =
-  | unknown(Side)
-  | both_unknown
-  | restamped(Side)  // the time there seems to be that of a copy
+pub type Distrust = unknown(Side) | both_unknown | restamped(Suspect)
 
 // Any distrust leaves the order unclear.
 pub data Edit { name: Text, times: Stamps, order: Order, distrust: Distrust? }
@@ -109,7 +106,7 @@ pub fn compare(items: [Item], min_files: MinFiles, local: Zone) -> Comparison {
 
   // A side is only said to have got new times if it did so whatever the offset.
   claim every change in result.edits {
-    if change.distrust is some(:restamped(side)) {
+    if change.distrust is some(:restamped(:sure(side))) {
       is_near_a_copy(change.times, side, result.model)
     }
   }

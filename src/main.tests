@@ -422,7 +422,7 @@ test "a copy is still spotted when one file is enough for an offset" with scenar
     for n in 1..=3 { put_identical("{n}", "09-01T08:07:0{n}", "07-0{n}T10:00:00") }
     put_edited("stale", "09-01T08:07:04", "06-01T10:00:00")
     expect run_command("stick depot --min-files 1").stdout
-      .contains("stale: its time on the stick seems to be that of a copy")
+      .contains("stale: its time on the stick may be a copy's")
   })
 }
 

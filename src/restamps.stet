@@ -7,6 +7,9 @@ import ./survey { Side }
 // This many files always show a copy. Asking more of an offset mustn't let a stale file win.
 const enough_for_a_copy = 3
 
+// A side whose time is taken for a copy's, and whether it's certain that a copy stamped that side.
+pub type Suspect = sure(Side) | unsure(Side)
+
 // One side's times, in order, of the identical files that no clock explains.
 // - `sure`: those that are new whatever the offset.
 // - `unsure`: those whose file may have got its new time on the other side instead.
@@ -67,7 +70,7 @@ pub spec fn shows_copy(found: [Offset], stick_clock: Range, side: Side, time: In
 pub fn Restamps.new(found: [Offset], stick_clock: Range, min_files: MinFiles) -> Restamps {
   claim if every offset in found { is_a_clock(offset) } { result.is_empty() }
   claim every side: Side, time: Nanos {
-    if shows_copy(found, stick_clock, side, time) { result.is_sure_of(side, time) }
+    result.is_sure_of(side, time) == shows_copy(found, stick_clock, side, time)
   }
 
   unexplained = unexplained_times(found)
@@ -95,6 +98,12 @@ fn NewTimes.new(files: [Stamps], side: Side, shifts: Range) -> NewTimes {
     if restamped_side(file, shifts) == side { result.sure.has(time_on(side, file)) }
   }
 
+  claim every time in result.sure {
+    any file in files {
+      restamped_side(file, shifts) == side and time_on(side, file) == time
+    }
+  }
+
   sure = files.filter(file => restamped_side(file, shifts) == side)
   unsure = files.filter(file => restamped_side(file, shifts) is none)
   NewTimes {
@@ -114,17 +123,20 @@ fn time_on(side: Side, times: Stamps) -> Nanos {
   if side is :stick { times.stick } else { times.depot }
 }
 
-// Returns a side on which enough of those files were stamped within a minute of this one.
-pub fn Restamps.suspect(self, times: Stamps) -> Side? {
+// Returns a side on which enough of those files were stamped within a minute of this one. A sure
+// side comes first.
+pub fn Restamps.suspect(self, times: Stamps) -> Suspect? {
   claim if @is_empty() { result is none }
   claim if @is_sure_of(:stick, times.stick) or @is_sure_of(:depot, times.depot) {
-    result is not none
+    result is some(:sure(_))
   }
 
-  if are_near(@stick.sure, times.stick, count: 1) { return :stick }
-  if are_near(@stick.unsure, times.stick, count: @needed) { return :stick }
-  if are_near(@depot.sure, times.depot, count: 1) { return :depot }
-  if are_near(@depot.unsure, times.depot, count: @needed) { return :depot }
+  claim if result is some(:sure(side)) { @is_sure_of(side, time_on(side, times)) }
+
+  if are_near(@stick.sure, times.stick, count: 1) { return :sure(:stick) }
+  if are_near(@depot.sure, times.depot, count: 1) { return :sure(:depot) }
+  if are_near(@stick.unsure, times.stick, count: @needed) { return :unsure(:stick) }
+  if are_near(@depot.unsure, times.depot, count: @needed) { return :unsure(:depot) }
   none
 }
 

@@ -460,6 +460,21 @@ test "hard links don't make enough files" with scenarios {
   })
 }
 
+test "hard links don't raise the support that an irregular offset needs" with scenarios {
+  with_folders(() => {
+    for n in 1..=3 { put_identical("{n}", "07-0{n}T10:07:14", "07-0{n}T10:00:01") }
+    for n in 1..=60 {
+      file_details.make_hard_link("stick/1", "stick/link{n}")
+      file_details.make_hard_link("depot/1", "depot/link{n}")
+    }
+
+    put_edited("lamp", "07-04T12:00:00", "07-04T10:00:00")
+    printed = run_command("stick depot").stdout
+    expect printed.contains("about +7m 13s: adopted, 3 separate files (3 needed)")
+    expect printed.contains("lamp: the stick's edit is later")
+  })
+}
+
 test "a file counts once if it has one link on the stick and another at the depot" with scenarios {
   with_folders(() => {
     put_identical("other", "07-02T11:00:00", "07-02T10:00:00")

@@ -13,6 +13,13 @@ pub spec fn are_linked(a: FileId, b: FileId, files: [Witness]) -> Bool {
   }
 }
 
+// No chain of links among `files` joins any two of `names`.
+pub spec fn are_unlinked(names: [Witness], files: [Witness]) -> Bool {
+  every j in 0..names.size {
+    every i in 0..j { not are_linked(names[i].stick_id, names[j].stick_id, files) }
+  }
+}
+
 // For each id, the ids that its names have on the other side.
 pub type Opposites = Map<FileId, List<FileId>>
 

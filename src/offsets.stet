@@ -105,6 +105,15 @@ pub spec fn is_under_one_of(file: Witness, found: [Offset]) -> Bool {
   any offset in found { offset.support.has(file) or offset.repeats.has(file) }
 }
 
+// The witnesses include enough separate files for this to be their twentieth, rounded up.
+spec fn is_a_twentieth(needed: Int, witnesses: [Witness]) -> Bool {
+  any files: List<Witness> {
+    (every file in files { witnesses.has(file) })
+      and links.are_unlinked(files, witnesses)
+      and files.size > 20 * (needed - 1)
+  }
+}
+
 // Returns every offset that the witnesses show, adopted or not, from the lowest.
 pub fn infer(witnesses: [Witness], min_files: MinFiles) -> List<Offset> {
   // Offset's own claims add that these files agree on it, and aren't links to one another.
@@ -120,6 +129,11 @@ pub fn infer(witnesses: [Witness], min_files: MinFiles) -> List<Offset> {
     if offset.support.size >= min_files and 20 * offset.support.size >= witnesses.size {
       offset.is_adopted()
     }
+  }
+
+  // Only separate files can raise the support that's needed.
+  claim every offset in result {
+    offset.min_files == min_files or is_a_twentieth(offset.min_files, witnesses)
   }
 
   // No evidence is made up, and none is dropped.

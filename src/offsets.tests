@@ -1,5 +1,6 @@
 import ./samples { on_day, origin, shifted, witness }
 import ./stamps { day, second }
+import ./survey { Side }
 
 fn adopted(witnesses: [Witness], min_files: MinFiles = 3) -> List<Range> {
   infer(witnesses, min_files).filter(offset => offset.is_adopted()).map(offset => offset.range)
@@ -60,6 +61,33 @@ test "an irregular offset needs a twentieth of the irregular files, and no more"
   noise = List.filled_by(58, id => witness(10 + id, on_day(id), on_day(200) + 77 * second))
   expect adopted(shifted(433 * second, [1, 2, 3]) + noise[..57]) == [Range.exactly(433 * second)]
   expect adopted(shifted(433 * second, [1, 2, 3]) + noise) == []
+}
+
+type FileCount = Int where 1 <= it <= 100
+
+test "the twentieth is of separate files, whatever chains of links they have" (
+  count: FileCount,
+  more_names: List<(Size, Side?)>,
+) {
+  var names = List.filled_by(count, id => witness(id, on_day(id), on_day(200) + 77 * second))
+
+  // Each is a link to an earlier name, except on a side where it's a copy with a time of its own.
+  for (number, copied_on) in more_names {
+    var name = copy names[number % names.size]
+    other = witness(names.size, name.times.depot - day, name.times.stick + day)
+    if copied_on == :stick {
+      (name.stick_id, name.times.stick) = (other.stick_id, other.times.stick)
+    }
+
+    if copied_on == :depot {
+      (name.depot_id, name.times.depot) = (other.depot_id, other.times.depot)
+    }
+
+    names.push(name)
+  }
+
+  found = infer(each(names, names.reversed()), 1)
+  expect found.all(offset => offset.min_files == count.ceil_div(20))
 }
 
 test "a batch ends after a minute" {

@@ -17,15 +17,14 @@
 - **Should more times be distrusted as a copy's?** These aren't spotted, so the wrong side can be
   called newer: a copy that left no identical file within a minute, and a copy whose delays are all
   whole quarter hours (as between two scheduled jobs).
-- **Should hard links raise the support that an irregular offset needs?** They do, since the
-  twentieth below counts names. 60 links to one of its three files keep an offset from being adopted.
 - **Which side did a copy stamp, if no offset is adopted?** Either, if a file's two times are within
   26 hours. So if sheets are made in one batch and copied that day without their times, later edits
   of them get no verdict. That's safer than letting a stale copy win.
 
 ## Rules that must always hold
 1. A file with the same contents on both sides is never reported as edited, whatever its times say.
-2. An offset is adopted only when enough separate files support it. Hard links count once.
+2. An offset is adopted only when enough separate files support it. Hard links count once, both in
+   an offset's support and in the support that it needs.
 3. If rounding or a rival offset could reverse the order, neither side is called newer.
 4. A file that couldn't be read is never passed off as identical, edited or missing.
 5. Nothing on the stick or at the depot is written, renamed or removed.
@@ -45,7 +44,7 @@
 - The depot's clock is the reference. An offset is a time zone's if it's a whole number of quarter
   hours, up to 26 hours. Any other is irregular.
 - For an irregular offset, files saved within a minute of each other count once, and the support has
-  to be at least a twentieth of all the files with irregular shifts, counting each of their names.
+  to be at least a twentieth of all the separate files with irregular shifts.
 - A season is a run of an offset's files with no gap of over 90 days. An offset's support is counted
   over all its seasons.
 - A season's offset stays a rival until a season with enough files of its own takes over. So between

@@ -59,6 +59,8 @@ NOTES.md has the rules for seasons, rival offsets, renamed files and copies that
   are hard links to one another, directly or by way of the offset's other files, and a file only
   goes uncounted as such a link or as part of a batch. A time zone's offset with that many files is
   always adopted.
+- An offset needs no more than `--min-files`, or else a twentieth of the separate identical files,
+  rounded up, however many hard links they have.
 - All of an offset's files show one shift, to within 4 seconds. A time zone's offset is exactly that
   shift, and an irregular one is a range within 8 seconds of it.
 

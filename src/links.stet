@@ -84,3 +84,25 @@ pub fn family_of(
 
   family
 }
+
+// Returns one name for each separate file among `names`, following the links of all the `files`.
+pub fn one_name_each(names: [Witness], files: [Witness]) -> List<Witness> {
+  proved require every name in names { files.has(name) }
+  claim every name in result { names.has(name) }
+  claim are_unlinked(result, files)
+  claim result.size <= names.size
+
+  var kept = List<Witness>(), counted = Set<FileId>()
+  opposites = opposites_in(files)
+  for name in names {
+    invariant splits_none(counted, files)
+    invariant every file in kept { counted.has(file.stick_id) }
+    invariant are_unlinked(kept, files)
+
+    if counted.has(name.stick_id) { continue }
+    counted.add_all(family_of(name.stick_id, opposites, proof_only(files)))
+    kept.push(name)
+  }
+
+  kept
+}

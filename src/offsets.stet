@@ -171,8 +171,7 @@ pub fn infer(witnesses: [Witness], min_files: MinFiles) -> List<Offset> {
     found.push(weigh(:zone, Range.exactly(shift), group, min_files, proof_only(shift)))
   }
 
-  // Among thousands of arbitrary shifts, a few agree by chance, so more files are needed there.
-  needed = max(min_files, irregular.size.ceil_div(20))
+  needed = support_needed(irregular, witnesses, min_files)
   groups = agreeing_groups(irregular)
   for at, group in groups {
     invariant every offset in found { is_drawn_from(offset, witnesses) }
@@ -187,6 +186,15 @@ pub fn infer(witnesses: [Witness], min_files: MinFiles) -> List<Offset> {
 
   found.sort_by(offset => offset.range.low)
   found
+}
+
+// Among thousands of arbitrary shifts, a few agree by chance, so more files are needed there.
+fn support_needed(irregular: [Witness], witnesses: [Witness], min_files: MinFiles) -> MinFiles {
+  proved require every file in irregular { witnesses.has(file) }
+  claim min_files <= result <= max(min_files, irregular.size.ceil_div(20))
+  claim result == min_files or is_a_twentieth(result, witnesses)
+
+  max(min_files, links.one_name_each(irregular, witnesses).size.ceil_div(20))
 }
 
 // A gap is only a few seconds wide, so it can't hold more than one zone's shift.

@@ -1,25 +1,8 @@
 # Notes
 
 ## Open questions about the spec
-- **How many files are "enough"?** Three, unless `--min-files` says otherwise. An irregular offset
-  needs more (see below).
-- **What if no offset has enough support?** Zero isn't assumed. A side is then newer only if it
-  leads by more than any two time zones differ, which is 26 hours.
-- **Is an offset with too little support still a rival?** Yes. It can withhold a verdict, but it
-  never gives one. The exception is a lone file whose shift no time zone could cause, which was
-  most likely touched or copied without its time. A batch counts as one such file. So if only one
-  batch shows that a crew's clock is days behind, their later edit can lose to the depot's.
-- **How far does evidence reach?** Edits are usually later than every identical file, so an offset is
-  trusted for 45 days past its files, unless the depot's own clocks change first. A verdict can be
-  wrong by a change of the crew's clock in those days, if no file has ever shown the new offset, if
-  it isn't a change of an hour, or if the depot's clocks change too but on another date. Nor is a
-  spell on another clock noticed between two files, unless the depot's clocks had it too.
-- **Should more times be distrusted as a copy's?** These aren't spotted, so the wrong side can be
-  called newer: a copy that left no identical file within a minute, and a copy whose delays are all
-  whole quarter hours (as between two scheduled jobs).
-- **Which side did a copy stamp, if no offset is adopted?** Either, if a file's two times are within
-  26 hours. So if sheets are made in one batch and copied that day without their times, later edits
-  of them get no verdict. That's safer than letting a stale copy win.
+- **Should hard links count once among the three files that show a copy of uncertain side?** Each
+  name counts there, so three links to one touched file can withhold a verdict. They can't give one.
 
 ## Rules that must always hold
 1. A file with the same contents on both sides is never reported as edited, whatever its times say.
@@ -37,14 +20,20 @@
 - Symbolic links, pipes and devices are listed as not compared. Empty folders aren't mentioned.
 - Two folders that are the same, or one inside the other, are refused.
 - Names count as one file if they share an inode on either side, or a chain of such names joins them.
+  For an offset's support, the chain has to be among that offset's own files.
 - A time before 1981-01-01 00:00:00 UTC is unknown. A differing file's entry then says which time is
   unknown, in place of any other reason.
 - A file is no evidence, of an offset or of a copy, if it's empty, has an unknown time, or is hard
   linked into both folders.
 - The depot's clock is the reference. An offset is a time zone's if it's a whole number of quarter
   hours, up to 26 hours. Any other is irregular.
+- An offset needs three files, unless `--min-files` says otherwise.
 - For an irregular offset, files saved within a minute of each other count once, and the support has
   to be at least a twentieth of all the separate files with irregular shifts.
+- If no offset is adopted, zero isn't assumed. Every shift up to 26 hours is allowed for.
+- An offset with too little support can withhold a verdict, but never gives one. A lone file or batch
+  with an irregular shift is no rival, as it was most likely touched or copied without its time.
+- An offset is trusted for 45 days past its files, unless the depot's own clocks change first.
 - A season is a run of an offset's files with no gap of over 90 days. An offset's support is counted
   over all its seasons.
 - A season's offset stays a rival until a season with enough files of its own takes over. So between
@@ -64,6 +53,8 @@
 - That side is uncertain if the offset decides which is later, where it may be zero or any that an
   unseen season allows for, or with none adopted up to 26 hours. Both times are then suspect, but it
   takes three such files (or `--min-files`, if that's fewer) to show a copy. If only they withhold
-  a verdict, the entry says that they got new times on one side or the other.
+  a verdict, the entry says that they got new times on one side or the other. So with no offset
+  adopted, later edits of a batch that was copied the same day without its times get no verdict.
 - `--min-files 1` may adopt an irregular offset with one file. But that explains no new time, ends no
-  season and reaches no edit, so it's allowed for as in an unseen season.
+  season and reaches no edit, so it's allowed for as in an unseen season. That makes the side of
+  its own file's new time uncertain.

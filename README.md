@@ -45,6 +45,16 @@ That prints:
 
 NOTES.md has the rules for seasons, rival offsets, renamed files and copies that lost their times.
 
+## When a verdict can be wrong
+
+The times can't reveal these. If one may apply, look at both copies before you overwrite either.
+- **A crew's clock that no identical file shows, or only one batch.** That includes a clock that
+  was changed since those files or for a spell between them, and a stick that the depot loaded,
+  whose untouched files show only the depot's clock.
+- **A copy that lost its times, and left no identical file within a minute,** or whose delays are
+  whole quarter hours. It has to leave three if the offset decides which side got the new times.
+- **A clock that's set to a wrong date after 1980.** An earlier time is unknown, and gets no verdict.
+
 ## What's proved
 
 **Identical or edited**
@@ -54,7 +64,8 @@ NOTES.md has the rules for seasons, rival offsets, renamed files and copies that
 
 **Offsets**
 - Their support comes from identical files alone. Each identical file is under some offset, unless
-  it's empty, has a time before 1981 or is one file that's linked into both folders. Those never are.
+  it's empty, has a time before 1981 or is one file that's linked into both folders. A file with a
+  time before 1981 is under none.
 - An adopted offset has at least as many supporting files as `--min-files` asks for. No two of them
   are hard links to one another, directly or by way of the offset's other files, and a file only
   goes uncounted as such a link or as part of a batch. A time zone's offset with that many files is
@@ -82,8 +93,7 @@ NOTES.md has the rules for seasons, rival offsets, renamed files and copies that
   one of its file's times is before 1981 or is taken for a copy's.
 - This stops at the evidence. It leaves out an irregular offset that isn't adopted and has only one
   file or batch, a clock that no identical file shows, an earlier season that comes back,
-  and a time that a copy stamped. NOTES.md has the rules for
-  those, and says where a verdict can still be wrong.
+  and a time that a copy stamped. NOTES.md has the rules for those.
 
 **Files that can't be read, and renamed ones**
 - A file is only found identical or edited if both copies were opened, and compared with no failure.
@@ -105,7 +115,9 @@ NOTES.md has the rules for seasons, rival offsets, renamed files and copies that
   hard links, touched files and copies that lost their times.
 - That evidence stops at a change of the local clocks, however short the season, and that a season
   which may be back is a rival.
-- Which shifts count as a time zone's, and the extra support that an irregular offset needs.
+- Which shifts count as a time zone's, and that an irregular offset needs its full twentieth.
+- That 6 seconds are enough for a clock that rounding makes look like a time zone's.
+- Which of a file's times is said to be unknown.
 - Spotting a copy by files whose side is uncertain, and describing the rounding.
 - That the listings have every file and every unreadable folder, and that renamed files are found,
   also on a failing disk.

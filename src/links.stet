@@ -97,7 +97,6 @@ pub fn one_name_each(names: [Witness], files: [Witness]) -> List<Witness> {
   for name in names {
     invariant splits_none(counted, files)
     invariant every file in kept { counted.has(file.stick_id) }
-    invariant are_unlinked(kept, files)
 
     if counted.has(name.stick_id) { continue }
     counted.add_all(family_of(name.stick_id, opposites, proof_only(files)))

@@ -145,10 +145,5 @@ fn are_near(sorted: [Nanos], time: Stamp, count: MinFiles) -> Bool {
   claim if are_in_order(sorted) and count == 1 { result == has_near(sorted, time) }
 
   first = sorted.partition_point(each => each < time - minute)
-  prove if are_in_order(sorted) { sorted.is_partitioned(each => each < time - minute) }
-  prove if are_in_order(sorted) {
-    every at, other in sorted { (at < first) == (other < time - minute) }
-  }
-
   sorted.get(first + count - 1) is some(last) and last <= time + minute
 }

@@ -76,10 +76,11 @@ The times can't reveal these. If one may apply, look at both copies before you o
   shift, and an irregular one is a range within 8 seconds of it.
 
 **Which side is newer**
-- Neither is, if one of the file's times is before 1981, or is within a minute of a new time on that
-  side. That's the time of an identical file that no clock explains, if it's the later of that
-  file's two under zero and under every offset that an unseen season allows for. A side is only
-  found to have got new times where there's such a file.
+- A time is found to be unknown just when it's before 1981, and then neither side is called newer.
+- Nor is either if one of the file's times is within a minute of a new time on that side. That's
+  the time of an identical file that no clock explains, if it's the later of that file's two under
+  zero and under every offset that an unseen season allows for. A side is only found to have got
+  new times where there's such a file.
 - The side that's called newer really is later, by the lead that's worked out, which is at least
   6 seconds. That holds under any rounding to 2 s, 1 s, 10 ms, 1 ms, 1 µs or 100 ns, up or down, on
   either side, and under each of these offsets:
@@ -93,7 +94,7 @@ The times can't reveal these. If one may apply, look at both copies before you o
   one of its file's times is before 1981 or is taken for a copy's.
 - This stops at the evidence. It leaves out an irregular offset that isn't adopted and has only one
   file or batch, a clock that no identical file shows, an earlier season that comes back,
-  and a time that a copy stamped. NOTES.md has the rules for those.
+  and any other time that a copy stamped. NOTES.md has the rules for those.
 
 **Files that can't be read, and renamed ones**
 - A file is only found identical or edited if both copies were opened, and compared with no failure.
@@ -117,7 +118,6 @@ The times can't reveal these. If one may apply, look at both copies before you o
   which may be back is a rival.
 - Which shifts count as a time zone's, and that an irregular offset needs its full twentieth.
 - That 6 seconds are enough for a clock that rounding makes look like a time zone's.
-- Which of a file's times is said to be unknown.
 - Spotting a copy by files whose side is uncertain, and describing the rounding.
 - That the listings have every file and every unreadable folder, and that renamed files are found,
   also on a failing disk.

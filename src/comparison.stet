@@ -15,9 +15,11 @@ pub data Edit { name: Text, times: Stamps, order: Order, distrust: Distrust? }
 
 pub data Comparison { model: Model, edits: List<Edit> }
 
-// One of the times is before 1981-01-01 00:00:00 UTC.
+// The time is before 1981-01-01 00:00:00 UTC.
+spec fn is_before_1981(time: Int) -> Bool { time < 347_155_200 * second }
+
 spec fn predates_1981(times: Stamps) -> Bool {
-  min(times.stick, times.depot) < 347_155_200 * second
+  is_before_1981(times.stick) or is_before_1981(times.depot)
 }
 
 // The item's copies were found identical, and the witness has their name, times and ids.
@@ -97,6 +99,14 @@ pub fn compare(items: [Item], min_files: MinFiles, local: Zone) -> Comparison {
     if is_under_one_of(file, result.model.offsets) { not predates_1981(file.times) }
   }
 
+  // A time is called unknown just when it's before 1981.
+  claim every change in result.edits {
+    (change.distrust is some(:unknown(:stick) | :both_unknown))
+        == is_before_1981(change.times.stick)
+      and (change.distrust is some(:unknown(:depot) | :both_unknown))
+        == is_before_1981(change.times.depot)
+  }
+
   // No verdict rests on a time at which even one file is known to have been copied to that side.
   claim every change in result.edits {
     every side: Side {
@@ -137,7 +147,16 @@ pub fn compare(items: [Item], min_files: MinFiles, local: Zone) -> Comparison {
     }
   }
 
-  model = Model(items.filter_map(witness_in), min_files, local)
+  witnesses = items.filter_map(witness_in)
+
+  // No evidence is dropped here, and the model drops none that it's given.
+  prove every item in items {
+    every file: Witness {
+      if stands_behind(item, file) { witnesses.has(file) }
+    }
+  }
+
+  model = Model(witnesses, min_files, local)
   copies = Restamps(model.offsets, model.fallback().range, min_files)
   var edits = List<Edit>()
   for at, item in items {

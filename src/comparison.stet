@@ -148,15 +148,15 @@ pub fn compare(items: [Item], min_files: MinFiles, local: Zone) -> Comparison {
   }
 
   witnesses = items.filter_map(witness_in)
+  model = Model(witnesses, min_files, local)
 
-  // No evidence is dropped here, and the model drops none that it's given.
+  // No evidence is dropped. This is much quicker to prove here than after the loop.
   prove every item in items {
     every file: Witness {
-      if stands_behind(item, file) { witnesses.has(file) }
+      if stands_behind(item, file) { witnesses.has(file) and is_under_one_of(file, model.offsets) }
     }
   }
 
-  model = Model(witnesses, min_files, local)
   copies = Restamps(model.offsets, model.fallback().range, min_files)
   var edits = List<Edit>()
   for at, item in items {

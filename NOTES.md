@@ -1,18 +1,22 @@
 # Notes
 
 ## Open questions about the spec
-- **Should hard links count once among the three files that show a copy of uncertain side?** Each
-  name counts there, so three links to one touched file can withhold a verdict. They can't give one.
+None.
 
 ## Rules that must always hold
 1. A file with the same contents on both sides is never reported as edited, whatever its times say.
 2. An offset is adopted only when enough separate files support it. Hard links count once, both in
    an offset's support and in the support that it needs.
 3. If rounding or a rival offset could reverse the order, neither side is called newer.
-4. A file that couldn't be read is never passed off as identical, edited or missing.
+4. A file that couldn't be read is never passed off as identical, edited or missing. Nor is it called
+   changed, unchanged or removed.
 5. Nothing on the stick or at the depot is written, renamed or removed.
 6. A time before 1981 never makes a side newer, and never supports an offset.
 7. No side is called newer on a lead that may be under 6 seconds.
+8. A file is called changed on one side only, or removed, only if the copy that the storekeeper would
+   discard has just the recorded contents.
+9. A record only gains contents that both sides held at once.
+10. A save that fails or is killed leaves the old record or the new one, whole.
 
 ## Other rules
 - Files are paired by their exact paths. Of the rest, two with the same contents are paired as
@@ -55,6 +59,21 @@
   takes three such files (or `--min-files`, if that's fewer) to show a copy. If only they withhold
   a verdict, the entry says that they got new times on one side or the other. So with no offset
   adopted, later edits of a batch that was copied the same day without its times get no verdict.
+- Among those three files each name counts, so three hard links to one touched file can withhold
+  a verdict. They can't give one.
 - `--min-files 1` may adopt an irregular offset with one file. But that explains no new time, ends no
   season and reaches no edit, so it's allowed for as in an unseen season. That makes the side of
   its own file's new time uncertain.
+- A record knows contents by their SHA-256, and holds no times, sizes or names of the two folders.
+- A renamed pair isn't in step, so `--remember` doesn't record it, and both names keep their entries.
+- A path is known to be gone from a side if nothing is there, or just a readable folder, and no link
+  or unreadable folder is on the way. Only `--remember` drops an entry, and it saves even if some
+  files couldn't be read.
+- `--since` reads all of each recorded file that differs or is on one side only. So one that can't be
+  read is not compared, and makes the exit code 2, even if it's only on one side.
+- A recorded file that faces a folder, a link or a pipe is not compared, and isn't called removed.
+- FILE is inside a folder if it's there or leads there, even by a link whose target doesn't exist
+  yet. So is a hard link to a file there, and a link there that leads out. Any other link is followed,
+  and stays a link.
+- An empty file, a folder, a pipe or a device isn't a record.
+- Runs of `--remember` on one FILE take turns to save, and each builds on what the last one saved.

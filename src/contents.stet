@@ -1,9 +1,13 @@
 // Compares a file on the stick with one at the depot, byte for byte.
 import io
+import sha256 { Sha256, sha256_of }
 import ./offsets { FileId }
 import ./stamps { Stamps, stamp_of }
 
 const chunk_size = 1 << 18
+
+// The SHA-256 of a file's contents.
+pub type Digest = [u8; 32]
 
 pub data Pair {
   is_identical: Bool,
@@ -11,6 +15,7 @@ pub data Pair {
   stick_id: FileId,
   depot_id: FileId,
   is_empty: Bool,
+  digest: Digest? = none,  // of identical copies, if it was asked for
 }
 
 spec fn describes(name: Str, time: Int, id: FileId) -> Bool {
@@ -24,10 +29,23 @@ spec fn describes(name: Str, time: Int, id: FileId) -> Bool {
 
 // Fails with `changed` if either file changes meanwhile, since the times wouldn't belong to the
 // bytes that were compared.
-pub fn compare(stick: io.File, depot: io.File) -> Pair fails io.Error {
+pub fn compare(stick: io.File, depot: io.File, with_digest: Bool = false) -> Pair fails io.Error {
   claim every on_stick: List<u8>, at_depot: List<u8> {
     if succeeds and io.holds(stick.name, on_stick) and io.holds(depot.name, at_depot) {
       result.is_identical == (on_stick == at_depot)
+    }
+  }
+
+  // A digest is of contents that both files held.
+  claim if succeeds {
+    (result.digest is not none) == (with_digest and result.is_identical)
+  }
+
+  claim every on_stick: List<u8>, at_depot: List<u8> {
+    if succeeds and io.holds(stick.name, on_stick) and io.holds(depot.name, at_depot) {
+      if result.digest is some(digest) {
+        digest == sha256_of(on_stick) and digest == sha256_of(at_depot)
+      }
     }
   }
 
@@ -43,7 +61,7 @@ pub fn compare(stick: io.File, depot: io.File) -> Pair fails io.Error {
   }
 
   (stick_stat, depot_stat) = (stick.stat(), depot.stat())
-  is_identical = have_same_bytes(stick, depot)
+  (is_identical, digest) = read_both(stick, depot, with_digest)
   if stick.stat() != stick_stat { fail stick.error(:changed) }
   if depot.stat() != depot_stat { fail depot.error(:changed) }
 
@@ -53,18 +71,29 @@ pub fn compare(stick: io.File, depot: io.File) -> Pair fails io.Error {
     stick_id: FileId { device: stick_stat.device, inode: stick_stat.inode },
     depot_id: FileId { device: depot_stat.device, inode: depot_stat.inode },
     is_empty: stick_stat.size == 0,
+    digest,
   }
 }
 
-fn have_same_bytes(a: io.File, b: io.File) -> Bool fails io.Error {
+// Returns whether the files have the same bytes, and if so any digest. That's taken as they're
+// compared, since a second read might find other bytes.
+fn read_both(a: io.File, b: io.File, with_digest: Bool) -> (Bool, Digest?) fails io.Error {
   claim every in_a: List<u8>, in_b: List<u8> {
-    if succeeds and io.holds(a.name, in_a) and io.holds(b.name, in_b) { result == (in_a == in_b) }
+    if succeeds and io.holds(a.name, in_a) and io.holds(b.name, in_b) { result.0 == (in_a == in_b) }
+  }
+
+  claim if succeeds { (result.1 is not none) == (with_digest and result.0) }
+  claim every in_a: List<u8> {
+    if succeeds and io.holds(a.name, in_a) and result.1 is some(digest) {
+      digest == sha256_of(in_a)
+    }
   }
 
   size = a.size()
-  if b.size() != size { return false }
+  if b.size() != size { return (false, none) }
 
-  var at = 0
+  var at = 0, hash = Sha256.new()
+  spec var hashed: [u8] = []
   while at < size {
     invariant 0 <= at <= size
     invariant every in_a: List<u8>, in_b: List<u8> {
@@ -73,12 +102,26 @@ fn have_same_bytes(a: io.File, b: io.File) -> Bool fails io.Error {
       }
     }
 
+    invariant if with_digest { hashed.size == at and hash.has_input(hashed) }
+    invariant every in_a: List<u8> {
+      if with_digest and io.holds(a.name, in_a) { hashed == in_a[..at] }
+    }
+
     count = min(chunk_size, size - at)
     from_a = a.read_exact(at, count) else fail a.error(:changed)
     from_b = b.read_exact(at, count) else fail b.error(:changed)
-    if from_a != from_b { return false }
+    if from_a != from_b { return (false, none) }
+    if with_digest {
+      spec was = hash
+      hash.add(from_a)
+      proof hash.add_appends_input(was, hashed, from_a)
+      spec hashed = hashed + from_a
+    }
+
     at += count
   }
 
-  true
+  if not with_digest { return (true, none) }
+  proof hash.digest_matches_spec(hashed)
+  (true, hash.digest())
 }

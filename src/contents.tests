@@ -2,10 +2,10 @@ import system { FakeDisk }
 
 with Fs, Disk, FileInfo, FileControl = FakeDisk.new()
 
-fn compare_bytes(on_stick: [u8], at_depot: [u8]) -> Pair {
+fn compare_bytes(on_stick: [u8], at_depot: [u8], with_digest: Bool = false) -> Pair {
   Fs.write_file("a", on_stick)
   Fs.write_file("b", at_depot)
-  compare(io.open("a"), io.open("b"))
+  compare(io.open("a"), io.open("b"), with_digest)
 }
 
 test "one byte makes a difference, wherever it is" {
@@ -23,6 +23,13 @@ test "a file differs from its beginning" {
 test "empty files are identical, and are marked as empty" {
   expect compare_bytes("", "") is Pair { is_identical: true, is_empty: true, .. }
   expect not compare_bytes("a", "a").is_empty
+}
+
+test "identical files have a digest of all their bytes, if it's asked for" {
+  bytes = List.filled_by(each(0, 1, chunk_size, 2 * chunk_size + 1), at => u8(at % 251))
+  expect compare_bytes(bytes, bytes, with_digest: true).digest == sha256.sha256(bytes)
+  expect compare_bytes(bytes, bytes).digest is none
+  expect compare_bytes(bytes + [1], bytes + [2], with_digest: true).digest is none
 }
 
 test "a file that changes while it's compared gets no answer" {

@@ -55,7 +55,7 @@ spec fn is_fair(finding: Finding?, name: Str, stick: Listing, depot: Listing) ->
 
 // The two files were opened and compared without a failure, and this is what was found.
 pub spec fn was_compared(pair: Pair, stick_name: Str, depot_name: Str) -> Bool {
-  any contents.compare(stick, depot) returned found {
+  any contents.compare(stick, depot, _) returned found {
     found == pair and stick.name == stick_name and depot.name == depot_name
   }
 }
@@ -105,8 +105,10 @@ spec fn accounts_for(items: [Item], stick: Listing, depot: Listing) -> Bool {
   }
 }
 
-// Returns an item for every path that isn't just a readable folder, sorted by name.
-pub fn survey(stick: io.Folder, depot: io.Folder) -> List<Item> fails io.Error {
+// Returns an item for every path that isn't just a readable folder, sorted by name. `with_digests`
+// asks for the digest of each identical pair.
+pub fn survey(stick: io.Folder, depot: io.Folder, with_digests: Bool = false) -> List<Item>
+    fails io.Error {
   // Each name is listed once.
   claim if succeeds { is_one_per_path(result) }
 
@@ -150,7 +152,7 @@ pub fn survey(stick: io.Folder, depot: io.Folder) -> List<Item> fails io.Error {
     }
 
     if on_stick.has(name, :file) and at_depot.has(name, :file) {
-      items.push(Item { name, finding: compare_files(stick, name, depot, name) })
+      items.push(Item { name, finding: compare_files(stick, name, depot, name, with_digests) })
     } else if unpaired(name, on_stick, at_depot) is some(finding) {
       items.push(Item { name, finding })
     }
@@ -185,6 +187,7 @@ pub fn compare_files(
   stick_name: Str,
   depot: io.Folder,
   depot_name: Str,
+  with_digest: Bool = false,
 ) -> Finding {
   claim match result {
     :compared(pair) => was_compared(pair, stick.name_of(stick_name), depot.name_of(depot_name))
@@ -192,7 +195,7 @@ pub fn compare_files(
     else => false
   }
 
-  pair = contents.compare(stick.open(stick_name), depot.open(depot_name)) catch e {
+  pair = contents.compare(stick.open(stick_name), depot.open(depot_name), with_digest) catch e {
     return :unreadable(e)
   }
 

@@ -50,7 +50,7 @@ fn run(options: Options) -> u8 {
     fail Overlapping {}
   }
 
-  var items = survey.survey(stick, depot)
+  var items = survey.survey(stick, depot).items
   renames.pair_up(edit items, stick, depot)
   found = comparison.compare(items, options.min_files, local)
   io.write_stdout(report.write(items, found, report.Style { local, lists_all: options.all }))

@@ -15,7 +15,7 @@ fn describe(item: Item) -> Text {
 
 fn paired_if_call_fails(call: Int) -> Text {
   (stick, depot) = (io.Folder.open_to_read("stick"), io.Folder.open_to_read("depot"))
-  var items = survey.survey(stick, depot)
+  var items = survey.survey(stick, depot).items
   Fs.failing_calls = [call]
   pair_up(edit items, stick, depot)
   Fs.failing_calls = []

@@ -21,6 +21,8 @@ pub data Item { name: Text, finding: Finding, depot_name: Text? = none }
 // Everything below one folder, by its path from there.
 type Listing { side: Side, entries: Map<Text, io.Stat>, failures: Map<Text, io.Error> }
 
+pub type Survey { pub items: List<Item>, on_stick: Listing, at_depot: Listing }
+
 fn list(side: Side, folder: io.Folder) -> Listing {
   claim if succeeds { result.side == side }
 
@@ -40,9 +42,42 @@ spec fn Listing.sees(self, name: Str) -> Bool {
   }
 }
 
+fn Listing.has_in_sight(self, name: Str) -> Bool {
+  claim result == @sees(name)
+
+  var path = name
+  while path.cut_last('/') is (parent, some(_)) {
+    invariant path.size <= name.size and path.bytes == name.bytes[..path.size]
+    invariant every at in path.size..name.size {
+      if name.bytes[at] == '/' {
+        not @failures.has(name[..at]) and not @has(name[..at], :link)
+      }
+    }
+
+    if @failures.has(parent) or @has(parent, :link) { return false }
+    path = parent
+  }
+
+  true
+}
+
 // The listing would have shown anything with this name, and has nothing.
 spec fn Listing.lacks(self, name: Str) -> Bool {
   not @entries.has(name) and not @failures.has(name) and @sees(name)
+}
+
+fn Listing.rules_out_file(self, name: Str) -> Bool {
+  claim result
+    == (@lacks(name) or (@has(name, :folder) and not @failures.has(name) and @sees(name)))
+
+  (not @entries.has(name) or @has(name, :folder))
+    and not @failures.has(name)
+    and @has_in_sight(name)
+}
+
+// Returns true if it's known that neither side has a file at this path.
+pub fn Survey.is_gone(self, name: Str) -> Bool {
+  @on_stick.rules_out_file(name) and @at_depot.rules_out_file(name)
 }
 
 // A file is said to be on one side only just when it's there, and is known not to be on the other.
@@ -67,20 +102,7 @@ fn Listing.lacking(self, name: Str, other: Listing) -> Finding {
   claim result is not :compared(_)
 
   if @entries.has(name) { return :not_a_file(@side) }
-
-  var path = name
-  while path.cut_last('/') is (parent, some(_)) {
-    invariant path.size <= name.size and path.bytes == name.bytes[..path.size]
-    invariant every at in path.size..name.size {
-      if name.bytes[at] == '/' {
-        not @failures.has(name[..at]) and not @has(name[..at], :link)
-      }
-    }
-
-    if @failures.has(parent) or @has(parent, :link) { return :out_of_sight(@side) }
-    path = parent
-  }
-
+  if not @has_in_sight(name) { return :out_of_sight(@side) }
   :only(other.side, other.entries[name].size)
 }
 
@@ -105,16 +127,16 @@ spec fn accounts_for(items: [Item], stick: Listing, depot: Listing) -> Bool {
   }
 }
 
-// Returns an item for every path that isn't just a readable folder, sorted by name. `with_digests`
+// Finds an item for every path that isn't just a readable folder, sorted by name. `with_digests`
 // asks for the digest of each identical pair.
-pub fn survey(stick: io.Folder, depot: io.Folder, with_digests: Bool = false) -> List<Item>
+pub fn survey(stick: io.Folder, depot: io.Folder, with_digests: Bool = false) -> Survey
     fails io.Error {
   // Each name is listed once.
-  claim if succeeds { is_one_per_path(result) }
+  claim if succeeds { is_one_per_path(result.items) }
 
   // A file is identical or edited only if both copies were read.
   claim if succeeds {
-    every item in result {
+    every item in result.items {
       if item.finding is :compared(pair) {
         was_compared(pair, stick.name_of(item.name), depot.name_of(item.name))
       }
@@ -127,7 +149,9 @@ pub fn survey(stick: io.Folder, depot: io.Folder, with_digests: Bool = false) ->
       any list(_, second) returned at_depot {
         identical(first, stick)
           and identical(second, depot)
-          and accounts_for(result, on_stick, at_depot)
+          and identical(result.on_stick, on_stick)
+          and identical(result.at_depot, at_depot)
+          and accounts_for(result.items, on_stick, at_depot)
       }
     }
   }
@@ -163,7 +187,7 @@ pub fn survey(stick: io.Folder, depot: io.Folder, with_digests: Bool = false) ->
   }
 
   prove accounts_for(items, on_stick, at_depot)
-  items
+  Survey { items, on_stick, at_depot }
 }
 
 // Returns the names that either listing has, in order.

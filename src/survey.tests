@@ -9,9 +9,12 @@ fn write(files: [(Str, Str)]) {
   for (path, text) in files { Fs.write_file(path, text) }
 }
 
+fn surveyed() -> Survey {
+  survey(io.Folder.open_to_read("stick"), io.Folder.open_to_read("depot"))
+}
+
 fn findings() -> List<Text> {
-  items = survey(io.Folder.open_to_read("stick"), io.Folder.open_to_read("depot"))
-  items.map(item => match item.finding {
+  surveyed().items.map(item => match item.finding {
     :compared(pair) => "{item.name} {if pair.is_identical { "identical" } else { "different" }}"
     :only(side, _) => "{item.name} only {side.name}"
     :not_a_file(side) => "{item.name} not a file {side.name}"
@@ -67,4 +70,19 @@ test "nothing is called missing from a folder whose names can be listed, but not
 
   file_details.chmod("stick", 0x100)
   expect findings() fails io.Error { reason: :denied, .. }
+}
+
+test "a file is only gone if both sides are known not to have it" {
+  side: Path = each("stick", "depot")
+  write([("{side}/file", "1"), ("{side}/folder/a", "2"), ("{side}/locked/a", "3")])
+  file_details.make_symlink("folder", "{side}/link")
+  file_details.chmod("{side}/locked", 0)
+  found = surveyed()
+  for name in ["a", "a/b", "file/a", "folder", "folder/b", "locked2/a"] {
+    expect found.is_gone(name)
+  }
+
+  for name in ["file", "folder/a", "link", "link/b", "locked", "locked/b/c"] {
+    expect not found.is_gone(name)
+  }
 }

@@ -64,11 +64,7 @@ fn exit_code(items: [Item]) -> u8 {
   }
 
   if items.any(item => item.finding is :unreadable(_)) { return trouble }
-  if items.all(is_in_step) { 0 } else { 1 }
-}
-
-fn is_in_step(item: Item) -> Bool {
-  item.finding is :compared(pair) and pair.is_identical and item.depot_name is none
+  if items.all(item => item.is_in_step()) { 0 } else { 1 }
 }
 
 fn main() -> u8 {

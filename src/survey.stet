@@ -18,6 +18,10 @@ pub type Finding =
 // `depot_name` is set if the depot has the file under another name.
 pub data Item { name: Text, finding: Finding, depot_name: Text? = none }
 
+pub fn Item.is_in_step(self) -> Bool {
+  @finding is :compared(pair) and pair.is_identical and @depot_name is none
+}
+
 // Everything below one folder, by its path from there.
 type Listing { side: Side, entries: Map<Text, io.Stat>, failures: Map<Text, io.Error> }
 

@@ -7,11 +7,22 @@ import system
 import zone
 import ./comparison
 import ./offsets
+import ./record_file { Refused }
 import ./renames
 import ./report
 import ./survey { Item }
 
-claim never uses files except [files.read]
+claim never uses files except [files.read, record_file.renew]
+
+// A record is only saved when that's asked for, and it's kept out of the folders that were given.
+claim before record_file.renew(file, _, stick, depot) {
+  any cli.read<Options>(_, _, _, _, _) returned options {
+    options.remember is some(asked)
+      and file == asked.path()
+      and stick == options.stick.path()
+      and depot == options.depot.path()
+  }
+}
 
 // The report is of the comparison of its own items, under the --min-files that was given.
 claim before report.write(items, found, _) {
@@ -29,10 +40,11 @@ data Options {
   depot: cli.File,
   min_files: offsets.MinFiles = 3,  // adopt an offset once this many separate files support it
   all: Bool,                        // list the identical files, and all of the evidence
+  remember: cli.File?,              // record the identical files in FILE, in place of the report
 }
 
 Options is cli.Cli {
-  stick as "STICK", depot as "DEPOT", min_files as "--min-files N"
+  stick as "STICK", depot as "DEPOT", min_files as "--min-files N", remember as "--remember FILE"
 }
 
 const trouble: u8 = 2
@@ -50,8 +62,17 @@ fn run(options: Options) -> u8 {
     fail Overlapping {}
   }
 
-  var items = survey.survey(stick, depot).items
-  renames.pair_up(edit items, stick, depot)
+  if options.remember is some(file) { record_file.check(file.path()) }
+
+  var surveyed = survey.survey(stick, depot, with_digests: options.remember is not none)
+  renames.pair_up(edit surveyed.items, stick, depot)
+  if options.remember is some(file) {
+    record_file.renew(file.path(), surveyed, stick_path, depot_path)
+    io.write_stdout(report.remembered(surveyed.items))
+    return exit_code(surveyed.items)
+  }
+
+  items = take surveyed.items
   found = comparison.compare(items, options.min_files, local)
   io.write_stdout(report.write(items, found, report.Style { local, lists_all: options.all }))
   exit_code(items)
@@ -73,6 +94,7 @@ fn main() -> u8 {
     match e {
       io.Error(failure) => io.report(trouble, "shiftclock: {failure}")
       zone.UnknownZone(failure) => io.report(trouble, "shiftclock: {failure}")
+      Refused(file) => io.report(trouble, "shiftclock: {file.path}: {file.reason.message}")
       Overlapping(_) =>
         io.report(trouble, "shiftclock: the folders are the same, or one is inside the other")
     }

@@ -61,6 +61,12 @@ pub fn write(items: [Item], found: Comparison, style: Style) -> Text {
     }
 }
 
+// Returns the line that --remember prints in place of the report.
+pub fn remembered(items: [Item]) -> Text {
+  in_step = items.count(item => item.is_in_step())
+  "{in_step} remembered, {items.size - in_step} not in step.\n"
+}
+
 // Returns an item's section, and what follows the name there. It's none for an edit.
 fn place(item: Item) -> (Section, Text)? {
   // What wasn't read goes in no section that says what a file holds, or that it's missing.

@@ -84,6 +84,12 @@ pub fn Survey.is_gone(self, name: Str) -> Bool {
   @on_stick.rules_out_file(name) and @at_depot.rules_out_file(name)
 }
 
+// Returns true if this file or folder was seen below either folder, by any name.
+pub fn Survey.lists(self, device: Int, inode: Int) -> Bool {
+  @on_stick.entries.any((_, stat) => stat.device == device and stat.inode == inode)
+    or @at_depot.entries.any((_, stat) => stat.device == device and stat.inode == inode)
+}
+
 // A file is said to be on one side only just when it's there, and is known not to be on the other.
 spec fn is_fair(finding: Finding?, name: Str, stick: Listing, depot: Listing) -> Bool {
   (finding is some(:only(:stick, _)))

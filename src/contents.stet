@@ -125,3 +125,34 @@ fn read_both(a: io.File, b: io.File, with_digest: Bool) -> (Bool, Digest?) fails
   proof hash.digest_matches_spec(hashed)
   (true, hash.digest())
 }
+
+pub fn digest_of(file: io.File) -> Digest fails io.Error {
+  claim never uses files except [files.read]
+  claim every in_file: List<u8> {
+    if succeeds and io.holds(file.name, in_file) { result == sha256_of(in_file) }
+  }
+
+  claim if succeeds {
+    io.File.size never failed and io.File.read_exact never failed
+  }
+
+  size = file.size()
+  var at = 0, hash = Sha256.new()
+  spec var hashed: [u8] = []
+  while at < size {
+    invariant 0 <= at <= size and hashed.size == at and hash.has_input(hashed)
+    invariant every in_file: List<u8> {
+      if io.holds(file.name, in_file) { in_file.size == size and hashed == in_file[..at] }
+    }
+
+    chunk = file.read_exact(at, min(chunk_size, size - at)) else fail file.error(:changed)
+    spec was = hash
+    hash.add(chunk)
+    proof hash.add_appends_input(was, hashed, chunk)
+    spec hashed = hashed + chunk
+    at += chunk.size
+  }
+
+  proof hash.digest_matches_spec(hashed)
+  hash.digest()
+}

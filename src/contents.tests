@@ -28,6 +28,7 @@ test "empty files are identical, and are marked as empty" {
 test "identical files have a digest of all their bytes, if it's asked for" {
   bytes = List.filled_by(each(0, 1, chunk_size, 2 * chunk_size + 1), at => u8(at % 251))
   expect compare_bytes(bytes, bytes, with_digest: true).digest == sha256.sha256(bytes)
+  expect digest_of(io.open("a")) == sha256.sha256(bytes)
   expect compare_bytes(bytes, bytes).digest is none
   expect compare_bytes(bytes + [1], bytes + [2], with_digest: true).digest is none
 }

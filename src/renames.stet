@@ -1,7 +1,7 @@
 // Pairs a file that's only on the stick with one that's only at the depot, if they have the same
 // contents. Renaming keeps a file's time, so such a pair is evidence like any other.
 import io
-import sha256
+import ./contents { Digest }
 import ./survey { Item, Side }
 
 // The positions, among the items, of files that look alike.
@@ -133,7 +133,7 @@ fn propose_pairs(edit items: List<Item>, stick: io.Folder, depot: io.Folder) -> 
     every i in 0..j { result[i].0 != result[j].0 and result[i].1 != result[j].1 }
   }
 
-  var by_digest = Map<[u8; 32], Twins>()
+  var by_digest = Map<Digest, Twins>()
   shared_sizes = sizes_on(:stick, items).intersection(sizes_on(:depot, items))
   for at in 0..items.size {
     invariant every _, twins in by_digest {
@@ -148,7 +148,8 @@ fn propose_pairs(edit items: List<Item>, stick: io.Folder, depot: io.Folder) -> 
     :only(side, size) = items[at].finding else continue
     if size == 0 or not shared_sizes.has(size) { continue }
 
-    digest = digest_of(if side is :stick { stick } else { depot }, items[at].name) catch e {
+    folder = if side is :stick { stick } else { depot }
+    digest = contents.digest_of(folder.open(items[at].name)) catch e {
       items[at].finding = :unreadable(e)
       continue
     }
@@ -185,10 +186,4 @@ fn sizes_on(side: Side, items: [Item]) -> Set<Int> {
   } else {
     none
   }))
-}
-
-fn digest_of(folder: io.Folder, name: Str) -> [u8; 32] {
-  var hash = sha256.Sha256.new()
-  folder.open(name).read_with(chunk => hash.add(chunk))
-  hash.digest()
 }

@@ -6,8 +6,10 @@ import io
 import system
 import zone
 import ./comparison
+import ./fates
 import ./offsets
 import ./record_file { Refused }
+import ./records { Record }
 import ./renames
 import ./report
 import ./survey { Item }
@@ -25,7 +27,7 @@ claim before record_file.renew(file, _, stick, depot) {
 }
 
 // The report is of the comparison of its own items, under the --min-files that was given.
-claim before report.write(items, found, _) {
+claim before report.write(items, found, _, _) {
   any cli.read<Options>(_, _, _, _, _) returned options {
     any comparison.compare(compared, min_files, _) returned outcome {
       identical(compared, items) and min_files == options.min_files and identical(outcome, found)
@@ -41,10 +43,15 @@ data Options {
   min_files: offsets.MinFiles = 3,  // adopt an offset once this many separate files support it
   all: Bool,                        // list the identical files, and all of the evidence
   remember: cli.File?,              // record the identical files in FILE, in place of the report
-}
+  since: cli.File?,                 // say which side has changed each file since FILE recorded it
+} where remember is none or since is none, "--remember and --since can't be used together"
 
 Options is cli.Cli {
-  stick as "STICK", depot as "DEPOT", min_files as "--min-files N", remember as "--remember FILE"
+  stick as "STICK",
+  depot as "DEPOT",
+  min_files as "--min-files N",
+  remember as "--remember FILE",
+  since as "--since FILE"
 }
 
 const trouble: u8 = 2
@@ -63,6 +70,7 @@ fn run(options: Options) -> u8 {
   }
 
   if options.remember is some(file) { record_file.check(file.path()) }
+  record = if options.since is some(file) { record_file.load(file.path()) } else { Record() }
 
   var surveyed = survey.survey(stick, depot, with_digests: options.remember is not none)
   renames.pair_up(edit surveyed.items, stick, depot)
@@ -72,9 +80,18 @@ fn run(options: Options) -> u8 {
     return exit_code(surveyed.items)
   }
 
-  items = take surveyed.items
+  if options.since is some(file) {
+    record_file.refuse_if_inside(file.path(), surveyed, stick_path, depot_path)
+  }
+
+  var items = take surveyed.items
+  by_name = fates.find(edit items, record, stick, depot)
   found = comparison.compare(items, options.min_files, local)
-  io.write_stdout(report.write(items, found, report.Style { local, lists_all: options.all }))
+  io.write_stdout(report.write(items, found, by_name, report.Style {
+    local,
+    lists_all: options.all,
+  }))
+
   exit_code(items)
 }
 

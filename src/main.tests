@@ -702,8 +702,9 @@ test "a record that has got inside a folder is refused, by any of its names" wit
     file_details.make_symlink("{side}/copy", "soft")
     file_details.make_hard_link("{side}/copy", "hard")
     file_details.make_symlink("../crew.rec", "{side}/out")
+    option = each("--remember", "--since")
     for file in ["{side}/copy", "soft", "hard", "{side}/out"] {
-      expect_refused("--remember", file, inside)
+      expect_refused(option, file, inside)
     }
   })
 }
@@ -732,9 +733,10 @@ test "a file that isn't a whole record is refused" with scenarios {
     io.save("damaged", saved.replace("a", "b"))
     write_file("rota.txt", "Monday: north channel\n")
     write_file("blank", "")
-    for file in ["rota.txt", "blank"] { expect_refused("--remember", file, "it isn't a record") }
+    option = each("--remember", "--since")
+    for file in ["rota.txt", "blank"] { expect_refused(option, file, "it isn't a record") }
     for file in ["short", "damaged"] {
-      expect_refused("--remember", file, "the record is cut short or damaged")
+      expect_refused(option, file, "the record is cut short or damaged")
     }
   })
 }
@@ -774,5 +776,182 @@ test "two runs at once both leave their entries in the record" with scenarios {
     write_file("stick/b", "chain")
     for path in ["stick2/a", "stick2/b", "depot2/b"] { write_file(path, "bell") }
     check_concurrent("stick depot --remember crew.rec", "stick2 depot2 --remember crew.rec")
+  })
+}
+
+test "--since needs a record, and can't go with --remember" with scenarios {
+  with_folders(() => {
+    expect run_command("stick depot --since crew.rec")
+      == refusal(`"./crew.rec"`, "no such file or folder")
+
+    expect run_command("stick depot --remember crew.rec").exit_code == 0
+    result = run_command("stick depot --since crew.rec --remember crew.rec")
+    expect result.exit_code == 2 and result.stdout == ""
+    expect result.stderr.contains("--remember and --since can't be used together")
+  })
+}
+
+test "a record says who changed each file, over two trips and under other mounts" with scenarios {
+  with_folders(() => {
+    for at, name in ["a.txt", "b.txt", "north/c.txt", "d.txt", "e.txt"] {
+      put_both(name, "buoy {at + 1}\n")
+    }
+
+    put_both("blank.txt", "")
+    write_file("stick/f.txt", "buoy 6\n")
+    write_file("depot/f.txt", "buoy 6, moved\n")
+    expect run_command("stick depot --remember crew.rec")
+      == CommandResult { exit_code: 1, stdout: "6 remembered, 1 not in step.\n" }
+
+    write_file("stick2/a.txt", "buoy 1\nlamp replaced\n")
+    write_file("depot2/a.txt", "buoy 1\n")
+    write_file("stick2/b.txt", "buoy 2\n")
+    write_file("depot2/b.txt", "buoy 9\n")
+    write_file("stick2/north/c.txt", "buoy 3\n")
+    write_file("depot2/d.txt", "buoy 4\n")
+    write_file("stick2/e.txt", "buoy 5\nchain worn\n")
+    write_file("stick2/f.txt", "buoy 6\n")
+    before = snapshot()
+    expect run_command("stick2 depot2 --since crew.rec") == CommandResult {
+      exit_code: 1,
+      stdout: """
+        {no_offsets}
+        Changed on both sides
+          e.txt: changed on the stick, removed from the depot
+
+        Changed only on the stick
+          a.txt
+
+        Changed only at the depot
+          b.txt
+
+        Removed from the stick
+          d.txt
+
+        Removed from the depot
+          north/c.txt
+
+        Only on the stick
+          f.txt
+
+        1 changed on both sides, 1 changed only on the stick, 1 changed only at the depot, 1 removed from the stick, 1 removed from the depot, 1 only on the stick.
+
+        """,
+    }
+
+    expect snapshot() == before
+    expect run_command("stick2 depot2 --remember crew.rec")
+      == CommandResult { exit_code: 1, stdout: "0 remembered, 6 not in step.\n" }
+
+    write_file("stick3/a.txt", "buoy 1\n")
+    write_file("depot3/a.txt", "buoy 1\nrepainted\n")
+    write_file("stick3/blank.txt", "")
+    write_file("depot3/e.txt", "buoy 5\nsunk\n")
+    expect run_command("stick3 depot3 --since crew.rec") == CommandResult {
+      exit_code: 1,
+      stdout: """
+        {no_offsets}
+        Changed on both sides
+          e.txt: changed at the depot, removed from the stick
+
+        Changed only at the depot
+          a.txt
+
+        Only on the stick
+          blank.txt
+
+        1 changed on both sides, 1 changed only at the depot, 1 only on the stick.
+
+        """,
+    }
+  })
+}
+
+// The stick is an hour ahead, and a.txt is among the four files that are remembered.
+fn after_remembering(scene: fn()) {
+  with_folders(() => {
+    put_july()
+    put_identical("a.txt", "07-03T13:00:00", "07-03T12:00:00")
+    expect run_command("stick depot --remember crew.rec").stdout == "4 remembered, 0 not in step.\n"
+    scene()
+  })
+}
+
+fn since() -> CommandResult { run_command("stick depot --since crew.rec") }
+
+test "a file that changed on both sides keeps its verdict and evidence" with scenarios {
+  after_remembering(() => {
+    put_edited("a.txt", "07-04T11:10:00", "07-04T10:20:00")
+    expect since().exit_code == 1 and since().stdout.ends_with("""
+      Changed on both sides
+        a.txt: the depot's edit is later by 9m 56s to 10m 4s
+          stick 2026-07-04 11:10:00 UTC, depot 2026-07-04 10:20:00 UTC
+          offset +1h (3 files, 2026-07-01 to 2026-07-03)
+
+      1 changed on both sides, 3 identical.
+
+      """)
+  })
+}
+
+test "a change on one side needs no clock, nor a new size or time" with scenarios {
+  after_remembering(() => {
+    put("stick/a.txt", "A.TXT", each("1980-01-01T00:00:00", "07-03T13:00:00", "07-04T11:00:00"))
+    expect since().exit_code == 1
+      and since().stdout.ends_with(
+        "\nChanged only on the stick\n  a.txt\n\n1 changed only on the stick, 3 identical.\n"
+      )
+  })
+}
+
+test "the same change on both sides is identical, and can be remembered" with scenarios {
+  after_remembering(() => {
+    put("stick/a.txt", "lamp", "07-04T11:00:00")
+    put("depot/a.txt", "lamp", "07-04T10:00:00")
+    expect since().exit_code == 0 and since().stdout.ends_with("\n\n4 identical.\n")
+    expect run_command("stick depot --remember crew.rec").exit_code == 0
+
+    put("depot/a.txt", "bell", "07-05T10:00:00")
+    expect since().stdout.ends_with(
+      "\nChanged only at the depot\n  a.txt\n\n1 changed only at the depot, 3 identical.\n"
+    )
+  })
+}
+
+test "the files that changed on both sides are in order of name" with scenarios {
+  after_remembering(() => {
+    for name in ["a.txt", "july2"] { put_edited(name, "07-04T11:10:00", "07-04T10:20:00") }
+    write_file("stick/july1", "crew")
+    io.remove("depot/july1")
+    expect entries_in(since().stdout)
+      == ["a.txt", "july1", "july2"].map(name => "Changed on both sides: {name}")
+  })
+}
+
+test "a record doesn't change what's said of a renamed file, or of one out of sight"
+    with scenarios {
+  after_remembering(() => {
+    put_both("north/b", "bell")
+    expect run_command("stick depot --remember crew.rec").exit_code == 0
+    io.rename("stick/a.txt", "stick/A.TXT")
+    io.remove("depot/july1")
+    io.make_folders("depot/july1")
+    file_details.chmod("stick/north", 0)
+    expect since() == run_command("stick depot")
+    expect since().stdout.ends_with("\n1 renamed, 3 not compared, 2 identical.\n")
+  })
+}
+
+test "a recorded file that's on one side and can't be read isn't called removed" with scenarios {
+  after_remembering(() => {
+    io.remove("depot/a.txt")
+    file_details.chmod("stick/a.txt", 0)
+    expect since().exit_code == 2 and since().stdout.ends_with("""
+      Not compared
+        a.txt: can't read stick/a.txt: access is denied
+
+      1 not compared, 3 identical.
+
+      """)
   })
 }

@@ -50,7 +50,8 @@ pub fn renew(file: Path, found: Survey, stick: Path, depot: Path) {
 
   // A save follows a link even if its target is missing, which `io.is_within` doesn't.
   target = file_details.resolve_link(file)
-  if is_inside(file, found, stick, depot) or is_inside(target, found, stick, depot) {
+  refuse_if_inside(file, found, stick, depot)
+  if is_inside(target, found, stick, depot) {
     fail Refused { path: file.display(), reason: :inside }
   }
 
@@ -59,6 +60,10 @@ pub fn renew(file: Path, found: Survey, stick: Path, depot: Path) {
     record.renew(found)
     record.encode()
   })
+}
+
+pub fn refuse_if_inside(file: Path, found: Survey, stick: Path, depot: Path) {
+  if is_inside(file, found, stick, depot) { fail Refused { path: file.display(), reason: :inside } }
 }
 
 // A path alone doesn't show a hard link, a second mount or a FAT name in other capitals. So this

@@ -3,54 +3,67 @@ part evidence
 
 import zone { Zone }
 import ./comparison { Comparison, Edit }
+import ./fates { Fate }
 import ./offsets { Offset, Witness }
 import ./order { Order }
 import ./rounding
 import ./seasons { Candidate, Model, Season }
 import ./stamps { Stamps }
-import ./survey { Item }
+import ./survey { Item, Side }
 import ./wording
 
 // The parts of the report, in order.
-table Section  | heading: Str                                 | in_summary: Str {
-  stick_newer  | "Newer on the stick"                         | "newer on the stick"
-  depot_newer  | "Newer at the depot"                         | "newer at the depot"
-  unclear      | "Different, but neither can be called newer" | "unclear"
-  only_stick   | "Only on the stick"                          | "only on the stick"
-  only_depot   | "Only at the depot"                          | "only at the depot"
-  renamed      | "Identical, under another name at the depot" | "renamed"
-  not_compared | "Not compared"                               | "not compared"
-  identical    | "Identical"                                  | "identical"
+table Section   | heading: Str                                 | in_summary: Str {
+  both_changed  | "Changed on both sides"                      | "changed on both sides"
+  stick_changed | "Changed only on the stick"                  | "changed only on the stick"
+  depot_changed | "Changed only at the depot"                  | "changed only at the depot"
+  stick_removed | "Removed from the stick"                     | "removed from the stick"
+  depot_removed | "Removed from the depot"                     | "removed from the depot"
+  stick_newer   | "Newer on the stick"                         | "newer on the stick"
+  depot_newer   | "Newer at the depot"                         | "newer at the depot"
+  unclear       | "Different, but neither can be called newer" | "unclear"
+  only_stick    | "Only on the stick"                          | "only on the stick"
+  only_depot    | "Only at the depot"                          | "only at the depot"
+  renamed       | "Identical, under another name at the depot" | "renamed"
+  not_compared  | "Not compared"                               | "not compared"
+  identical     | "Identical"                                  | "identical"
 }
 
-table section_of(verdict: Order) -> Section {
-  :stick_newer(_) => :stick_newer
-  :depot_newer(_) => :depot_newer
-  :too_close      => :unclear
-  :unclear        => :unclear
+table section_of(fate: Fate?, verdict: Order) -> Section {
+  some(:changed_only(:stick)) | _                      => :stick_changed
+  some(:changed_only(:depot)) | _                      => :depot_changed
+  some(_)                     | _                      => :both_changed
+  none                        | :stick_newer(_)        => :stick_newer
+  none                        | :depot_newer(_)        => :depot_newer
+  none                        | :too_close or :unclear => :unclear
 }
 
 // `lists_all` names the identical files too, which are otherwise only counted, and gives all of the
 // evidence.
 pub data Style { local: Zone, lists_all: Bool }
 
-pub fn write(items: [Item], found: Comparison, style: Style) -> Text {
-  var entries = Map<Section, List<Text>>()
+pub fn write(items: [Item], found: Comparison, fates: Map<Text, Fate>, style: Style) -> Text {
+  var entries = Map<Section, List<(Str, Text)>>()
   for change in found.edits {
-    entries.get_or_insert(section_of(change.order), []).push(edit_entry(change, found.model, style))
+    fate = fates.get(change.name)
+    entry = edit_entry(change, fate, found.model, style)
+    entries.get_or_insert(section_of(fate, change.order), []).push((change.name, entry))
   }
 
   for item in items {
-    (section, note) = place(item) else continue
-    entries.get_or_insert(section, []).push("  {wording.name(item.name)}{note}\n")
+    (section, note) = place(item, fates.get(item.name)) else continue
+    entries.get_or_insert(section, []).push((item.name, "  {wording.name(item.name)}{note}\n"))
   }
+
+  // Only this section has both kinds of entry.
+  if edit entries.get(:both_changed) is some(listed) { listed.sort() }
 
   var out = clock_section(found.model, style), totals = List<Text>()
   for section in Section.all {
     listed = entries.get(section) else continue
     totals.push("{listed.size} {section.in_summary}")
     if section is :identical and not style.lists_all { continue }
-    out.add("{section.heading}\n{listed.join("")}\n")
+    out.add("{section.heading}\n{listed.map(entry => entry.1).join("")}\n")
   }
 
   out
@@ -68,13 +81,18 @@ pub fn remembered(items: [Item]) -> Text {
 }
 
 // Returns an item's section, and what follows the name there. It's none for an edit.
-fn place(item: Item) -> (Section, Text)? {
+fn place(item: Item, fate: Fate?) -> (Section, Text)? {
   // What wasn't read goes in no section that says what a file holds, or that it's missing.
   claim match result {
     none => item.finding is :compared(pair) and not pair.is_identical
     some((:identical | :renamed, _)) => item.finding is :compared(pair) and pair.is_identical
-    some((:only_stick, _)) => item.finding is :only(:stick, _)
-    some((:only_depot, _)) => item.finding is :only(:depot, _)
+    some((:only_stick, _)) => item.finding is :only(:stick, _) and fate is none
+    some((:only_depot, _)) => item.finding is :only(:depot, _) and fate is none
+    some((:stick_removed, _)) =>
+      item.finding is :only(:depot, _) and fate is some(:removed_from(:stick))
+    some((:depot_removed, _)) =>
+      item.finding is :only(:stick, _) and fate is some(:removed_from(:depot))
+    some((:both_changed, _)) => item.finding is :only(_, _) and fate is not none
     some((:not_compared, _)) => item.finding is not (:compared(_) | :only(_, _))
     else => false
   }
@@ -83,16 +101,26 @@ fn place(item: Item) -> (Section, Text)? {
   match item.finding {
     :compared(pair) if not pair.is_identical => none
     :compared(_) => (if item.depot_name is none { :identical } else { :renamed }, renaming)
-    :only(:stick, _) => (:only_stick, "")
-    :only(:depot, _) => (:only_depot, "")
+    :only(side, _) => place_alone(side, fate)
     :not_a_file(side) => (:not_compared, ": it isn't a regular file {side.place}")
     :out_of_sight(side) => (:not_compared, ": its folder is a link or can't be read {side.place}")
     :unreadable(e) => (:not_compared, "{renaming}: can't read {wording.name(e.path)}: {e.reason}")
   }
 }
 
-fn edit_entry(change: Edit, model: Model, style: Style) -> Text {
+table place_alone(side: Side, fate: Fate?) -> (Section, Str) {
+  :stick | none                        => (:only_stick, "")
+  :depot | none                        => (:only_depot, "")
+  :depot | some(:removed_from(:stick)) => (:stick_removed, "")
+  :stick | some(:removed_from(:depot)) => (:depot_removed, "")
+  :stick | some(_)                     => (:both_changed, ": changed on the stick, removed from the depot")
+  :depot | some(_)                     => (:both_changed, ": changed at the depot, removed from the stick")
+}
+
+fn edit_entry(change: Edit, fate: Fate?, model: Model, style: Style) -> Text {
   (name, times) = (wording.name(change.name), both_times(change.times, style))
+  if fate is some(:changed_only(_)) { return "  {name}\n" }
+
   (conclusion, grounds) = explain(change, model, style)
   "  {name}: {conclusion}\n    {times}\n{grounds}"
 }

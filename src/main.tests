@@ -904,6 +904,33 @@ test "a change on one side needs no clock, nor a new size or time" with scenario
   })
 }
 
+test "a changed copy that the times call older may have been put back" with scenarios {
+  after_remembering(() => {
+    put("stick/a.txt", "lamp", "06-20T11:00:00")
+    expect since().exit_code == 1 and since().stdout.ends_with("""
+      Different, but neither can be called newer
+        a.txt: an old copy may have been put back on the stick
+          stick 2026-06-20 11:00:00 UTC, depot 2026-07-03 12:00:00 UTC
+          only the stick's copy has changed, but the times call it the older
+
+      1 unclear, 3 identical.
+
+      """)
+  })
+}
+
+test "an old copy may have been put back at the depot too" with scenarios {
+  after_remembering(() => {
+    put("depot/a.txt", "lamp", "07-03T11:59:50")
+    expect since().stdout.contains("  a.txt: an old copy may have been put back at the depot\n")
+    expect since().stdout.ends_with("\n1 unclear, 3 identical.\n")
+
+    // This is too close to call, so the times don't object.
+    put("depot/a.txt", "lamp", "07-03T11:59:52")
+    expect since().stdout.ends_with("\n1 changed only at the depot, 3 identical.\n")
+  })
+}
+
 test "the same change on both sides is identical, and can be remembered" with scenarios {
   after_remembering(() => {
     put("stick/a.txt", "lamp", "07-04T11:00:00")

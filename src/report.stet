@@ -29,13 +29,29 @@ table Section   | heading: Str                                 | in_summary: Str
   identical     | "Identical"                                  | "identical"
 }
 
+// If the times call the unchanged side newer, the change may be an old copy that was put back.
 table section_of(fate: Fate?, verdict: Order) -> Section {
+  some(:changed_only(:stick)) | :depot_newer(_)        => :unclear
+  some(:changed_only(:depot)) | :stick_newer(_)        => :unclear
   some(:changed_only(:stick)) | _                      => :stick_changed
   some(:changed_only(:depot)) | _                      => :depot_changed
   some(_)                     | _                      => :both_changed
   none                        | :stick_newer(_)        => :stick_newer
   none                        | :depot_newer(_)        => :depot_newer
   none                        | :too_close or :unclear => :unclear
+}
+
+// A file is listed as changed on one side just when that's its fate, and the times allow it.
+claim every fate: Fate?, verdict: Order {
+  (section_of(fate, verdict) is :stick_changed)
+      == (fate is some(:changed_only(:stick)) and verdict is not :depot_newer(_))
+    and (section_of(fate, verdict) is :depot_changed)
+      == (fate is some(:changed_only(:depot)) and verdict is not :stick_newer(_))
+}
+
+// No recorded file is listed as just newer, which would invite overwriting an edit.
+claim every fate: Fate, verdict: Order {
+  section_of(fate, verdict) is :both_changed | :stick_changed | :depot_changed | :unclear
 }
 
 // `lists_all` names the identical files too, which are otherwise only counted, and gives all of the
@@ -119,7 +135,11 @@ table place_alone(side: Side, fate: Fate?) -> (Section, Str) {
 
 fn edit_entry(change: Edit, fate: Fate?, model: Model, style: Style) -> Text {
   (name, times) = (wording.name(change.name), both_times(change.times, style))
-  if fate is some(:changed_only(_)) { return "  {name}\n" }
+  if fate is some(:changed_only(side)) {
+    if section_of(fate, change.order) is not :unclear { return "  {name}\n" }
+    return "  {name}: an old copy may have been put back {side.place}\n    {times}\n"
+      + "    only the {side.name}'s copy has changed, but the times call it the older\n"
+  }
 
   (conclusion, grounds) = explain(change, model, style)
   "  {name}: {conclusion}\n    {times}\n{grounds}"

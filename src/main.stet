@@ -1,4 +1,4 @@
-// shiftclock STICK DEPOT
+// shiftclock STICK DEPOT [--remember FILE | --since FILE]
 //
 // Compares a crew's memory stick with the depot's folder, and says which side has the later edits.
 import cli
@@ -33,6 +33,11 @@ claim before report.write(items, found, _, _) {
       identical(compared, items) and min_files == options.min_files and identical(outcome, found)
     }
   }
+}
+
+// Its fates are the ones that were found.
+claim before report.write(_, _, by_name, _) {
+  any fates.find(_, _, _, _) returned outcome { identical(outcome, by_name) }
 }
 
 // Compares a memory stick with the depot's folder, allowing for clock offsets and rounding.
@@ -87,11 +92,8 @@ fn run(options: Options) -> u8 {
   var items = take surveyed.items
   by_name = fates.find(edit items, record, stick, depot)
   found = comparison.compare(items, options.min_files, local)
-  io.write_stdout(report.write(items, found, by_name, report.Style {
-    local,
-    lists_all: options.all,
-  }))
-
+  style = report.Style { local, lists_all: options.all }
+  io.write_stdout(report.write(items, found, by_name, style))
   exit_code(items)
 }
 

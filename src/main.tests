@@ -620,10 +620,7 @@ test "the report lists each file once, where a plain version puts it" (stick: Sl
     expected = [0, 1, 2, 3, 4].filter_map(at => expected_entry(at, stick, depot))
     result = run_command("stick depot --all")
     expect entries_in(result.stdout).sorted() == expected.sorted()
-
-    has_trouble = expected.any(entry => entry.starts_with("Not compared:"))
-    is_same = expected.all(entry => entry.starts_with("Identical:"))
-    expect result.exit_code == if has_trouble { 2 } else if is_same { 0 } else { 1 }
+    expect result.exit_code == exit_code_for(expected)
   })
 }
 
@@ -980,5 +977,74 @@ test "a recorded file that's on one side and can't be read isn't called removed"
       1 not compared, 3 identical.
 
       """)
+  })
+}
+
+// The two folders, as they are on one return of the stick.
+data Visit { stick: Slots, depot: Slots, copied: [Bool; 5] }
+
+// Some of the stick's files were copied from the depot, so that many paths are in step.
+fn Visit.on_stick(self) -> Slots {
+  var slots = @stick
+  for at, is_copied in @copied {
+    if is_copied { slots[at] = @depot[at] }
+  }
+
+  slots
+}
+
+// A plain version of the rules for --since. `recorded` is what the path held when it was in step.
+fn expected_entry_since(at: Int, stick: Slots, depot: Slots, recorded: Sheet?) -> Text? {
+  usual = try expected_entry(at, stick, depot)
+  sheet = recorded else return usual
+  if usual.starts_with("Identical") or usual.starts_with("Not compared") { return usual }
+
+  heading = match (stick[at], depot[at]) {
+    (:locked(_), _) | (_, :locked(_)) => "Not compared"
+    (:absent, :readable(kept)) if kept == sheet => "Removed from the stick"
+    (:readable(kept), :absent) if kept == sheet => "Removed from the depot"
+    (:readable(_), :readable(kept)) if kept == sheet => "Changed only on the stick"
+    (:readable(kept), :readable(_)) if kept == sheet => "Changed only at the depot"
+    else => "Changed on both sides"
+  }
+
+  "{heading}: {paths[at]}"
+}
+
+fn exit_code_for(entries: [Text]) -> Int {
+  if entries.any(entry => entry.starts_with("Not compared:")) { return 2 }
+  if entries.all(entry => entry.starts_with("Identical:")) { 0 } else { 1 }
+}
+
+test "over several trips, each file is listed where a plain version puts it" (visits: [Visit; 3])
+    with scenarios {
+  with_folders(() => {
+    var recorded: [Sheet?; 5] = [none; 5]
+    for number, visit in visits {
+      (stick, depot) = (visit.on_stick(), visit.depot)
+      for (name, slots) in [("stick{number}", stick), ("depot{number}", depot)] {
+        io.make_folders("./{name}")
+        fill("./{name}", slots)
+      }
+
+      if number > 0 {
+        expected =
+          [0, 1, 2, 3, 4].filter_map(at => expected_entry_since(at, stick, depot, recorded[at]))
+        result = run_command("stick{number} depot{number} --since crew.rec --all")
+        expect entries_in(result.stdout).sorted() == expected.sorted()
+        expect result.exit_code == exit_code_for(expected)
+      }
+
+      usual = [0, 1, 2, 3, 4].filter_map(at => expected_entry(at, stick, depot))
+      same = usual.count(entry => entry.starts_with("Identical:"))
+      result = run_command("stick{number} depot{number} --remember crew.rec")
+      expect result.stdout == "{same} remembered, {usual.size - same} not in step.\n"
+      expect result.exit_code == exit_code_for(usual)
+
+      for at in 0..5 {
+        if stick[at] is :readable(sheet) and depot[at] == stick[at] { recorded[at] = sheet }
+        if stick[at] is :absent and depot[at] is :absent { recorded[at] = none }
+      }
+    }
   })
 }

@@ -26,10 +26,10 @@ def on_stick(stamp):
     return shifted - shifted % (2 * SECOND)
 
 
-def run():
+def run(*options):
     began = time.monotonic()
     done = subprocess.run(
-        [os.environ["PROGRAM"], "stick", "depot"],
+        [os.environ["PROGRAM"], "stick", "depot", *options],
         capture_output=True, text=True, env={**os.environ, "TZ": "UTC"},
     )
     print(f"{time.monotonic() - began:.1f} s: {done.stdout.splitlines()[-1:]}")
@@ -77,3 +77,27 @@ for number, name in enumerate(names):
     os.utime(f"stick/{name}", ns=(copied_at, on_stick(copied_at)))
 wrong = [name for name, side in verdicts(run()).items() if truth[name] != side]
 assert not wrong, f"{len(wrong)} wrong verdicts"
+
+
+# A record needs no times. The large file is remembered, and then changes in its last byte.
+def end_survey(side, letter):
+    with open(f"{side}/survey.raw", "r+") as file:
+        file.seek(1 << 28)
+        file.write(letter)
+
+
+end_survey("stick", "d")
+same = [name for name in names if name not in truth]
+counts = f"{len(same) + 1} remembered, {COUNT - len(same)} not in step.\n"
+assert run("--remember", "crew.rec") == counts
+end_survey("depot", "x")
+os.utime("depot/survey.raw", ns=(0, 0))
+edited, removed = same[::2], same[1::2]
+for name in edited:
+    put(f"stick/{name}", f"edited {name}", 0)
+for name in removed:
+    os.remove(f"stick/{name}")
+assert run("--since", "crew.rec").splitlines()[-1].startswith(
+    f"{len(edited)} changed only on the stick, 1 changed only at the depot, "
+    f"{len(removed)} removed from the stick, "
+)

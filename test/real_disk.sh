@@ -68,3 +68,38 @@ ln -s stick mounted
 run 1 mounted/ depot
 has "lamp: the depot's edit is later"
 run 2 mounted stick
+
+# A record is kept out of the folders, however it's named, and a pipe doesn't block the program.
+refused() {
+  run 2 stick depot "$1" "$2" 2> errors
+  [ ! -s out ] && [ "$(wc -l < errors)" = 1 ] && grep -qF -- "$2" errors \
+    || { echo "$*: wrong output"; cat out errors; exit 1; }
+}
+
+ln -s depot/new.rec dangling
+mkfifo pipe
+mkdir folder
+for file in depot/new.rec mounted/new.rec "$PWD/stick/new.rec" dangling gone/crew.rec stick \
+    pipe folder /dev/null; do
+  refused --remember "$file"
+  refused --since "$file"
+done
+
+run 1 stick depot --remember crew.rec
+has '4 remembered, 6 not in step.'
+[ "$before" = "$(snapshot)" ] || { echo 'the folders were changed'; exit 1; }
+! grep -q sheet crew.rec || { echo 'the record holds contents'; exit 1; }
+
+ln crew.rec depot/hard.rec
+refused --remember crew.rec
+refused --since crew.rec
+rm depot/hard.rec
+
+# The record keeps an odd name exactly, and still works once the folders have moved.
+cp -p stick/bad* depot/
+run 1 stick depot --remember crew.rec
+rm stick/bad*
+put stick/3 'sheet 4' '2026-10-23 11:00:00'
+mv stick stick2
+run 1 stick2 depot --since crew.rec
+has '1 changed only on the stick, 1 removed from the stick, '

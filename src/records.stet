@@ -63,3 +63,6 @@ pub fn decode(saved: [u8]) -> Record? {
   if saved[body.size..] != sha256.sha256(body) { return none }
   bytes.try_decode<Record>(try body.strip_prefix(first_line))
 }
+
+// A record reads back as it was written.
+claim every record: Record { decode(record.encode()) == record }

@@ -70,10 +70,12 @@ spec fn Listing.lacks(self, name: Str) -> Bool {
   not @entries.has(name) and not @failures.has(name) and @sees(name)
 }
 
-fn Listing.rules_out_file(self, name: Str) -> Bool {
-  claim result
-    == (@lacks(name) or (@has(name, :folder) and not @failures.has(name) and @sees(name)))
+// The listing would have shown anything with this name, and has nothing or a readable folder.
+spec fn Listing.lacks_file(self, name: Str) -> Bool {
+  @lacks(name) or (@has(name, :folder) and not @failures.has(name) and @sees(name))
+}
 
+fn Listing.rules_out_file(self, name: Str) -> Bool {
   (not @entries.has(name) or @has(name, :folder))
     and not @failures.has(name)
     and @has_in_sight(name)
@@ -81,6 +83,8 @@ fn Listing.rules_out_file(self, name: Str) -> Bool {
 
 // Returns true if it's known that neither side has a file at this path.
 pub fn Survey.is_gone(self, name: Str) -> Bool {
+  claim result == (@on_stick.lacks_file(name) and @at_depot.lacks_file(name))
+
   @on_stick.rules_out_file(name) and @at_depot.rules_out_file(name)
 }
 

@@ -73,7 +73,7 @@ None.
   read is not compared, and makes the exit code 2, even if it's only on one side.
 - A recorded file that faces a folder, a link or a pipe is not compared, and isn't called removed.
 - FILE is inside a folder if it's there or leads there, even by a link whose target doesn't exist
-  yet. So is a hard link to a file there, and a link there that leads out. Any other link is followed,
-  and stays a link.
+  yet. So is a FILE that's a hard link to a file there, or is itself a link there that leads out.
+  Any other link is followed, and stays a link.
 - An empty file, a folder, a pipe or a device isn't a record.
 - Runs of `--remember` on one FILE take turns to save, and each builds on what the last one saved.

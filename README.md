@@ -3,7 +3,8 @@
 Compares a boat crew's memory stick with the depot's folder, and says which side has the later edit
 of each file that differs. Files come back from a stick an hour off, or rounded to even seconds. So
 it first finds the files that are identical on both sides, and learns from them the stick's offset
-in each season. It only reads.
+in each season. With a record of what was in step when the stick left, it also says who changed or
+removed each file. It never writes in either folder.
 
 ## Running it
 
@@ -12,9 +13,11 @@ in each season. It only reads.
 
 - `--min-files N` sets how many separate files an offset needs. It's 3 by default.
 - `--all` lists the identical files too, and both times of each file that's evidence.
+- `--remember FILE` and `--since FILE` keep and use a record, as in "A whole trip" below.
 
-It exits with 0 if all files are identical, with 1 if not, and with 2 if something couldn't be read.
-Times are shown in the local time zone. Here the stick's copy looks 50 minutes newer, and isn't:
+It exits with 0 if all files are identical, with 1 if not, and with 2 if something couldn't be read,
+or a record was refused or couldn't be saved. Times are shown in the local time zone. Here the
+stick's copy looks 50 minutes newer, and isn't:
 
     mkdir -p tmp/stick tmp/depot
     for day in 01 02 03 04; do
@@ -44,6 +47,56 @@ That prints:
     1 newer at the depot, 3 identical.
 
 NOTES.md has the rules for seasons, rival offsets, renamed files and copies that lost their times.
+
+## A whole trip
+
+Times only say which edit is later. A record says who made one, and needs no clock. **Keep one record
+for each stick,** outside both folders. A record doesn't know which stick it's for, and another
+stick's would make this one's stale sheets look like the crew's edits.
+
+Load the stick, and remember what's in step as it leaves:
+
+    mkdir -p tmp/trip/depot && cd tmp/trip
+    for sheet in a b c d; do echo "buoy $sheet" > depot/$sheet.txt; done
+    cp -rp depot stick
+    ../main stick depot --remember crew.rec       # 4 remembered, 0 not in step.
+
+While it's away, both sides work:
+
+    echo "lamp replaced" >> stick/a.txt
+    echo "chain worn" >> stick/b.txt
+    rm depot/b.txt depot/c.txt
+
+When it's back, `../main stick depot --since crew.rec` prints the clock offsets, and then:
+
+    Changed on both sides
+      b.txt: changed on the stick, removed from the depot
+
+    Changed only on the stick
+      a.txt
+
+    Removed from the depot
+      c.txt
+
+    1 changed on both sides, 1 changed only on the stick, 1 removed from the depot, 1 identical.
+
+Bring the folders into step yourself, and remember again before the next trip:
+
+    cp -p stick/a.txt depot/
+    rm stick/c.txt
+    ../main stick depot --remember crew.rec       # 2 remembered, 1 not in step.
+
+- A copy is unchanged if it has the recorded contents, whatever its time and size. So under "Changed
+  only" and "Removed", the copy that you'd discard holds nothing new.
+- Under "Changed on both sides", look at both copies, even if one edit is called later.
+- If one side changed but the times call the other newer, neither is, and the entry says that an old
+  copy may have been put back.
+- A file that isn't in step keeps its old entry, as b.txt does here, until it's gone from both sides.
+  Files that were never recorded, and renamed ones, are reported as they are without a record.
+- The record holds paths and SHA-256 digests, so the folders may be mounted anywhere. Do check that
+  the stick is mounted, since in an empty folder every file looks removed.
+- A FILE that's inside either folder, isn't a record or is damaged is refused, and is left as it is.
+  To start afresh, remove it.
 
 ## When a verdict can be wrong
 
@@ -106,8 +159,25 @@ The times can't reveal these. If one may apply, look at both copies before you o
   code that's worked out is 2 just when something was found unreadable, and 0 just when all files
   are identical under the same names.
 
-**No writes**
-- The program makes no call that changes a file. The system may still update access times.
+**Records**
+
+Here contents count as the same if their SHA-256 is, and nothing may change a file as it's read.
+- A file is only found to be changed on one side, or removed, if the copy that you'd discard was read
+  to its end and has the recorded contents. A copy that's found changed was read, and has others.
+- Each recorded file that differs or is on one side only gets such a finding, or else is marked as
+  unreadable. No other file gets one, and nothing else about any file is altered.
+- A file that changed on one side is assigned to that side's section just when the times don't call
+  the other newer. No file with such a finding is assigned to "Newer" or "Only".
+- A record only gains the contents of a path whose two copies were found identical, taken from the
+  very bytes that were compared. It gains every such path.
+- Every other path keeps its entry, unless both listings show that no file is there.
+- A record's bytes read back as that record.
+
+**Writes**
+- Without `--remember`, the program makes no call that changes a file. The system may still update
+  access times.
+- With it, the only such call saves FILE, and only once the paths of FILE and of any link's target
+  were found to be outside both folders.
 
 ## What's only tested
 
@@ -123,7 +193,12 @@ The times can't reveal these. If one may apply, look at both copies before you o
   also on a failing disk.
 - That the findings reach the report unchanged, and its text. Where each file is listed is compared
   with a plain version's answer, for generated folders.
+- That FILE's record is the one that's used and renewed, over generated trips that are compared with
+  a plain version. Refusing a FILE that's damaged, or is in a folder by a hard link or as a link that
+  leads out. A second mount of a folder is looked for in the same way, but hasn't been tried.
+- That a kill, a power cut or a failing disk leaves the old record or the new one, and that two runs
+  at once lose nothing. That needs a disk with a journal, so don't keep records on FAT.
 - The built program on a real disk, with links, pipes, odd names and 20,000 files a side. FAT's
   rounding is imitated there: no real stick has been tried.
 
-That a file's size and time didn't change while it was compared is checked at run time.
+That a file's size and time didn't change while it was compared or read for `--since` is checked at run time.

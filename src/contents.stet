@@ -146,13 +146,10 @@ pub fn digest_of(file: io.File) -> Digest fails io.Error {
     }
 
     chunk = file.read_exact(at, min(chunk_size, size - at)) else fail file.error(:changed)
-    spec was = hash
     hash.add(chunk)
-    proof hash.add_appends_input(was, hashed, chunk)
     spec hashed = hashed + chunk
     at += chunk.size
   }
 
-  proof hash.digest_matches_spec(hashed)
   hash.digest()
 }

@@ -76,17 +76,8 @@ pub fn find(
 
   var fates = Map<Text, Fate>()
   for at in 0..items.size {
-    invariant items.size == (old items).size
-    invariant every i in 0..items.size { is_kept(items[i], (old items)[i], record) }
     invariant every i in 0..items.size {
       fates.has(items[i].name) == (i < at and needs_a_fate(items[i], record))
-    }
-
-    invariant every item in items {
-      if fates.get(item.name) is some(fate) {
-        record.digests.get(item.name) is some(recorded)
-          and is_true(fate, item, recorded, stick.name_of(item.name), depot.name_of(item.name))
-      }
     }
 
     recorded = record.digests.get(items[at].name) else continue

@@ -8,13 +8,13 @@ None.
 2. An offset is adopted only when enough separate files support it. Hard links count once, both in
    an offset's support and in the support that it needs.
 3. If rounding or a rival offset could reverse the order, neither side is called newer.
-4. A file that couldn't be read is never passed off as identical, edited or missing. Nor is it called
-   changed, unchanged or removed.
+4. A file that couldn't be read is never passed off as identical, edited or missing. Nor is it
+   called changed, unchanged or removed.
 5. Nothing on the stick or at the depot is written, renamed or removed.
 6. A time before 1981 never makes a side newer, and never supports an offset.
 7. No side is called newer on a lead that may be under 6 seconds.
-8. A file is called changed on one side only, or removed, only if the copy that the storekeeper would
-   discard has just the recorded contents.
+8. A file is called changed on one side only, or removed, only if the copy that the storekeeper
+   would discard has just the recorded contents.
 9. A record only gains contents that both sides held at once.
 10. A save that fails or is killed leaves the old record or the new one, whole.
 
@@ -65,12 +65,13 @@ None.
   season and reaches no edit, so it's allowed for as in an unseen season. That makes the side of
   its own file's new time uncertain.
 - A record knows contents by their SHA-256, and holds no times, sizes or names of the two folders.
-- A renamed pair isn't in step, so `--remember` doesn't record it, and both names keep their entries.
+- A renamed pair isn't in step, so `--remember` doesn't record it, and both names keep their
+  entries.
 - A path is known to be gone from a side if nothing is there, or just a readable folder, and no link
   or unreadable folder is on the way. Only `--remember` drops an entry, and it saves even if some
   files couldn't be read.
-- `--since` reads all of each recorded file that differs or is on one side only. So one that can't be
-  read is not compared, and makes the exit code 2, even if it's only on one side.
+- `--since` reads all of each recorded file that differs or is on one side only. So one that can't
+  be read is not compared, and makes the exit code 2, even if it's only on one side.
 - A recorded file that faces a folder, a link or a pipe is not compared, and isn't called removed.
 - FILE is inside a folder if it's there or leads there, even by a link whose target doesn't exist
   yet. So is a FILE that's a hard link to a file there, or is itself a link there that leads out.

@@ -50,9 +50,9 @@ NOTES.md has the rules for seasons, rival offsets, renamed files and copies that
 
 ## A whole trip
 
-Times only say which edit is later. A record says who made one, and needs no clock. **Keep one record
-for each stick,** outside both folders. A record doesn't know which stick it's for, and another
-stick's would make this one's stale sheets look like the crew's edits.
+Times only say which edit is later. A record says who made one, and needs no clock. **Keep one
+record for each stick,** outside both folders. A record doesn't know which stick it's for, and
+another stick's would make this one's stale sheets look like the crew's edits.
 
 Load the stick, and remember what's in step as it leaves:
 
@@ -91,8 +91,9 @@ Bring the folders into step yourself, and remember again before the next trip:
 - Under "Changed on both sides", look at both copies, even if one edit is called later.
 - If one side changed but the times call the other newer, neither is, and the entry says that an old
   copy may have been put back.
-- A file that isn't in step keeps its old entry, as b.txt does here, until it's gone from both sides.
-  Files that were never recorded, and renamed ones, are reported as they are without a record.
+- A file that isn't in step keeps its old entry, as b.txt does here, until it's gone from both
+  sides. Files that were never recorded, and renamed ones, are reported as they are without a
+  record.
 - The record holds paths and SHA-256 digests, so the folders may be mounted anywhere. Do check that
   the stick is mounted, since in an empty folder every file looks removed.
 - A FILE that's inside either folder, isn't a record or is damaged is refused, and is left as it is.
@@ -162,8 +163,9 @@ The times can't reveal these. If one may apply, look at both copies before you o
 **Records**
 
 Here contents count as the same if their SHA-256 is, and nothing may change a file as it's read.
-- A file is only found to be changed on one side, or removed, if the copy that you'd discard was read
-  to its end and has the recorded contents. A copy that's found changed was read, and has others.
+- A file is only found to be changed on one side, or removed, if the copy that you'd discard was
+  read to its end and has the recorded contents. A copy that's found changed was read, and has
+  others.
 - Each recorded file that differs or is on one side only gets such a finding, or else is marked as
   unreadable. No other file gets one, and nothing else about any file is altered.
 - A file that changed on one side is assigned to that side's section just when the times don't call
@@ -194,11 +196,12 @@ Here contents count as the same if their SHA-256 is, and nothing may change a fi
 - That the findings reach the report unchanged, and its text. Where each file is listed is compared
   with a plain version's answer, for generated folders.
 - That FILE's record is the one that's used and renewed, over generated trips that are compared with
-  a plain version. Refusing a FILE that's damaged, or is in a folder by a hard link or as a link that
-  leads out. A second mount of a folder is looked for in the same way, but hasn't been tried.
+  a plain version. Refusing a FILE that's damaged, or is in a folder by a hard link or as a link
+  that leads out. A second mount of a folder is looked for in the same way, but hasn't been tried.
 - That a kill, a power cut or a failing disk leaves the old record or the new one, and that two runs
   at once lose nothing. That needs a disk with a journal, so don't keep records on FAT.
 - The built program on a real disk, with links, pipes, odd names and 20,000 files a side. FAT's
   rounding is imitated there: no real stick has been tried.
 
-That a file's size and time didn't change while it was compared or read for `--since` is checked at run time.
+That a file's size and time didn't change while it was compared or read for `--since` is checked at
+run time.

@@ -1,7 +1,11 @@
 # Notes
 
 ## Open questions about the spec
-None.
+- Should a folder that's on one side only get its one line if its files aren't all in one section?
+  Today it doesn't, as the storekeeper would copy or delete it whole. Rules 4 and 8 require that
+  where it holds something unreadable, or where "Removed" would cover a new or changed file. For a
+  renamed file, a link, or a recorded file among new ones, it's a choice: those are listed in other
+  sections, so one line couldn't stand for all that's in the folder.
 
 ## Rules that must always hold
 1. A file with the same contents on both sides is never reported as edited, whatever its times say.
@@ -9,12 +13,12 @@ None.
    an offset's support and in the support that it needs.
 3. If rounding or a rival offset could reverse the order, neither side is called newer.
 4. A file that couldn't be read is never passed off as identical, edited or missing. Nor is it
-   called changed, unchanged or removed.
+   called changed, unchanged or removed. That goes for a folder's line too.
 5. Nothing on the stick or at the depot is written, renamed or removed.
 6. A time before 1981 never makes a side newer, and never supports an offset.
 7. No side is called newer on a lead that may be under 6 seconds.
 8. A file is called changed on one side only, or removed, only if the copy that the storekeeper
-   would discard has just the recorded contents.
+   would discard has just the recorded contents. A folder's line calls all of its files removed.
 9. A record only gains contents that both sides held at once.
 10. A save that fails or is killed leaves the old record or the new one, whole.
 
@@ -22,6 +26,10 @@ None.
 - Files are paired by their exact paths. Of the rest, two with the same contents are paired as
   renamed, if they aren't empty and neither side has another such unpaired copy.
 - Symbolic links, pipes and devices are listed as not compared. Empty folders aren't mentioned.
+- A folder gets one line only if the other side has nothing at its path, not even an empty folder or
+  a file, and all that's listed below it is in one section. A renamed file is below the folders of
+  both its names. If a folder gets no line, its subfolders still may.
+- A folder's line counts names, as the summary does, so each hard link counts.
 - Two folders that are the same, or one inside the other, are refused.
 - Names count as one file if they share an inode on either side, or a chain of such names joins them.
   For an offset's support, the chain has to be among that offset's own files.

@@ -88,6 +88,21 @@ pub fn Survey.is_gone(self, name: Str) -> Bool {
   @on_stick.rules_out_file(name) and @at_depot.rules_out_file(name)
 }
 
+// Returns the readable folders at whose paths the other side is known to have nothing.
+pub fn Survey.lone_folders(self) -> Set<Text> {
+  @on_stick.folders_not_in(@at_depot).union(@at_depot.folders_not_in(@on_stick))
+}
+
+fn Listing.folders_not_in(self, other: Listing) -> Set<Text> {
+  var folders = Set<Text>()
+  for name, stat in @entries {
+    if stat.kind is not :folder or @failures.has(name) { continue }
+    if not other.entries.has(name) and other.rules_out_file(name) { folders.add(name) }
+  }
+
+  folders
+}
+
 // Returns true if this file or folder was seen below either folder, by any name.
 pub fn Survey.lists(self, device: Int, inode: Int) -> Bool {
   @on_stick.entries.any((_, stat) => stat.device == device and stat.inode == inode)

@@ -86,3 +86,18 @@ test "a file is only gone if both sides are known not to have it" {
     expect not found.is_gone(name)
   }
 }
+
+test "a folder is only on one side if the other is known to have nothing at its path" {
+  here: Path = each("stick", "depot")
+  there: Path = if "{here}" == "stick" { "depot" } else { "stick" }
+  for folder in ["alone", "empty", "file", "link", "locked"] {
+    write([("{here}/{folder}/inner/a", "1")])
+  }
+
+  write([("{here}/unreadable/a", "1"), ("{there}/file", "2"), ("{there}/locked/a", "3")])
+  io.make_folders("{there}/empty")
+  file_details.make_symlink("empty", "{there}/link")
+  file_details.chmod("{there}/locked", 0)
+  file_details.chmod("{here}/unreadable", 0)
+  expect surveyed().lone_folders() == Set.of(["alone", "alone/inner", "empty/inner", "file/inner"])
+}

@@ -27,7 +27,7 @@ claim before record_file.renew(file, _, stick, depot) {
 }
 
 // The report is of the comparison of its own items, under the --min-files that was given.
-claim before report.write(items, found, _, _) {
+claim before report.write(items, found, _, _, _) {
   any cli.read<Options>(_, _, _, _, _) returned options {
     any comparison.compare(compared, min_files, _) returned outcome {
       identical(compared, items) and min_files == options.min_files and identical(outcome, found)
@@ -36,7 +36,7 @@ claim before report.write(items, found, _, _) {
 }
 
 // Its fates are the ones that were found.
-claim before report.write(_, _, by_name, _) {
+claim before report.write(_, _, by_name, _, _) {
   any fates.find(_, _, _, _) returned outcome { identical(outcome, by_name) }
 }
 
@@ -46,7 +46,7 @@ data Options {
   stick: cli.File,
   depot: cli.File,
   min_files: offsets.MinFiles = 3,  // adopt an offset once this many separate files support it
-  all: Bool,                        // list the identical files, and all of the evidence
+  all: Bool,                        // list every file by name, and all of the evidence
   remember: cli.File?,              // record the identical files in FILE, in place of the report
   since: cli.File?,                 // say which side has changed each file since FILE recorded it
 } where remember is none or since is none, "--remember and --since can't be used together"
@@ -89,11 +89,12 @@ fn run(options: Options) -> u8 {
     record_file.refuse_if_inside(file.path(), surveyed, stick_path, depot_path)
   }
 
+  lone = surveyed.lone_folders()
   var items = take surveyed.items
   by_name = fates.find(edit items, record, stick, depot)
   found = comparison.compare(items, options.min_files, local)
   style = report.Style { local, lists_all: options.all }
-  io.write_stdout(report.write(items, found, by_name, style))
+  io.write_stdout(report.write(items, found, by_name, lone, style))
   exit_code(items)
 }
 

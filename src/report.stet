@@ -1,5 +1,5 @@
 // Writes what the storekeeper reads.
-part evidence
+part evidence, whole_folders
 
 import zone { Zone }
 import ./comparison { Comparison, Edit }
@@ -54,11 +54,18 @@ claim every fate: Fate, verdict: Order {
   section_of(fate, verdict) is :both_changed | :stick_changed | :depot_changed | :unclear
 }
 
-// `lists_all` names the identical files too, which are otherwise only counted, and gives all of the
-// evidence.
+// `lists_all` names the identical files and those in whole folders, which are otherwise only
+// counted, and gives all of the evidence.
 pub data Style { local: Zone, lists_all: Bool }
 
-pub fn write(items: [Item], found: Comparison, fates: Map<Text, Fate>, style: Style) -> Text {
+// `lone` has the folders that are on one side only.
+pub fn write(
+  items: [Item],
+  found: Comparison,
+  fates: Map<Text, Fate>,
+  lone: Set<Text>,
+  style: Style,
+) -> Text {
   var entries = Map<Section, List<(Str, Text)>>()
   for change in found.edits {
     fate = fates.get(change.name)
@@ -74,12 +81,13 @@ pub fn write(items: [Item], found: Comparison, fates: Map<Text, Fate>, style: St
   // Only this section has both kinds of entry.
   if edit entries.get(:both_changed) is some(listed) { listed.sort() }
 
+  whole = if style.lists_all { Map<Text, Tally>() } else { whole_folders(items, fates, lone) }
   var out = clock_section(found.model, style), totals = List<Text>()
   for section in Section.all {
     listed = entries.get(section) else continue
     totals.push("{listed.size} {section.in_summary}")
     if section is :identical and not style.lists_all { continue }
-    out.add("{section.heading}\n{listed.map(entry => entry.1).join("")}\n")
+    out.add("{section.heading}\n{lines_of(listed, whole)}\n")
   }
 
   out

@@ -1254,3 +1254,91 @@ test "a folder gets no line if it faces an empty folder or a file" with scenario
       .contains("Only on the stick\n  photos/1\n  photos/2\n  photos/3\n\n")
   })
 }
+
+// Nested folders, and names that begin like theirs, in the report's order.
+const tree: List<Text> = [
+  "a-b/1", "a-b/2", "a-b/3", "a.txt", "a/1", "a/b/1", "a/b/c/1", "a/b/c/2", "a/b/c/3", "a/b/d/1",
+  "a/b/d/2", "a/e/1", "a/e/2", "a/e/3", "ab/1", "ab/2",
+]
+
+const tree_folders: List<Text> = ["a", "a-b", "ab", "a/b", "a/e", "a/b/c", "a/b/d"]
+
+// What has become of a file that one side has, or would have.
+type History = nothing | in_step | added | removed | changed | locked | linked | moved | opposite
+type TreeIndex = Int where 0 <= it < 16
+
+// Most files share one history, so that many folders are whole or nearly so.
+data Tree { is_on_stick: Bool, was_recorded: Bool, exceptions: [(TreeIndex, History); 3] }
+
+fn Tree.history(self, at: Int) -> History {
+  exception = @exceptions.first_where(other => other.0 == at)
+  exception?.1 else if @was_recorded { :removed } else { :added }
+}
+
+// Makes the folders stick and depot, and the record crew.rec.
+fn Tree.plant(self) {
+  here: Path = if @is_on_stick { "stick" } else { "depot" }
+  there: Path = if @is_on_stick { "depot" } else { "stick" }
+  for side in ["stick0", "depot0"] {
+    io.make_folders("./{side}")
+    for at, name in tree {
+      if @history(at) is :removed | :changed | :locked { put_named(side, [name]) }
+    }
+  }
+
+  expect run_command("stick0 depot0 --remember crew.rec").exit_code == 0
+  for at, name in tree {
+    if @history(at) is not (:nothing | :opposite) { put_named("{here}", [name]) }
+    path = here.inside(name) else panic("a bad path")
+    match @history(at) {
+      :nothing | :added | :removed => {}
+      :in_step | :opposite => put_named("{there}", [name])
+      :changed => io.save(path, "changed {name}")
+      :locked => file_details.chmod(path, 0)
+      :moved => write_file("{there}/moved{at}", "{name}\n")
+      :linked => {
+        io.remove(path)
+        file_details.make_symlink("1", path)
+      }
+    }
+  }
+}
+
+// A plain version of the rules for folders. It's given all the entries that --all lists.
+fn folder_entry(entry: Str, all: [Text]) -> Text? {
+  (heading, some(name)) = entry.cut_text(": ") else panic("a bad entry")
+  other: Path = match heading {
+    "Only on the stick" | "Removed from the depot" => "depot"
+    "Only at the depot" | "Removed from the stick" => "stick"
+    else => return none
+  }
+
+  for folder in tree_folders.filter(outer => name.starts_with("{outer}/")) {
+    below = all.filter(each => each.contains(": {folder}/") or each.contains(" -> {folder}/"))
+    if not io.exists(other.inside(folder) else panic("a bad path"))
+        and below.size >= 3
+        and below.all(each => each.starts_with("{heading}: ")) {
+      return "{heading}: {folder}/ ({below.size} files)"
+    }
+  }
+
+  none
+}
+
+test "folders get their lines where a plain version puts them" (planted: Tree) with scenarios {
+  with_folders(() => {
+    planted.plant()
+    for arguments in ["stick depot", "stick depot --since crew.rec"] {
+      (short, long) = (run_command(arguments), run_command("{arguments} --all"))
+      all = entries_in(long.stdout)
+      var expected = List<Text>()
+      for entry in all.filter(each => not each.starts_with("Identical: ")) {
+        expected.push_unique(folder_entry(entry, all) else entry)
+      }
+
+      expect entries_in(short.stdout) == expected
+      expect short.stdout.lines().last() == long.stdout.lines().last()
+      expect short.exit_code == long.exit_code
+    }
+  })
+}

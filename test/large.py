@@ -1,5 +1,6 @@
 #!/usr/bin/env python3
 """Runs the built program on many files and on a large one. An argument asks for more files."""
+import collections
 import os
 import random
 import subprocess
@@ -101,3 +102,16 @@ assert run("--since", "crew.rec").splitlines()[-1].startswith(
     f"{len(edited)} changed only on the stick, 1 changed only at the depot, "
     f"{len(removed)} removed from the stick, "
 )
+
+# The depot archives everything. Only the folders that hold nothing new get one line.
+os.rename("depot", "archive")
+os.mkdir("depot")
+for name in edited:
+    put(f"stick/{name}", f"sheet {name.split('/')[1]}", 0)
+put("stick/1/1", "lamp replaced", 0)
+report = run("--since", "crew.rec")
+listed = report.split("Removed from the depot\n")[1].split("\n\n")[0].splitlines()
+in_folder = collections.Counter(name.split("/")[0] for name in edited)
+expected = [f"  {folder}/ ({count} files)" for folder, count in in_folder.items() if folder != "1"]
+expected += [f"  {name}" for name in edited if name.startswith("1/") and name != "1/1"]
+assert listed == sorted(expected) + ["  survey.raw"]

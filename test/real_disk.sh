@@ -103,3 +103,15 @@ put stick/3 'sheet 4' '2026-10-23 11:00:00'
 mv stick stick2
 run 1 stick2 depot --since crew.rec
 has '1 changed only on the stick, 1 removed from the stick, '
+
+# A folder's name can't forge a line either, and a pipe in it isn't passed over.
+photos="stick2/$(printf 'new\377\nphotos')"
+mkdir -p "$photos/empty"
+put "$photos/1" photo '2026-10-27 12:00:00'
+ln "$photos/1" "$photos/2"
+ln "$photos/1" "$photos/3"
+run 1 stick2 depot
+has '  new\xff\x0aphotos/ (3 files)'
+mkfifo "$photos/pipe"
+run 1 stick2 depot
+has '  new\xff\x0aphotos/3'

@@ -40,6 +40,11 @@ claim before report.write(_, _, by_name, _, _) {
   any fates.find(_, _, _, _) returned outcome { identical(outcome, by_name) }
 }
 
+// So are the folders that it takes to be on one side only.
+claim before report.write(_, _, _, lone, _) {
+  any survey.Survey.lone_folders(_) returned outcome { identical(outcome, lone) }
+}
+
 // Compares a memory stick with the depot's folder, allowing for clock offsets and rounding.
 // Exits with 0 if all files are identical, 1 if not, and 2 if something couldn't be read.
 data Options {

@@ -88,12 +88,24 @@ pub fn Survey.is_gone(self, name: Str) -> Bool {
   @on_stick.rules_out_file(name) and @at_depot.rules_out_file(name)
 }
 
+spec fn Listing.has_folder_alone(self, name: Str, other: Listing) -> Bool {
+  @has(name, :folder) and not @failures.has(name) and other.lacks(name)
+}
+
 // Returns the readable folders at whose paths the other side is known to have nothing.
 pub fn Survey.lone_folders(self) -> Set<Text> {
+  claim every name: Text {
+    result.has(name)
+      == (@on_stick.has_folder_alone(name, @at_depot)
+        or @at_depot.has_folder_alone(name, @on_stick))
+  }
+
   @on_stick.folders_not_in(@at_depot).union(@at_depot.folders_not_in(@on_stick))
 }
 
 fn Listing.folders_not_in(self, other: Listing) -> Set<Text> {
+  claim every name: Text { result.has(name) == @has_folder_alone(name, other) }
+
   var folders = Set<Text>()
   for name, stat in @entries {
     if stat.kind is not :folder or @failures.has(name) { continue }

@@ -7,25 +7,115 @@ const min_folder_files = 3
 // for folders.
 data Tally { section: Section?, files: Int }
 
+spec fn is_below(name: Str, folder: Str) -> Bool {
+  folder.size < name.size
+    and name.bytes[folder.size] == '/'
+    and name.bytes[..folder.size] == folder.bytes
+}
+
+spec fn is_in(item: Item, folder: Str) -> Bool {
+  is_below(item.name, folder) or (item.depot_name is some(name) and is_below(name, folder))
+}
+
+// Everything in the folder belongs in this section, which has lines for folders.
+spec fn is_all_in(section: Section?, folder: Str, items: [Item], fates: Map<Text, Fate>) -> Bool {
+  section is not none and every item in items {
+    if is_in(item, folder) { section_with_folders(item, fates.get(item.name)) == section }
+  }
+}
+
 // Returns those of the `lone` folders that could have a line. The storekeeper copies or deletes
 // such a folder in one go, so its heading has to be true of everything in it.
 fn whole_folders(items: [Item], fates: Map<Text, Fate>, lone: Set<Text>) -> Map<Text, Tally> {
-  var tallies = Map<Text, Tally>()
-  for item in items {
-    section = section_with_folders(item, fates.get(item.name))
-    for folder in folders_holding(item, lone) {
-      edit tally = tallies.get_or_insert(folder, Tally { section, files: 0 })
-      tally.files += 1
-      if tally.section != section { tally.section = none }
+  claim every folder, tally in result {
+    lone.has(folder)
+      and is_all_in(tally.section, folder, items, fates)
+      and tally.files == items.count(item => is_in(item, folder))
+      and tally.files >= 3
+  }
+
+  claim every folder: Text, section: Section {
+    if lone.has(folder)
+        and is_all_in(section, folder, items, fates)
+        and items.count(item => is_in(item, folder)) >= 3 {
+      result.has(folder)
     }
+  }
+
+  // Nothing in such a folder is on the other side, unreadable or changed since it was recorded. If
+  // the folder is called removed, nothing in it is new either.
+  claim every folder, tally in result {
+    every item in items {
+      if is_in(item, folder) {
+        match (item.finding, fates.get(item.name)) {
+          (:only(_, _), none) => tally.section is some(:only_stick | :only_depot)
+          (:only(_, _), some(:removed_from(_))) => true
+          else => false
+        }
+      }
+    }
+  }
+
+  var tallies = Map<Text, Tally>()
+  for at, item in items {
+    invariant every folder: Text {
+      is_tally(tallies.get(folder), folder, items[..at], fates, lone)
+    }
+
+    section = section_with_folders(item, fates.get(item.name))
+    count_in(edit tallies, folders_holding(item, lone), section)
   }
 
   tallies.retain((_, tally) => tally.section is not none and tally.files >= min_folder_files)
   tallies
 }
 
+spec fn is_tally(
+  found: Tally?,
+  folder: Str,
+  items: [Item],
+  fates: Map<Text, Fate>,
+  lone: Set<Text>,
+) -> Bool {
+  files = items.count(item => is_in(item, folder))
+  tally = found else return not lone.has(folder) or files == 0
+  lone.has(folder) and tally.files == files and files > 0 and every section: Section {
+    (tally.section == section) == is_all_in(section, folder, items, fates)
+  }
+}
+
+// Adds a file of this section to each of these folders' tallies.
+fn count_in(edit tallies: Map<Text, Tally>, folders: Set<Text>, section: Section?) {
+  claim every folder: Text {
+    if folders.has(folder) {
+      is_one_more(tallies.get(folder), (old tallies).get(folder), section)
+    } else {
+      tallies.get(folder) == (old tallies).get(folder)
+    }
+  }
+
+  for folder in folders {
+    edit tally = tallies.get_or_insert(folder, Tally { section, files: 0 })
+    tally.files += 1
+    if tally.section != section { tally.section = none }
+  }
+}
+
+spec fn is_one_more(after: Tally?, before: Tally?, section: Section?) -> Bool {
+  tally = after else return false
+  was = before else return tally.files == 1 and tally.section == section
+  tally.files == was.files + 1
+    and if was.section == section { tally.section == section } else { tally.section is none }
+}
+
 // Returns the item's section, if it's one that has lines for folders.
 fn section_with_folders(item: Item, fate: Fate?) -> Section? {
+  claim match place(item, fate)?.0 {
+    some(:only_stick | :only_depot | :stick_removed | :depot_removed) =>
+      result == place(item, fate)?.0
+    else => result is none
+  }
+
   :only(side, _) = item.finding else return none
   (section, _) = place_alone(side, fate)
   if section is :only_stick | :only_depot | :stick_removed | :depot_removed {
@@ -37,11 +127,19 @@ fn section_with_folders(item: Item, fate: Fate?) -> Section? {
 
 // Returns those of these folders that hold the item, at any depth and by either of its names.
 fn folders_holding(item: Item, among: Set<Text>) -> Set<Text> {
+  claim every folder: Text {
+    result.has(folder) == (among.has(folder) and is_in(item, folder))
+  }
+
   folders = folders_above(item.name, among)
   if item.depot_name is some(name) { folders.union(folders_above(name, among)) } else { folders }
 }
 
 fn folders_above(name: Str, among: Set<Text>) -> Set<Text> {
+  claim every folder: Text {
+    result.has(folder) == (among.has(folder) and is_below(name, folder))
+  }
+
   var folders = Set<Text>()
   for at, byte in name.bytes {
     if byte == '/' and among.has(name[..at]) { folders.add(name[..at]) }
@@ -52,6 +150,13 @@ fn folders_above(name: Str, among: Set<Text>) -> Set<Text> {
 
 // Returns the outermost of the whole folders that hold this name.
 fn outermost(name: Str, whole: Map<Text, Tally>) -> Str? {
+  claim if result is some(folder) { whole.has(folder) and is_below(name, folder) }
+  claim every other: Text {
+    if whole.has(other) and is_below(name, other) {
+      result is some(folder) and folder.size <= other.size
+    }
+  }
+
   for at, byte in name.bytes {
     if byte == '/' and whole.has(name[..at]) { return name[..at] }
   }

@@ -12,7 +12,8 @@ removed each file. It never writes in either folder.
     tmp/main STICK DEPOT
 
 - `--min-files N` sets how many separate files an offset needs. It's 3 by default.
-- `--all` lists the identical files too, and both times of each file that's evidence.
+- `--all` lists every file by name, even the identical ones and those in a folder that would get one
+  line. It also gives both times of each file that's evidence.
 - `--remember FILE` and `--since FILE` keep and use a record, as in "A whole trip" below.
 
 It exits with 0 if all files are identical, with 1 if not, and with 2 if something couldn't be read,
@@ -47,6 +48,24 @@ That prints:
     1 newer at the depot, 3 identical.
 
 NOTES.md has the rules for seasons, rival offsets, renamed files and copies that lost their times.
+
+## One line for a whole folder
+
+A folder that's on one side only, and holds at least three files, gets one line under "Only" or
+"Removed". The number includes the files in its subfolders, and the summary still counts files:
+
+    Removed from the depot
+      2025/ (400 files)
+
+    Only on the stick
+      photos/ (120 files)
+      rota.txt
+
+    400 removed from the depot, 121 only on the stick.
+
+The heading is true of every file in such a folder, so you can copy or delete it in one go. If the
+crew had changed or added a sheet in 2025/, or it held something renamed or not compared, its files
+would be listed by name. Its other subfolders could still get a line each.
 
 ## A whole trip
 
@@ -175,6 +194,15 @@ Here contents count as the same if their SHA-256 is, and nothing may change a fi
 - Every other path keeps its entry, unless both listings show that no file is there.
 - A record's bytes read back as that record.
 
+**One line for a folder**
+- A folder is found to be on one side only just when it could be read, and the other's listing has
+  nothing by that name, and has no link or unreadable folder on the way to it.
+- It's picked for a line just when it holds at least three files, and all that was found below it is
+  assigned to the same "Only" or "Removed" section. Its number is the count of those files. Of
+  several such folders above a file, the outermost is chosen.
+- So nothing in it was found to be unreadable, renamed or changed since it was recorded, and nothing
+  in a removed folder is new.
+
 **Writes**
 - Without `--remember`, the program makes no call that changes a file. The system may still update
   access times.
@@ -195,6 +223,8 @@ Here contents count as the same if their SHA-256 is, and nothing may change a fi
   also on a failing disk.
 - That the findings reach the report unchanged, and its text. Where each file is listed is compared
   with a plain version's answer, for generated folders.
+- That a folder's line is printed once, in place of its files and where the first would have been,
+  and not under `--all`. That's compared with a plain version too, for generated trees.
 - That FILE's record is the one that's used and renewed, over generated trips that are compared with
   a plain version. Refusing a FILE that's damaged, or is in a folder by a hard link or as a link
   that leads out. A second mount of a folder is looked for in the same way, but hasn't been tried.

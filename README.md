@@ -120,15 +120,24 @@ Bring the folders into step yourself, and remember again before the next trip:
 
 ## When a verdict can be wrong
 
-The times can't reveal these. If one may apply, look at both copies before you overwrite either.
+The report doesn't warn of these. If one may apply, look at both copies before you overwrite either.
 - **A crew's clock that no identical file shows, or only one batch.** That includes a clock that
   was changed since those files or for a spell between them, and a stick that the depot loaded,
   whose untouched files show only the depot's clock.
+- **A clock that's used again after another seems to have taken over,** as when the crew's and the
+  depot's both stamp files. Its offset may be left out for that edit, even though it's adopted.
+- **A clock that drifts,** so that its files don't agree on one offset. They're ignored.
 - **A copy that lost its times, and left no identical file within a minute,** or whose delays are
   whole quarter hours. It has to leave three if the offset decides which side got the new times.
 - **A clock that's set to a wrong date after 1980.** An earlier time is unknown, and gets no verdict.
 
 ## What's proved
+
+The proofs are about what the program finds. That it's printed as found is only tested.
+
+A file's *shift* is how far its time on the stick is ahead of its time at the depot. An offset is
+*irregular* if it isn't a time zone's. Its files are one *batch* if they were saved within a minute.
+A *season* is a run of an offset's files with no gap of over 90 days.
 
 **Identical or edited**
 - Two files are found identical just when all their bytes are equal, provided that nothing changes
@@ -139,10 +148,11 @@ The times can't reveal these. If one may apply, look at both copies before you o
 - Their support comes from identical files alone. Each identical file is under some offset, unless
   it's empty, has a time before 1981 or is one file that's linked into both folders. A file with a
   time before 1981 is under none.
-- An adopted offset has at least as many supporting files as `--min-files` asks for. No two of them
-  are hard links to one another, directly or by way of the offset's other files, and a file only
-  goes uncounted as such a link or as part of a batch. A time zone's offset with that many files is
-  always adopted.
+- An adopted offset has at least as many supporting files as `--min-files` asks for. A time zone's
+  offset with that many is always adopted. That files with the same shift are gathered under one
+  offset is only tested.
+- No two supporting files are hard links to one another, directly or by way of the offset's other
+  files. A file only goes uncounted as such a link, or as part of an irregular offset's batch.
 - An offset needs no more than `--min-files`, or else a twentieth of the separate identical files,
   rounded up, however many hard links they have.
 - All of an offset's files show one shift, to within 4 seconds. A time zone's offset is exactly that
@@ -150,34 +160,38 @@ The times can't reveal these. If one may apply, look at both copies before you o
 
 **Which side is newer**
 - A time is found to be unknown just when it's before 1981, and then neither side is called newer.
-- Nor is either if one of the file's times is within a minute of a new time on that side. That's
-  the time of an identical file that no clock explains, if it's the later of that file's two under
-  zero and under every offset that an unseen season allows for. A side is only found to have got
-  new times where there's such a file.
-- The side that's called newer really is later, by the lead that's worked out, which is at least
-  6 seconds. That holds under any rounding to 2 s, 1 s, 10 ms, 1 ms, 1 µs or 100 ns, up or down, on
-  either side, and under each of these offsets:
-  - Any that was seen before and after the edit, in supporting files at most 90 days apart.
-  - Any season's, adopted or not, unless a season with enough files of its own has taken over. One
-    file with an irregular shift is never enough for that.
-  - An adopted one with a season within 45 days of the edit, or else all that an unseen season
-    allows for. With none adopted, that's every shift up to 26 hours. So an offset with too little
+- A side that's called newer is later by the lead that's given, which is at least 6 seconds,
+  **provided that the real offset is one of those below.** That allows for rounding to 2 s, 1 s,
+  10 ms, 1 ms, 1 µs or 100 ns, up or down, on either side.
+  - Any offset that was seen before and after the edit, in supporting files at most 90 days apart.
+  - Any season's offset, adopted or not, until a season with enough files of its own takes over. If
+    the two overlap, that can be 45 days past the first one's files. The same goes backward in time.
+    One file with an irregular shift never takes over.
+  - An adopted offset with a season within 45 days of the edit, or else the whole *fallback range*.
+    That has every adopted offset, and an hour either side of each that has no adopted neighbor an
+    hour away. With none adopted, it's every shift up to 26 hours. So an offset with too little
     support is never all that a verdict rests on.
+- Neither side is called newer if the file's time on one side is within a minute of a known copy to
+  that side. A copy is known by an identical file that no clock explains, whose time on that side is
+  the later one both under zero and across the fallback range. No side is said for certain to have
+  got new times without such a file.
 - A side is called newer whenever it leads by 6 seconds under every offset that's considered, unless
   one of its file's times is before 1981 or is taken for a copy's.
-- This stops at the evidence. It leaves out an irregular offset that isn't adopted and has only one
-  file or batch, a clock that no identical file shows, an earlier season that comes back,
-  and any other time that a copy stamped. NOTES.md has the rules for those.
+- This leaves out an irregular offset that isn't adopted and has only one file or batch, and all
+  that's under "When a verdict can be wrong".
 
 **Files that can't be read, and renamed ones**
+
+A file that's on one side only isn't opened, unless `--since` has it recorded or it may have been
+renamed. So it can be listed, or counted in a folder's line, although it couldn't be read.
 - A file is only found identical or edited if both copies were opened, and compared with no failure.
 - It's only found to be on one side if the other's listing has nothing by that name, and has no link
   or unreadable folder on the way to it. Every file in either listing is accounted for.
 - Pairing renamed files loses no name and lists none twice. It only joins a file that's on the stick
   alone with one that's at the depot alone, and never two that were found to differ.
-- What couldn't be compared is assigned to "Not compared". Once the folders are listed, the exit
-  code that's worked out is 2 just when something was found unreadable, and 0 just when all files
-  are identical under the same names.
+- What couldn't be compared is assigned to "Not compared". Unless the run stops with an error, the
+  exit code that's worked out is 2 just when something was found unreadable, and 0 just when all
+  files are identical under the same names.
 
 **Records**
 
@@ -200,7 +214,7 @@ Here contents count as the same if their SHA-256 is, and nothing may change a fi
 - It's picked for a line just when it holds at least three files, and all that was found below it is
   assigned to the same "Only" or "Removed" section. Its number is the count of those files. Of
   several such folders above a file, the outermost is chosen.
-- So nothing in it was found to be unreadable, renamed or changed since it was recorded, and nothing
+- So nothing in it was found to be unreadable, renamed or changed since it was recorded, and no file
   in a removed folder is new.
 
 **Writes**
@@ -216,13 +230,14 @@ Here contents count as the same if their SHA-256 is, and nothing may change a fi
   hard links, touched files and copies that lost their times.
 - That evidence stops at a change of the local clocks, however short the season, and that a season
   which may be back is a rival.
-- Which shifts count as a time zone's, and that an irregular offset needs its full twentieth.
+- Which files are empty, which shifts count as a time zone's, and that an irregular offset needs its
+  full twentieth.
 - That 6 seconds are enough for a clock that rounding makes look like a time zone's.
 - Spotting a copy by files whose side is uncertain, and describing the rounding.
 - That the listings have every file and every unreadable folder, and that renamed files are found,
   also on a failing disk.
-- That the findings reach the report unchanged, and its text. Where each file is listed is compared
-  with a plain version's answer, for generated folders.
+- The report's text. Where each file is listed is compared with a plain version's answer, for
+  generated folders.
 - That a folder's line is printed once, in place of its files and where the first would have been,
   and not under `--all`. That's compared with a plain version too, for generated trees.
 - That FILE's record is the one that's used and renewed, over generated trips that are compared with

@@ -1,5 +1,81 @@
 # Reviews
 
+## 2027-01-07, at 87c3014
+
+**Two bugs were found.** The first gives a wrong verdict, and the second only a wrong line of
+evidence. Times are in UTC, in 2026.
+
+### Bug 1: a slow copy that lost its times invents a time zone, and the earlier edit wins
+Every clock is right. The depot unpacks 240 sheets at once, and five hours later copies them to a
+FAT stick without their times, one a second. Next day the depot edits x at 10:00, and the crew at
+12:00.
+
+    mkdir -p tmp/slow/stick tmp/slow/depot && cd tmp/slow && export TZ=UTC
+    put() { echo "$2" > "$1"; touch -d "$3" "$1"; }
+    for n in $(seq 0 239); do
+      put depot/$n "sheet $n" "2026-07-06 09:00:20.3 UTC"
+      put stick/$n "sheet $n" "2026-07-06 13:58:00 UTC + $((n / 2 * 2)) seconds"
+    done
+    put depot/x shed "2026-07-07 10:00:00 UTC"
+    put stick/x crew "2026-07-07 12:00:00 UTC"
+    ../main stick depot
+
+**It prints** this, with no warning on x, so the storekeeper overwrites the crew's later edit:
+
+      +5h: adopted, 4 separate files (3 needed)
+        2026-07-06: 140, 141, 142, 143
+        4 times rounded to even seconds on the stick
+      ignored, as probably touched or copied without their times: 0, 1, 2, 3 and 232 more
+
+    Newer at the depot
+      x: the depot's edit is later by 2h 59m 56s to 3h 4s
+
+**The right answer** is that neither side is newer, as it says if the copy starts at 14:03. The four
+files are from the middle of a copy that the report itself has spotted, and agree only by chance.
+README.md excuses a copy "whose delays are whole quarter hours", but 236 of these 240 aren't. The
+gap that the owner settled was for delays that are *all* so (NOTES.md before b476a5c).
+- Good evidence doesn't help. Add one identical file a day at +0, from 6 June to 5 July. Those 30
+  are adopted, but aren't a rival, and the verdict is the same, under TZ=Europe/London too. It
+  should be the stick or neither, by SPEC.md's rule on rival offsets.
+- It isn't rare. With those 30 files, 78 of 300 random starts of the copy gave the wrong verdict.
+- It also happened with a real `cp` of 120 files over 30 seconds, rounded afterward as FAT does.
+- A slow copy from the stick to the depot adopts -5h, and the stick's earlier edit wins.
+
+### Bug 2: the rounding under an irregular offset is misreported
+The stick is 7m 13s ahead. Four identical files, on 1 to 4 July, are at 10:00:00.123456789 at the
+depot. On the stick, three were rounded to 10:07:12, as by a zip file, and the fourth is exact, at
+10:07:13.123456789.
+
+**It prints** "1 time rounded to nanoseconds on the stick". **The right answer** is "3 times rounded
+to even seconds on the stick", since the fourth is the only one that wasn't rounded. If the depot's
+times have different fractions, it prints "4 times rounded to nanoseconds".
+
+### For the owner to decide, worst first
+1. **Two copies at the same pace look like a clock.** 40 files are copied to the depot without their
+   times, 6 seconds apart, from 6 July 09:00:20. They go to the stick in the same way, from 9 July
+   14:03:10. "About +3d 5h 2m 50s" is adopted, and the depot's edit of 10 July beats the crew's of
+   11 July. The times may not reveal that. Should README.md warn of it?
+2. **Following "Removed" can delete every copy.** a, b and c have the same contents, and are
+   remembered. The crew tidies up by removing a, and the depot by removing b and c. Then a is
+   "Removed from the stick", and b and c are "Removed from the depot". Each line is true, but both
+   sides meant to keep a copy.
+3. **Names that differ only in capitals or in how an accent is encoded aren't related.** With other
+   contents, SHEET.TXT is "Only on the stick" and sheet.txt "Only at the depot". On FAT, copying the
+   depot's across would overwrite the crew's. The two encodings of å give two lines that look alike.
+4. **A copy whose only identical file is empty isn't spotted,** and its stale sheet is called newer.
+   NOTES.md says so, but README.md's warning only covers a copy that "left no identical file".
+
+### What else was tried, on the built program
+- Folders and records that can't be read, entered or written, with real modes. A record kept its
+  entries for an unreadable folder.
+- Paths with `.`, `..`, links and bytes that aren't UTF-8, and a record with a 255-byte name.
+- Names with every byte and every Unicode character, through the report, `--remember` and `--since`.
+- Paths of 20,000 bytes with only 8 file descriptors, a leased file, a locked record, a full
+  standard output, and a 5 GiB file that differs only past 4 GiB.
+- A record of 500,000 files took 11 s, and 100,000 renamed files 3 s. The slowest was 20,000 edits
+  among 100,000 files that lost their times, at 27 s.
+- Still not tried: a real FAT stick, or a second mount of a folder.
+
 ## 2027-01-07, at a88bc84
 
 **No bug was found.** The cases under "For the owner to decide" could hurt a user, but each is either

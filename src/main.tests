@@ -450,6 +450,86 @@ test "asking for more files doesn't hide a copy" with scenarios {
   })
 }
 
+// 240 sheets that were saved together are copied without their times, one a second, from `start`
+// past 13:00 that day. The next day, the side that they went to makes the later edit of x.
+fn put_slow_copy(to_stick: Bool, start: Duration) {
+  for n in 0..240 {
+    at = start.seconds() + n / 2 * 2
+    saved = "07-06T09:00:20.3"
+    copied = "07-06T{13 + at / 3600}:{(at / 60 % 60).zero_pad(2)}:{(at % 60).zero_pad(2)}"
+    if to_stick { put_identical("{n}", copied, saved) } else { put_identical("{n}", saved, copied) }
+  }
+
+  (early, late) = ("07-07T10:00:00", "07-07T12:00:00")
+  if to_stick { put_edited("x", late, early) } else { put_edited("x", early, late) }
+}
+
+// Each day, such as "07-01", gets a file that's at 10:00 at the depot, and `hours` later on the
+// stick.
+fn put_shifted(hours: Int, days: [Text]) {
+  for day in days {
+    put_identical("{day}+{hours}", "{day}T{10 + hours}:00:00", "{day}T10:00:00")
+  }
+}
+
+test "a slow copy doesn't invent a time zone" with scenarios {
+  with_folders(() => {
+    (to_stick, shift) = each((true, "+5h"), (false, "-5h"))
+    put_slow_copy(to_stick, start: 58m)
+    printed = run_command("stick depot").stdout
+    expect printed.contains("  {shift}: not adopted, 1 separate file (3 needed)\n")
+    expect printed.contains("    2026-07-06: 140\n")
+    expect printed.contains(
+      "    not counted again, as a copy may have stamped them: 141, 142, 143\n"
+    )
+    expect printed.ends_with("\n1 unclear, 240 identical.\n")
+  })
+}
+
+fn put_month_before_the_copy() {
+  put_shifted(0, List.filled_by(25, n => "06-{(6 + n).zero_pad(2)}"))
+  put_shifted(0, List.filled_by(5, n => "07-0{1 + n}"))
+}
+
+test "the offset that a slow copy shows by chance can still withhold a verdict" with scenarios {
+  with_folders(() => {
+    put_month_before_the_copy()
+    put_slow_copy(to_stick: true, start: 58m)
+    printed = run_command("stick depot").stdout
+    expect printed.contains("  +0s: adopted, 30 separate files (3 needed)\n")
+    expect printed.ends_with("""
+      Different, but neither can be called newer
+        x: rival offsets could reverse the order
+          stick 2026-07-07 12:00:00 UTC, depot 2026-07-07 10:00:00 UTC
+          with offset +0s (30 files, 2026-06-06 to 2026-07-05): the stick's edit is later by 1h 59m 56s to 2h 4s
+          with offset +5h (not adopted, 1 file, 2026-07-06): the depot's edit is later by 2h 59m 56s to 3h 4s
+
+      1 unclear, 270 identical.
+
+      """)
+  })
+}
+
+test "a slow copy that misses every quarter hour withholds no verdict" with scenarios {
+  with_folders(() => {
+    put_month_before_the_copy()
+    put_slow_copy(to_stick: true, start: 63m)
+    expect run_command("stick depot").stdout.ends_with("\n1 newer on the stick, 270 identical.\n")
+  })
+}
+
+test "a copy to one side takes no support from files whose later time is on the other"
+    with scenarios {
+  with_folders(() => {
+    for n in 1..=3 { put_identical("{n}", "07-01T11:00:00", "07-01T10:00:01") }
+    put_identical("copied", "07-01T11:00:00", "07-03T09:13:27")
+    put_edited("lamp", "07-04T11:10:00", "07-04T10:20:00")
+    printed = run_command("stick depot").stdout
+    expect printed.contains("  +1h: adopted, 3 separate files (3 needed)\n")
+    expect printed.ends_with("\n1 newer at the depot, 4 identical.\n")
+  })
+}
+
 test "hard links don't make enough files" with scenarios {
   with_folders(() => {
     for name in ["a", "b", "c"] { put("stick/{name}", "same", "07-01T11:00:00") }

@@ -453,3 +453,38 @@ test "a stale file doesn't win by a copy, however small or slow" (
   change = compare(items, each(1, 2, 3, min_files), Zone.new_utc()).edits[0]
   expect change.order is :unclear and change.distrust is some(:restamped(_))
 }
+
+// A copy's time for each file, in milliseconds, and the file that it reaches on a quarter hour.
+type Pace = Int where 100 <= it <= 20_000
+type CopyIndex = Int where 0 <= it < 120
+type Delay = Int where 4 <= it <= 104
+
+test "however fast a copy is and whenever it starts, it gives no offset and no wrong verdict" (
+  side: Side,
+  pace: Pace,
+  on_the_quarter: CopyIndex,
+  quarters: Delay,
+  rounding: Rounding,
+  has_kept_files: Bool,
+  lead: Lead,
+) {
+  // Every clock is right.
+  var items = List<Item>()
+  if has_kept_files {
+    for number in 1..=3 { add_identical(edit items, on_day(number), on_day(number)) }
+  }
+
+  saved = on_day(4) + 300_000_000
+  for number in 0..120 {
+    copied = saved + i128(quarters) * 15 * minute + millis((number - on_the_quarter) * pace)
+    (stick, depot) = if side is :stick { (copied, saved) } else { (saved, copied) }
+    add_identical(edit items, depot, rounding.apply(stick))
+  }
+
+  true_lead = i128(lead) * second
+  items.push(edited_item(rounding.apply(on_day(7)), on_day(7) - true_lead))
+
+  found = compare(items, each(2, 3), Zone.new_utc())
+  expect found.model.offsets.all(offset => not offset.is_adopted() or offset.range.low == 0)
+  expect_right(found.edits[0].order, true_lead, 27 * hour)
+}

@@ -1,6 +1,7 @@
 // Finds the clock offsets that identical files reveal, and adopts those with enough support.
 import ./links { are_linked, splits_none }
 import ./order
+import ./restamps { may_be_a_copys }
 import ./stamps { Nanos, Range, Stamps, hour, minute, second }
 
 // Every time zone is a whole number of quarter hours from UTC, between -12 and +14 hours.
@@ -134,6 +135,13 @@ pub fn infer(witnesses: [Witness], min_files: MinFiles) -> List<Offset> {
   // Only separate files can raise the support that's needed.
   claim every offset in result {
     offset.min_files == min_files or is_a_twentieth(offset.min_files, witnesses)
+  }
+
+  // Files that one copy may have stamped count once toward a time zone's offset other than +0s.
+  claim every offset in result {
+    if offset.kind is :zone and offset.range.low != 0 {
+      offset.support.count(file => may_be_a_copys(file.times, result)) <= 1
+    }
   }
 
   // No evidence is made up, and none is dropped.

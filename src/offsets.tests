@@ -134,3 +134,44 @@ test "every witness is under one offset, and one shift explains all that are und
 
   expect seen.sorted_by(member => member.name[..]) == witnesses
 }
+
+// A file's later time is this many half minutes past one of two moments, and its shift is a time
+// zone's unless it was copied then.
+type HalfMinutes = Int where 0 <= it <= 6
+type Hours = Int where -1 <= it <= 1
+data Stamped { is_second_moment: Bool, past: HalfMinutes, hours: Hours, was_copied: Bool }
+
+fn Stamped.later(self) -> Nanos {
+  on_day(if @is_second_moment { 200 } else { 9 }) + i128(@past) * 30 * second
+}
+
+fn Stamped.is_later_on_stick(self) -> Bool { @hours >= 0 }
+
+test "a zone's files count as a plain version counts them, with copies to either side" (
+  files: List<Stamped>,
+) {
+  witnesses = List.filled_by(files.size, id => {
+    file = files[id]
+    apart = if file.was_copied { i128(id + 2) * day + 1 } else { i128(file.hours.abs()) * hour }
+    (later, earlier) = (file.later(), file.later() - apart)
+    if file.is_later_on_stick() { witness(id, earlier, later) } else { witness(id, later, earlier) }
+  })
+
+  for offset in infer(witnesses, 3).filter(each => each.kind is :zone) {
+    var expected = List<Witness>(), has_one = false
+    for id in List.filled_by(files.size, id => id).sorted_by(id => witnesses[id].times.depot) {
+      file = files[id]
+      if file.was_copied or i128(file.hours) * hour != offset.range.low { continue }
+      is_suspect = file.hours != 0 and files.any(other => {
+        other.was_copied
+          and other.is_later_on_stick() == file.is_later_on_stick()
+          and (other.later() - file.later()).abs() <= minute
+      })
+
+      if not (is_suspect and has_one) { expected.push(witnesses[id]) }
+      has_one = has_one or is_suspect
+    }
+
+    expect offset.support == expected
+  }
+}

@@ -66,6 +66,15 @@ pub spec fn shows_copy(found: [Offset], stick_clock: Range, side: Side, time: In
   }
 }
 
+// The file's later time is within a minute of that of a file that no clock explains, on one side.
+pub spec fn may_be_a_copys(file: Stamps, found: [Offset]) -> Bool {
+  any other: Stamps {
+    is_unexplained(other, found)
+      and (other.stick > other.depot) == (file.stick > file.depot)
+      and -minute <= max(other.stick, other.depot) - max(file.stick, file.depot) <= minute
+  }
+}
+
 // `stick_clock` covers the offsets that the stick's clock may have had.
 pub fn Restamps.new(found: [Offset], stick_clock: Range, min_files: MinFiles) -> Restamps {
   claim if every offset in found { is_a_clock(offset) } { result.is_empty() }

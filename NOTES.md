@@ -21,6 +21,7 @@
    would discard has just the recorded contents. A folder's line calls all of its files removed.
 9. A record only gains contents that both sides held at once.
 10. A save that fails or is killed leaves the old record or the new one, whole.
+11. Files that one copy may have stamped count once toward a time zone's offset other than +0s.
 
 ## Other rules
 - Files are paired by their exact paths. Of the rest, two with the same contents are paired as
@@ -42,6 +43,9 @@
 - An offset needs three files, unless `--min-files` says otherwise.
 - For an irregular offset, files saved within a minute of each other count once, and the support has
   to be at least a twentieth of all the separate files with irregular shifts.
+- A file may be a copy's if the later of its two times is within a minute of the later time of an
+  identical file that no clock explains, on the same side. No offset is applied for that. Under each
+  time zone's offset but +0s, all such files count as one, the oldest at the depot.
 - If no offset is adopted, zero isn't assumed. Every shift up to 26 hours is allowed for.
 - An offset with too little support can withhold a verdict, but never gives one. A lone file or batch
   with an irregular shift is no rival, as it was most likely touched or copied without its time.

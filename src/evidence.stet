@@ -52,6 +52,11 @@ fn offset_entry(offset: Offset, own_seasons: [Season], style: Style) -> Text {
     out.add("    not counted again, as {what}:{file_list(offset.repeats, style)}")
   }
 
+  if not offset.copied.is_empty() {
+    files = file_list(offset.copied, style)
+    out.add("    not counted again, as a copy may have stamped them:{files}")
+  }
+
   for seen in rounding.seen_in(offset) {
     how = if seen.direction is :either { "rounded" } else { "rounded {seen.direction.name}" }
     out.add(

@@ -1,7 +1,7 @@
 // Finds the clock offsets that identical files reveal, and adopts those with enough support.
 import ./links { are_linked, splits_none }
 import ./order
-import ./restamps { may_be_a_copys }
+import ./restamps { LaterTimes, may_be_a_copys }
 import ./stamps { Nanos, Range, Stamps, hour, minute, second }
 
 // Every time zone is a whole number of quarter hours from UTC, between -12 and +14 hours.
@@ -52,33 +52,39 @@ pub type Kind = zone | irregular
 
 // How far the stick's times are ahead of the depot's.
 // - `support`: the witnesses that count, from the oldest.
-// - `repeats`: the other witnesses that agree with it.
+// - `repeats`: the witnesses that agree with it, but are links to one that counts or in its batch.
+// - `copied`: the rest, which don't count since a copy may have stamped them.
 // - `shift`: one that they all show.
 pub type Offset {
   pub readonly kind: Kind,
   pub readonly range: Range,
   pub readonly support: List<Witness>,
   pub readonly repeats: List<Witness>,
+  pub readonly copied: List<Witness>,
   pub readonly min_files: MinFiles,
   shift: ProofOnly<Nanos>,
 }
   // The files agree with one another, and with the range.
-  claim explains(@shift, @kind, @range, @support) and explains(@shift, @kind, @range, @repeats)
+  claim explains(@shift, @kind, @range, @support)
+    and explains(@shift, @kind, @range, @repeats)
+    and explains(@shift, @kind, @range, @copied)
   // No two that count are links to one another, directly or by way of other names.
   claim every j in 0..@support.size {
     every i in 0..j { are_separate(@support[i], @support[j]) }
   }
   claim every j in 0..@support.size {
     every i in 0..j {
-      not are_linked(@support[i].stick_id, @support[j].stick_id, @support + @repeats)
+      not are_linked(@support[i].stick_id, @support[j].stick_id, @support + @repeats + @copied)
     }
   }
   claim every j in 0..@support.size {
     every i in 0..j { @support[i].times.depot <= @support[j].times.depot }
   }
-  // A file only goes uncounted as a link to one that counts, or as part of its batch.
+  // A repeat is a link to a file that counts, or is part of its batch.
   claim every repeat in @repeats {
-    any file in @support { stands_for(file, repeat, @kind, @support + @repeats) }
+    any file in @support {
+      stands_for(file, repeat, @kind, @support + @repeats + @copied)
+    }
   }
 
 pub fn Offset.is_adopted(self) -> Bool { @support.size >= @min_files }
@@ -100,10 +106,13 @@ spec fn is_drawn_from(offset: Offset, witnesses: [Witness]) -> Bool {
   offset.support.size > 0
     and (every file in offset.support { witnesses.has(file) })
     and (every file in offset.repeats { witnesses.has(file) })
+    and (every file in offset.copied { witnesses.has(file) })
 }
 
 pub spec fn is_under_one_of(file: Witness, found: [Offset]) -> Bool {
-  any offset in found { offset.support.has(file) or offset.repeats.has(file) }
+  any offset in found {
+    offset.support.has(file) or offset.repeats.has(file) or offset.copied.has(file)
+  }
 }
 
 // The witnesses include enough separate files for this to be their twentieth, rounded up.
@@ -144,6 +153,18 @@ pub fn infer(witnesses: [Witness], min_files: MinFiles) -> List<Offset> {
     }
   }
 
+  // Only such files go uncounted for that, and never the oldest of them.
+  claim every offset in result {
+    every file in offset.copied {
+      offset.kind is :zone
+        and offset.range.low != 0
+        and may_be_a_copys(file.times, result)
+        and any first in offset.support + offset.repeats {
+          may_be_a_copys(first.times, result) and first.times.depot <= file.times.depot
+        }
+    }
+  }
+
   // No evidence is made up, and none is dropped.
   claim every offset in result { is_drawn_from(offset, witnesses) }
   claim every file in witnesses { is_under_one_of(file, result) }
@@ -173,23 +194,28 @@ pub fn infer(witnesses: [Witness], min_files: MinFiles) -> List<Offset> {
   }
 
   var found = List<Offset>()
-  for shift, group in by_shift {
-    invariant every offset in found { is_drawn_from(offset, witnesses) }
-
-    found.push(weigh(:zone, Range.exactly(shift), group, min_files, proof_only(shift)))
-  }
-
+  no_copies = LaterTimes.empty()
   needed = support_needed(irregular, witnesses, min_files)
   groups = agreeing_groups(irregular)
   for at, group in groups {
     invariant every offset in found { is_drawn_from(offset, witnesses) }
-    invariant every file in witnesses { irregular.has(file) or is_under_one_of(file, found) }
     invariant every files in groups[..at] {
       every file in files { is_under_one_of(file, found) }
     }
 
     range = order.hull(group.map(witness => witness.times.gap()))
-    found.push(weigh(:irregular, range, group, needed, proof_only(group[0].times.gap().high)))
+    spec shift = group[0].times.gap().high
+    found.push(weigh(:irregular, range, group, needed, no_copies, proof_only(shift)))
+  }
+
+  // A slow copy passes through every delay, so a few of its files may land on a time zone's shift
+  // by chance. It can't have a delay of zero.
+  copies = LaterTimes(found)
+  for shift, group in by_shift {
+    invariant every offset in found { is_drawn_from(offset, witnesses) }
+
+    doubts = if shift == 0 { no_copies } else { copies }
+    found.push(weigh(:zone, Range.exactly(shift), group, min_files, doubts, proof_only(shift)))
   }
 
   found.sort_by(offset => offset.range.low)
@@ -260,23 +286,30 @@ fn agreeing_groups(witnesses: [Witness]) -> List<List<Witness>> {
   groups
 }
 
-// Works out which of the witnesses that agree on an offset count toward it.
+// Works out which of the witnesses that agree on an offset count toward it. All of those that are
+// near `copies` count as one, the oldest.
 fn weigh(
   kind: Kind,
   range: Range,
   witnesses: [Witness],
   min_files: MinFiles,
+  copies: LaterTimes,
   shift: ProofOnly<Nanos>,
 ) -> Offset {
   proved require explains(shift, kind, range, witnesses)
   claim result.kind == kind and result.min_files == min_files
-  claim result.support.size + result.repeats.size == witnesses.size
+  claim result.support.size + result.repeats.size + result.copied.size == witnesses.size
   claim every witness in result.support { witnesses.has(witness) }
   claim every witness in result.repeats { witnesses.has(witness) }
-  claim every witness in witnesses { result.support.has(witness) or result.repeats.has(witness) }
+  claim every witness in result.copied { witnesses.has(witness) }
+  claim every witness in witnesses {
+    result.support.has(witness) or result.repeats.has(witness) or result.copied.has(witness)
+  }
+
   claim witnesses.size == 0 or result.support.size > 0
 
   var support = List<Witness>(), repeats = List<Witness>(), counted = Set<FileId>()
+  var copied = List<Witness>(), has_seen_copy = false
   opposites = links.opposites_in(witnesses)
   in_order = witnesses.sorted_by(witness => witness.times.depot)
   for at, witness in in_order {
@@ -299,7 +332,9 @@ fn weigh(
       any file in support { stands_for(file, repeat, kind, witnesses) }
     }
 
-    invariant every file in in_order[..at] { support.has(file) or repeats.has(file) }
+    invariant every file in in_order[..at] {
+      support.has(file) or repeats.has(file) or copied.has(file)
+    }
 
     // `counted` has whole families, so it has both of a file's ids or neither.
     is_link = counted.has(witness.stick_id)
@@ -310,17 +345,22 @@ fn weigh(
       and support.last() is some(previous)
       and witness.times.depot - previous.times.depot < minute
 
+    is_near_copy = copies.is_near(witness.times)
     if is_link or is_same_batch {
       repeats.push(witness)
+    } else if is_near_copy and has_seen_copy {
+      copied.push(witness)
     } else {
       counted.add_all(links.family_of(witness.stick_id, opposites, proof_only(witnesses)))
       support.push(witness)
     }
+
+    if is_near_copy { has_seen_copy = true }
   }
 
   prove every ids: Set<FileId> {
-    splits_none(ids, witnesses) == splits_none(ids, support + repeats)
+    splits_none(ids, witnesses) == splits_none(ids, support + repeats + copied)
   }
 
-  Offset { kind, range, support, repeats, min_files, shift }
+  Offset { kind, range, support, repeats, copied, min_files, shift }
 }

@@ -110,6 +110,19 @@ test "files that were saved together can still show a time zone's shift" {
   expect adopted(batch) == [Range.exactly(hour)]
 }
 
+test "a copy's files count once, even if the oldest is a link to a file that's counted already" {
+  copied_at = on_day(1) + hour + minute + 2
+  var files = List.filled_by(4, id => {
+    saved = on_day(1) + i128(id) * 2
+    witness(id, saved, saved + hour)
+  })
+
+  files[1].depot_id = files[0].depot_id
+  found = infer(files + [witness(9, on_day(-9), copied_at)], 2)
+  expect found[0].support == files[..1] and found[0].repeats == files[1..2]
+  expect found[0].copied == files[2..] and not found[0].is_adopted()
+}
+
 type Shift = Int where -12 <= it <= 12
 type Inode = Int where 0 <= it <= 5
 

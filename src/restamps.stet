@@ -66,15 +66,6 @@ pub spec fn shows_copy(found: [Offset], stick_clock: Range, side: Side, time: In
   }
 }
 
-// The file's later time is within a minute of that of a file that no clock explains, on one side.
-pub spec fn may_be_a_copys(file: Stamps, found: [Offset]) -> Bool {
-  any other: Stamps {
-    is_unexplained(other, found)
-      and (other.stick > other.depot) == (file.stick > file.depot)
-      and -minute <= max(other.stick, other.depot) - max(file.stick, file.depot) <= minute
-  }
-}
-
 // `stick_clock` covers the offsets that the stick's clock may have had.
 pub fn Restamps.new(found: [Offset], stick_clock: Range, min_files: MinFiles) -> Restamps {
   claim if every offset in found { is_a_clock(offset) } { result.is_empty() }
@@ -155,4 +146,37 @@ fn are_near(sorted: [Nanos], time: Stamp, count: MinFiles) -> Bool {
 
   first = sorted.partition_point(each => each < time - minute)
   sorted.get(first + count - 1) is some(last) and last <= time + minute
+}
+
+// The file's later time is within a minute of that of a file that no clock explains, on one side.
+pub spec fn may_be_a_copys(file: Stamps, found: [Offset]) -> Bool {
+  any other: Stamps {
+    is_unexplained(other, found)
+      and (other.stick > other.depot) == (file.stick > file.depot)
+      and -minute <= max(other.stick, other.depot) - max(file.stick, file.depot) <= minute
+  }
+}
+
+// The later time of each identical file that no clock explains, under the side that has it. These
+// go by the times alone, since they're needed before any time zone's offset is adopted.
+pub type LaterTimes { stick: List<Nanos>, depot: List<Nanos> }
+  claim are_in_order(@stick) and are_in_order(@depot)
+
+pub fn LaterTimes.empty() -> LaterTimes { LaterTimes { stick: [], depot: [] } }
+
+pub fn LaterTimes.new(found: [Offset]) -> LaterTimes {
+  files = unexplained_times(found)
+  LaterTimes {
+    stick: files.filter(file => file.stick > file.depot).map(file => Nanos(file.stick)).sorted(),
+    depot: files.filter(file => file.stick <= file.depot).map(file => Nanos(file.depot)).sorted(),
+  }
+}
+
+// Returns whether the file's later time is within a minute of one of these, on the same side.
+pub fn LaterTimes.is_near(self, file: Stamps) -> Bool {
+  if file.stick > file.depot {
+    are_near(@stick, file.stick, count: 1)
+  } else {
+    are_near(@depot, file.depot, count: 1)
+  }
 }

@@ -46,6 +46,8 @@
 - A file may be a copy's if the later of its two times is within a minute of the later time of an
   identical file that no clock explains, on the same side. No offset is applied for that. Under each
   time zone's offset but +0s, all such files count as one, the oldest at the depot.
+- The others never give a verdict or end a season. But their offset is still a rival wherever the
+  season that they'd be in, if they counted, hasn't been taken over.
 - If no offset is adopted, zero isn't assumed. Every shift up to 26 hours is allowed for.
 - An offset with too little support can withhold a verdict, but never gives one. A lone file or batch
   with an irregular shift is no rival, as it was most likely touched or copied without its time.

@@ -118,6 +118,10 @@ fn basis(candidate: Candidate, model: Model, style: Style) -> Text {
       files = backing(model.offsets[season.offset], season.files)
       "{wording.offset(candidate.range)} ({files}, {dates(season, style)})"
     }
+    :doubted(at) => {
+      files = "files that may be a copy's, {dates(model.doubted[at], style)}"
+      "{wording.offset(candidate.range)} ({files})"
+    }
     :returning(at) => {
       offset = model.offsets[at]
       files = backing(offset, offset.support)

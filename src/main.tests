@@ -510,6 +510,36 @@ test "the offset that a slow copy shows by chance can still withhold a verdict" 
   })
 }
 
+test "files that aren't counted, as a copy may have stamped them, can withhold a verdict too"
+    with scenarios {
+  with_folders(() => {
+    put_shifted(0, List.filled_by(8, n => "0{n + 1}-15"))
+
+    // The crew's clock really is an hour ahead, but each time that they saved they touched a file.
+    for day in ["02-02", "08-02", "08-03"] {
+      put_shifted(1, [day])
+      put_identical("touched {day}", "{day}T11:00:20", "01-01T09:13:27")
+    }
+
+    put_edited("may", "05-04T11:10:00", "05-04T10:20:00")
+    put_edited("august", "08-04T11:10:00", "08-04T10:20:00")
+    printed = run_command("stick depot").stdout
+    expect printed.contains(
+      "  +1h: not adopted, 1 separate file (3 needed)\n    2026-02-02: 02-02+1\n"
+    )
+    expect printed.ends_with("""
+      Different, but neither can be called newer
+        august: rival offsets could reverse the order
+          stick 2026-08-04 11:10:00 UTC, depot 2026-08-04 10:20:00 UTC
+          with offset +0s (8 files, 2026-01-15 to 2026-08-15): the stick's edit is later by 49m 56s to 50m 4s
+          with offset +1h (files that may be a copy's, 2026-08-02 to 2026-08-03): the depot's edit is later by 9m 56s to 10m 4s
+
+      1 newer on the stick, 1 unclear, 14 identical.
+
+      """)
+  })
+}
+
 test "a slow copy that misses every quarter hour withholds no verdict" with scenarios {
   with_folders(() => {
     put_month_before_the_copy()

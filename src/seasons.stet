@@ -25,11 +25,14 @@ pub data Season {
   until: Nanos? = none,
 }
 
-// `unseen` covers what the offset may be at a time that no identical file speaks for. It's none
-// if no offset is adopted.
+// - `doubted`: the seasons that offsets would have if the files that may be a copy's all counted.
+//   They can only withhold a verdict.
+// - `unseen`: covers what the offset may be at a time that no identical file speaks for. It's none
+//   if no offset is adopted.
 pub type Model {
   pub readonly offsets: List<Offset>,
   pub readonly seasons: List<Season>,
+  pub readonly doubted: List<Season>,
   unseen: Range?,
   local: Zone,
 }
@@ -136,6 +139,7 @@ spec fn allows_for_adopted(range: Range, found: [Offset]) -> Bool {
 // Why an offset has to be considered for an edit.
 pub type Source =
   | season(Size)     // the model's season at this position
+  | doubted(Size)    // the model's doubted season at this position
   | returning(Size)  // the model's offset at this position, whose season may have come again
   | unseen_season    // no adopted offset was seen at that time of year
   | any_zone         // no offset is adopted at all
@@ -182,7 +186,25 @@ pub fn Model.new(witnesses: [Witness], min_files: MinFiles, local: Zone) -> Mode
     season.until = earliest_end(season.span, established)
   }
 
-  Model { unseen: unseen_range(found), offsets: found, seasons, local }
+  doubted = doubted_seasons(found, established)
+  Model { unseen: unseen_range(found), offsets: found, seasons, doubted, local }
+}
+
+// A file that may be a copy's may as well show a real clock, long after the one that counts.
+fn doubted_seasons(found: [Offset], established: [Range]) -> List<Season> {
+  var seasons = List<Season>()
+  for at, offset in found {
+    if offset.copied.is_empty() { continue }
+    files = (offset.support + offset.copied).sorted_by(file => file.times.depot)
+    seasons.append(split_into_seasons(at, files))
+  }
+
+  for edit season in seasons {
+    season.from = latest_start(season.span, established)
+    season.until = earliest_end(season.span, established)
+  }
+
+  seasons
 }
 
 fn split_into_seasons(offset: Size, support: [Witness]) -> List<Season> {
@@ -346,11 +368,7 @@ pub fn Model.candidates(self, stick: Nanos) -> List<Candidate> {
   var found = List<Candidate>(), is_spoken_for = false, returning = List<Size>()
   for at, season in @seasons {
     offset = @offsets[season.offset]
-
-    // The edit's real time depends on the offset, so each season is tried with its own. Both the
-    // edit's time and the season's may have been rounded.
-    edited =
-      Range { low: stick - offset.range.high, high: stick - offset.range.low }.widened(4 * second)
+    edited = real_time(stick, offset)
     if season.is_ruled_out(edited) { continue }
 
     found.push(Candidate { range: offset.range, source: :season(at) })
@@ -361,14 +379,28 @@ pub fn Model.candidates(self, stick: Nanos) -> List<Candidate> {
   }
 
   if not is_spoken_for { found.push(@fallback()) }
-  for at in returning {
-    range = @offsets[at].range
-    if not found.any(candidate => candidate.range == range) {
-      found.push(Candidate { range, source: :returning(at) })
+  for at in returning { add_rival(edit found, @offsets[at].range, :returning(at)) }
+  for at, season in @doubted {
+    offset = @offsets[season.offset]
+    if not season.is_ruled_out(real_time(stick, offset)) {
+      add_rival(edit found, offset.range, :doubted(at))
     }
   }
 
   found
+}
+
+// An edit's real time depends on the offset, so each season is tried with its own. Both the edit's
+// time and the season's may have been rounded.
+fn real_time(stick: Nanos, offset: Offset) -> Range {
+  Range { low: stick - offset.range.high, high: stick - offset.range.low }.widened(4 * second)
+}
+
+// Adds an offset, unless it's there already for another reason.
+fn add_rival(edit found: List<Candidate>, range: Range, source: Source) {
+  if not found.any(candidate => candidate.range == range) {
+    found.push(Candidate { range, source })
+  }
 }
 
 // Beyond a season's own files, only the local clocks or another year's files can tell that it

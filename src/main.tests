@@ -167,6 +167,79 @@ test "after summer's last file, winter may be back, though the depot keeps UTC" 
   })
 }
 
+// Each day, such as "07-01", gets a file that's at 10:00 at the depot, and `hours` later on the
+// stick.
+fn put_shifted(hours: Int, days: [Text]) {
+  for day in days {
+    put_identical("{day}+{hours}", "{day}T{10 + hours}:00:00", "{day}T10:00:00")
+  }
+}
+
+// Each day gets an edit that's newer on the stick under +0s, and at the depot under +1h.
+fn put_close_edits(days: [Text]) {
+  for day in days { put_edited(day, "{day}T11:10:00", "{day}T10:20:00") }
+}
+
+fn report_in_london() -> Text {
+  run_command("TZ=GMT0BST,M3.5.0/1,M10.5.0 stick depot").stdout
+}
+
+test "an adopted offset is a rival for 45 days after its files" with scenarios {
+  with_folders(() => {
+    put_shifted(1, ["07-01", "07-02", "07-03"])
+    put_shifted(0, ["07-04", "07-05", "07-06"])
+    put_close_edits(["07-07", "08-16", "08-19"])
+    printed = report_in_london()
+    expect printed.contains("""
+        07-07: rival offsets could reverse the order
+          stick 2026-07-07 12:10:00 BST, depot 2026-07-07 11:20:00 BST
+          with offset +0s (3 files, 2026-07-04 to 2026-07-06): the stick's edit is later by 49m 56s to 50m 4s
+          with offset +1h (3 files, 2026-07-01 to 2026-07-03): the depot's edit is later by 9m 56s to 10m 4s
+        08-16: rival offsets could reverse the order
+
+      """)
+    expect printed.contains("  08-19: the stick's edit is later")
+    expect printed.ends_with("\n1 newer on the stick, 2 unclear, 6 identical.\n")
+  })
+}
+
+test "an adopted offset is a rival before its files too" with scenarios {
+  with_folders(() => {
+    put_shifted(0, ["07-01", "07-02", "07-03"])
+    put_shifted(1, ["07-04", "07-05", "07-06"])
+    put_close_edits(["07-02"])
+    expect run_command("stick depot").stdout.ends_with("\n1 unclear, 6 identical.\n")
+  })
+}
+
+test "an adopted offset's files make it no rival past a change of the clocks" with scenarios {
+  with_folders(() => {
+    put_shifted(1, ["10-20", "10-21", "10-22"])
+    put_shifted(0, ["10-27", "10-28", "10-29"])
+    put_close_edits(["10-30"])
+    expect report_in_london().ends_with("\n1 newer on the stick, 6 identical.\n")
+  })
+}
+
+test "a clock that was used alongside another is a rival all through that one's season"
+    with scenarios {
+  with_folders(() => {
+    put_shifted(0, List.filled_by(8, n => "0{n + 1}-15"))
+    put_shifted(1, ["02-02", "02-03", "02-04", "08-02", "08-03", "08-04"])
+    put_close_edits(["05-04"])
+    expect run_command("stick depot").stdout.ends_with("""
+      Different, but neither can be called newer
+        05-04: rival offsets could reverse the order
+          stick 2026-05-04 11:10:00 UTC, depot 2026-05-04 10:20:00 UTC
+          with offset +0s (8 files, 2026-01-15 to 2026-08-15): the stick's edit is later by 49m 56s to 50m 4s
+          with offset +1h (3 files, 2026-02-02 to 2026-02-04, in use alongside another): the depot's edit is later by 9m 56s to 10m 4s
+
+      1 unclear, 14 identical.
+
+      """)
+  })
+}
+
 // The stick is 1h 5s ahead, which rounding has made look like an hour.
 fn put_nearly_an_hour() {
   for n in 1..=3 { put_identical("{n}", "07-0{n}T11:00:02", "07-0{n}T10:00:00") }
@@ -462,14 +535,6 @@ fn put_slow_copy(to_stick: Bool, start: Duration) {
 
   (early, late) = ("07-07T10:00:00", "07-07T12:00:00")
   if to_stick { put_edited("x", late, early) } else { put_edited("x", early, late) }
-}
-
-// Each day, such as "07-01", gets a file that's at 10:00 at the depot, and `hours` later on the
-// stick.
-fn put_shifted(hours: Int, days: [Text]) {
-  for day in days {
-    put_identical("{day}+{hours}", "{day}T{10 + hours}:00:00", "{day}T10:00:00")
-  }
 }
 
 test "a slow copy doesn't invent a time zone" with scenarios {

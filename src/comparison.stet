@@ -55,6 +55,9 @@ spec fn is_safe(verdict: Order, times: Stamps, model: Model) -> Bool {
         holds_under(verdict, times, model.offsets[season.offset].range)
       }
     })
+    and (every at, offset in model.offsets {
+      if model.is_still_in_use(at, times.stick) { holds_under(verdict, times, offset.range) }
+    })
     and (holds_under(verdict, times, model.fallback().range) or any season in model.seasons {
       model.vouches(season, times.stick)
         and holds_under(verdict, times, model.offsets[season.offset].range)

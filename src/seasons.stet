@@ -341,6 +341,45 @@ pub spec fn was_in_use(offset: Offset, stick: Int) -> Bool {
   }
 }
 
+// The depot's clocks are neither put forward nor back between these times.
+spec fn keeps_time(local: Zone, from: Int, until: Int) -> Bool {
+  every a: Moment, b: Moment {
+    if from.floor_div(1_000_000) <= a.ms() <= b.ms() <= until.floor_div(1_000_000) {
+      local.offset_at(a).seconds == local.offset_at(b).seconds
+    }
+  }
+}
+
+// The edit may have been made within 45 days of one of these files, with no change of the depot's
+// clocks between them.
+spec fn is_near_one_of(files: [Witness], edited: Range, local: Zone) -> Bool {
+  any file in files {
+    seen = file.times.depot
+    edited.low - 45 * day <= seen <= edited.high + 45 * day
+      and (edited.low <= seen or keeps_time(local, seen, edited.low))
+      and (seen <= edited.high or keeps_time(local, edited.high, seen))
+  }
+}
+
+// The offset is trusted, and was seen near the edit or alongside a season that's considered for it.
+pub spec fn Model.is_still_in_use(self, at: Int, stick: Nanos) -> Bool {
+  @offsets.get(at) is some(offset)
+    and is_trusted(offset)
+    and (is_near_one_of(offset.support, real_time(stick, offset), @local) or any own in @seasons {
+      own.offset == at
+        and any other in @seasons { own.span.overlaps(other.span) and @considers(other, stick) }
+    })
+}
+
+// The season's offset is trusted, and the season hasn't been taken over or has a file near the
+// edit.
+spec fn Model.considers(self, season: Season, stick: Nanos) -> Bool {
+  @offsets.get(season.offset) is some(offset)
+    and is_trusted(offset)
+    and (@may_apply(season, stick)
+      or is_near_one_of(season.files, real_time(stick, offset), @local))
+}
+
 // Returns the offsets that may have applied to an edit with this time on the stick.
 pub fn Model.candidates(self, stick: Nanos) -> List<Candidate> {
   claim result.size > 0
@@ -355,6 +394,13 @@ pub fn Model.candidates(self, stick: Nanos) -> List<Candidate> {
   // However the seasons fall, a clock that was seen both before and after the edit is allowed for.
   claim every offset in @offsets {
     if not offset.is_stray() and was_in_use(offset, stick) {
+      any candidate in result { candidate.range == offset.range }
+    }
+  }
+
+  // So is a clock that's still in use, even if another has taken over from its season.
+  claim every at, offset in @offsets {
+    if @is_still_in_use(at, stick) {
       any candidate in result { candidate.range == offset.range }
     }
   }

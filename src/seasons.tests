@@ -93,3 +93,54 @@ test "the files around a short season don't speak for it" {
   expect hours_at(witnesses, on_day(each(42, 85)), morocco) == [(1, 1)]
   expect hours_at(witnesses, on_day(59), morocco) == [(1, 1), (0, 2)]
 }
+
+// Three clocks, two hours apart so that none is another's summer. Each is used in spells of a few
+// days, which start every tenth day.
+type Clock = Int where 0 <= it <= 2
+type Tenth = Int where 0 <= it <= 36
+type SpellDays = Int where 1 <= it <= 3
+type EditDay = Int where -50 <= it <= 420
+type Spells = List<(Clock, Tenth, SpellDays)> where it.size <= 12
+
+// A plain version of the rule. London's clocks change at 01:00 on days 87 and 297.
+fn is_near_plainly(files: [Witness], made: Nanos, is_in_london: Bool) -> Bool {
+  changes = [87, 297].map(number => on_day(number) + hour)
+  files.map(file => file.times.depot).any(seen => {
+    (seen - made).abs() <= 45 * day
+      and not (is_in_london and changes.any(change => (seen < change) != (made < change)))
+  })
+}
+
+test "an adopted offset is a rival just where a plain version makes it one" (
+  spells: Spells,
+  edited: EditDay,
+  is_in_london: Bool,
+) {
+  var witnesses = List<Witness>()
+  for (clock, tenth, days) in spells {
+    for number in 0..days {
+      noon = on_day(10 * tenth + number) + 12 * hour
+      witnesses.push(samples.witness(witnesses.size, noon, noon + i128(clock) * 2 * hour))
+    }
+  }
+
+  model = Model(witnesses, 3, if is_in_london { samples.london() } else { Zone.new_utc() })
+  for at, offset in model.offsets {
+    if not offset.is_adopted() { continue }
+    stick = on_day(edited) + 12 * hour + offset.range.low
+    considered = model.seasons.filter(season => {
+      its = model.offsets[season.offset]
+      made = stick - its.range.low
+      is_open = not season.is_ruled_out(Range.exactly(made).widened(4 * second))
+      its.is_adopted() and (is_open or is_near_plainly(season.files, made, is_in_london))
+    })
+
+    expected = model.seasons.any(own => {
+      own.offset == at and considered.any(other => own.span.overlaps(other.span))
+    })
+
+    expect model.candidates(stick).any(rival => {
+      rival.range == offset.range and rival.source is not :unseen_season
+    }) == expected
+  }
+}

@@ -22,6 +22,7 @@
 9. A record only gains contents that both sides held at once.
 10. A save that fails or is killed leaves the old record or the new one, whole.
 11. Files that one copy may have stamped count once toward a time zone's offset other than +0s.
+12. No side is called newer if an adopted offset that's still in use could reverse the order.
 
 ## Other rules
 - Files are paired by their exact paths. Of the rest, two with the same contents are paired as
@@ -56,6 +57,12 @@
   over all its seasons.
 - A season's offset stays a rival until a season with enough files of its own takes over. So between
   two seasons both are rivals. If the two overlap, it stays one for 45 days past its own files.
+- Even after that, an adopted offset is *still in use*, and so a rival, within 45 days of any of its
+  supporting files, unless the depot's clocks change between that file and the edit. A change to
+  just the zone's name doesn't count.
+- If seasons of two adopted offsets overlap, each offset is still in use wherever the other's season
+  is considered. That's until it's taken over, and also within those 45 days of its files. It isn't
+  passed on to a third offset that only overlaps the first.
 - If the depot's clocks don't change in the year after an edit, as under UTC, a season may be over at
   any time beyond its own files. So an offset that was seen an hour from it is a rival there, unless
   another year's files show the season lasting through that date and 8 days either side.
@@ -76,8 +83,8 @@
 - Among those three files each name counts, so three hard links to one touched file can withhold
   a verdict. They can't give one.
 - `--min-files 1` may adopt an irregular offset with one file. But that explains no new time, ends no
-  season and reaches no edit, so it's allowed for as in an unseen season. That makes the side of
-  its own file's new time uncertain.
+  season, reaches no edit and is never still in use, so it's allowed for as in an unseen season.
+  That makes the side of its own file's new time uncertain.
 - A record knows contents by their SHA-256, and holds no times, sizes or names of the two folders.
 - A renamed pair isn't in step, so `--remember` doesn't record it, and both names keep their
   entries.

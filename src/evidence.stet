@@ -113,10 +113,11 @@ fn basis(candidate: Candidate, model: Model, style: Style) -> Text {
   match candidate.source {
     :any_zone => "{limits} (any time zone's)"
     :unseen_season => "{limits} (no adopted offset was seen in this season)"
-    :season(at) => {
+    :season(at) | :alongside(at) => {
       season = model.seasons[at]
       files = backing(model.offsets[season.offset], season.files)
-      "{wording.offset(candidate.range)} ({files}, {dates(season, style)})"
+      why = if candidate.source is :alongside(_) { ", in use alongside another" } else { "" }
+      "{wording.offset(candidate.range)} ({files}, {dates(season, style)}{why})"
     }
     :doubted(at) => {
       files = "files that may be a copy's, {dates(model.doubted[at], style)}"

@@ -139,6 +139,7 @@ spec fn allows_for_adopted(range: Range, found: [Offset]) -> Bool {
 // Why an offset has to be considered for an edit.
 pub type Source =
   | season(Size)     // the model's season at this position
+  | alongside(Size)  // the season at this position, as it overlaps one that's considered
   | doubted(Size)    // the model's doubted season at this position
   | returning(Size)  // the model's offset at this position, whose season may have come again
   | unseen_season    // no adopted offset was seen at that time of year
@@ -426,10 +427,39 @@ pub fn Model.candidates(self, stick: Nanos) -> List<Candidate> {
 
   if not is_spoken_for { found.push(@fallback()) }
   for at in returning { add_rival(edit found, @offsets[at].range, :returning(at)) }
+  for rival in @clocks_in_use(stick) { add_rival(edit found, rival.range, rival.source) }
   for at, season in @doubted {
     offset = @offsets[season.offset]
     if not season.is_ruled_out(real_time(stick, offset)) {
       add_rival(edit found, offset.range, :doubted(at))
+    }
+  }
+
+  found
+}
+
+// Two clocks may both stamp files, such as the crew's and the depot's, so one that seems to have
+// been taken over may be used again. Returns the adopted clocks that were seen near the edit or
+// haven't been taken over, and then those that were in use alongside them.
+fn Model.clocks_in_use(self, stick: Nanos) -> List<Candidate> {
+  var found = List<Candidate>(), considered = List<Range>(), others = List<Size>()
+  for at, season in @seasons {
+    offset = @offsets[season.offset]
+    if not offset.is_adopted_clock() { continue }
+
+    edited = real_time(stick, offset)
+    if not season.is_ruled_out(edited) or season.has_file_near(edited, @local) {
+      found.push(Candidate { range: offset.range, source: :season(at) })
+      considered.push(season.span)
+    } else {
+      others.push(at)
+    }
+  }
+
+  for at in others {
+    season = @seasons[at]
+    if considered.any(span => span.overlaps(season.span)) {
+      found.push(Candidate { range: @offsets[season.offset].range, source: :alongside(at) })
     }
   }
 
@@ -486,14 +516,40 @@ fn Season.is_ruled_out(self, time: Range) -> Bool {
 fn Season.speaks_for(self, time: Range, local: Zone) -> Bool {
   if not @span.widened(reach).overlaps(time) { return false }
 
+  @neighbors_of(time)
+    .any(seen => not clocks_change_in(time.widened(hour).joined(Range.exactly(seen)), local))
+}
+
+// Unlike `speaks_for`, this makes a rival, so a change of the clocks only counts if it's surely
+// between the file and the edit.
+fn Season.has_file_near(self, time: Range, local: Zone) -> Bool {
+  @neighbors_of(time).any(seen => {
+    between = Range.exactly(seen).joined(Range.exactly(max(time.low, min(seen, time.high))))
+    between.high - between.low <= reach and not clocks_are_set_in(between, local)
+  })
+}
+
+// Returns the depot's times of the last file before this time, and of the next.
+fn Season.neighbors_of(self, time: Range) -> List<Nanos> {
   next = @files.partition_point(file => file.times.depot < time.low)
-  neighbors = [next - 1, next].filter_map(at => @files.get(at)?.times.depot)
-  neighbors.any(seen => not clocks_change_in(time.widened(hour).joined(Range.exactly(seen)), local))
+  [next - 1, next].filter_map(at => @files.get(at)?.times.depot)
 }
 
 fn clocks_change_in(span: Range, local: Zone) -> Bool {
   (some(first), some(last)) = (moment_of(span.low), moment_of(span.high)) else return false
   local.next_change(first) is some(change) and change <= last
+}
+
+// This is `clocks_change_in`, but it passes over a change to just the zone's name.
+fn clocks_are_set_in(span: Range, local: Zone) -> Bool {
+  (some(first), some(last)) = (moment_of(span.low), moment_of(span.high)) else return false
+  var from = first
+  while local.next_change(from) is some(change) and change <= last {
+    if local.offset_at(change).seconds != local.offset_at(first).seconds { return true }
+    from = change
+  }
+
+  false
 }
 
 // Returns what the offset may be at a time that no identical file speaks for.

@@ -9,8 +9,31 @@ fn hours_at(witnesses: [Witness], stick: Nanos, local: Zone = Zone.new_utc()) ->
 fn winter_and_summer() -> List<Witness> { shifted(0, [10, 50, 85]) + shifted(hour, [95, 150, 200]) }
 
 test "an edit takes the offset of its own season" {
-  expect hours_at(winter_and_summer(), on_day(each(20, 84))) == [(0, 0)]
-  expect hours_at(winter_and_summer(), on_day(each(96, 170))) == [(1, 1)]
+  expect hours_at(winter_and_summer(), on_day(each(20, 49))) == [(0, 0)]
+  expect hours_at(winter_and_summer(), on_day(each(131, 170))) == [(1, 1)]
+}
+
+test "near the other season's files it's a rival, unless the local clocks change in between" {
+  expect hours_at(winter_and_summer(), on_day(each(51, 84))) == [(0, 0), (1, 1)]
+  expect hours_at(winter_and_summer(), on_day(each(96, 130))) == [(1, 1), (0, 0)]
+  expect hours_at(winter_and_summer(), on_day(84), samples.london()) == [(0, 0)]
+  expect hours_at(winter_and_summer(), on_day(96), samples.london()) == [(1, 1)]
+}
+
+test "a change that's just past the edit, or only renames the zone, ends no rivalry" {
+  witnesses = shifted(2 * hour, [70, 71, 72]) + shifted(0, [80, 81, 82, 90])
+  change = on_day(87) + hour
+  expect hours_at(witnesses, change + 2 * hour - second, samples.london()) == [(0, 0), (2, 2)]
+  expect hours_at(witnesses, change + 2 * hour + 5 * second, samples.london()) == [(0, 0)]
+
+  renamed = zone.parse_posix("OLD0NEW0,J75,J300") else panic("a bad rule")
+  expect hours_at(witnesses, on_day(85), renamed) == [(0, 0), (2, 2)]
+}
+
+test "a lone irregular shift isn't taken for a clock that's still in use, even if it's adopted" {
+  witnesses = shifted(0, [1, 50, 100, 150]) + shifted(433 * second, [2]) + shifted(hour, [-9])
+  model = Model(witnesses, 1, Zone.new_utc())
+  expect model.candidates(on_day(60)).map(each => each.range) == [Range.exactly(0)]
 }
 
 test "beyond a season's files the other may be back, unless the local clocks would show it" {
@@ -46,9 +69,18 @@ test "one file doesn't end a season" {
   expect hours_at(winter_and_summer() + shifted(0, [205]), on_day(210)) == [(1, 1), (0, 0)]
 }
 
-test "two clocks in use at once are rivals, until one has been gone for a while" {
+test "two clocks in use at once are rivals, until a third has taken over from both" {
   witnesses = shifted(0, [1, 3, 5, 7, 8, 9, 90]) + shifted(2 * hour, [2, 4, 6])
-  expect hours_at(witnesses, on_day(each(0, 3, 8, 50))) == [(0, 0), (2, 2)]
+  expect hours_at(witnesses, on_day(each(0, 3, 8, 50, 60))) == [(0, 0), (2, 2)]
+
+  later = witnesses + shifted(4 * hour, [100, 120, 140])
+  expect hours_at(later, on_day(134)) == [(4, 4), (0, 0), (2, 2)]
+  expect hours_at(later, on_day(136)) == [(4, 4)]
+}
+
+test "an offset with too little support is a rival only until it has been gone for a while" {
+  witnesses = shifted(0, [1, 3, 5, 7, 8, 9, 90]) + shifted(2 * hour, [4, 6])
+  expect hours_at(witnesses, on_day(50)) == [(0, 0), (2, 2)]
   expect hours_at(witnesses, on_day(60)) == [(0, 0)]
 }
 
@@ -71,8 +103,10 @@ test "with nothing adopted, any time zone's shift is allowed for" {
 
 test "an edit in the hour that the stick's clock repeats may be from either season" {
   witnesses = shifted(hour, [1, 2, 3]) + shifted(0, [4, 5, 6])
+  going_back = zone.parse_posix("WIN0SUM,J300,J5/1") else panic("a bad rule")
   expect hours_at(witnesses, on_day(4) + hour / 2) == [(1, 1), (0, 0)]
-  expect hours_at(witnesses, on_day(4) + 2 * hour) == [(0, 0)]
+  expect hours_at(witnesses, on_day(4) + 2 * hour, going_back) == [(0, 0)]
+  expect hours_at(witnesses, on_day(4) + 2 * hour) == [(0, 0), (1, 1)]
 }
 
 // In 1998, this zone's summer starts on day 87.

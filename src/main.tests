@@ -1517,3 +1517,95 @@ test "folders get their lines where a plain version puts them" (planted: Tree) w
     }
   })
 }
+
+test "a file may be one on the other side whose path differs only in capitals" with scenarios {
+  with_folders(() => {
+    write_file("stick/SHEET.TXT", "lamp replaced\n")
+    write_file("stick/rota.txt", "Monday\n")
+    write_file("depot/sheet.txt", "chain worn\n")
+    expect_report(
+      "stick depot",
+      """
+        Only on the stick
+          SHEET.TXT: may be the same file as sheet.txt at the depot
+          rota.txt
+
+        Only at the depot
+          sheet.txt: may be the same file as SHEET.TXT on the stick
+
+        2 only on the stick, 1 only at the depot.
+        """,
+    )
+  })
+}
+
+test "an accent may be encoded either way, but doesn't match a plain letter" with scenarios {
+  with_folders(() => {
+    write_file("stick/\u{c5}s.txt", "lamp replaced\n")
+    write_file("depot/a\u{30a}s.txt", "chain worn\n")
+    write_file("depot/as.txt", "sunk\n")
+    expect_report(
+      "stick depot",
+      """
+        Only on the stick
+          \u{c5}s.txt: may be the same file as a\u{30a}s.txt at the depot
+
+        Only at the depot
+          as.txt
+          a\u{30a}s.txt: may be the same file as \u{c5}s.txt on the stick
+
+        1 only on the stick, 2 only at the depot.
+        """,
+    )
+  })
+}
+
+// Each file holds its side and its name, so no two are identical.
+fn put_unlike(side: Str, names: [Str]) {
+  for name in names { write_file("{side}/{name}", "{side}/{name}\n") }
+}
+
+test "a folder's line doesn't hide a file that may be one on the other side" with scenarios {
+  with_folders(() => {
+    put_unlike("stick", ["PHOTOS/1.jpg", "PHOTOS/2.jpg", "PHOTOS/3.jpg"])
+    put_unlike("stick", ["PHOTOS/old/4.jpg", "PHOTOS/old/5.jpg", "PHOTOS/old/6.jpg"])
+    put_unlike("depot", ["photos/1.jpg"])
+    expect_report(
+      "stick depot",
+      """
+        Only on the stick
+          PHOTOS/1.jpg: may be the same file as photos/1.jpg at the depot
+          PHOTOS/2.jpg
+          PHOTOS/3.jpg
+          PHOTOS/old/ (3 files)
+
+        Only at the depot
+          photos/1.jpg: may be the same file as PHOTOS/1.jpg on the stick
+
+        6 only on the stick, 1 only at the depot.
+        """,
+    )
+  })
+}
+
+test "the first of several such files is named, and it may be in any section" with scenarios {
+  with_folders(() => {
+    put_unlike("stick", ["a.txt"])
+    put_unlike("depot", ["A.TXT", "A.txt", "BLANK.TXT"])
+    put_both("blank.txt", "")
+    expect_report(
+      "stick depot",
+      """
+        Only on the stick
+          a.txt: may be the same file as A.TXT at the depot
+
+        Only at the depot
+          A.TXT: may be the same file as a.txt on the stick
+          A.txt: may be the same file as a.txt on the stick
+          BLANK.TXT: may be the same file as blank.txt on the stick
+
+        1 only on the stick, 3 only at the depot, 1 identical.
+        """,
+    )
+  })
+}

@@ -1609,3 +1609,81 @@ test "the first of several such files is named, and it may be in any section" wi
     )
   })
 }
+
+// Paths in the report's order. Those with the same number differ only in capitals or in how an
+// accent is encoded.
+const spellings: List<(Text, Int)> = [
+  (" a", 0),
+  ("A", 1),
+  ("A\u{30a}", 2),
+  ("D/1", 3),
+  ("D/2", 4),
+  ("D/e/1", 5),
+  ("a", 1),
+  ("a\u{30a}", 2),
+  ("d/1", 3),
+  ("d/E/1", 5),
+  ("d/e/1", 5),
+  ("\u{c5}", 2),
+  ("\u{e4}", 6),
+  ("\u{e5}", 2),
+]
+
+// What a side has at one of those paths. Files with the same sheet may be identical or renamed.
+type Holding = nothing | own_text | sheet(Sheet) | locked | link
+type Spelled = [Holding; 14]
+
+fn plant_spellings(side: Path, holdings: Spelled) {
+  for at, holding in holdings {
+    if holding is :nothing { continue }
+    name = spellings[at].0
+    write_file("{side}/{name}", if holding is :sheet(sheet) { sheet.name } else { "{side} {at}" })
+    path = side.inside(name) else panic("a bad path")
+    if holding is :locked { file_details.chmod(path, 0) }
+    if holding is :link {
+      io.remove(path)
+      file_details.make_symlink("gone", path)
+    }
+  }
+}
+
+// Returns the lines under this heading, without their indent.
+fn lines_under(heading: Str, printed: Str) -> List<Text> {
+  (_, rest) = printed.cut_text("\n{heading}\n")
+  listed = rest else return []
+  listed.cut_text("\n\n").0.lines().map(line => "{line[2..]}")
+}
+
+// Expects each of these files' lines to end as given, and no folder's line to hide one that has an
+// ending.
+fn expect_endings(arguments: Str, heading: Str, ending: fn(Str) -> Text) {
+  short = lines_under(heading, run_command(arguments).stdout)
+  for line in lines_under(heading, run_command("{arguments} --all").stdout) {
+    name = line.cut(':').0
+    expect line == name + ending(name)
+    expect line == name or short.has(line)
+  }
+}
+
+test "a file under Only has a warning just where a plain version gives it one" (
+  stick: Spelled,
+  depot: Spelled,
+) with scenarios {
+  with_folders(() => {
+    plant_spellings("stick", stick)
+    plant_spellings("depot", depot)
+    sides = [("on the stick", depot, "at the depot"), ("at the depot", stick, "on the stick")]
+    for (here, others, there) in sides {
+      expect_endings("stick depot", "Only {here}", name => {
+        (_, family) = spellings.first_where(each => each.0 == name) else panic("a stray name")
+        for at, (other, its_family) in spellings {
+          if its_family == family and others[at] is not (:nothing | :link) {
+            return ": may be the same file as {other} {there}"
+          }
+        }
+
+        ""
+      })
+    }
+  })
+}

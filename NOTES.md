@@ -1,11 +1,7 @@
 # Notes
 
 ## Open questions about the spec
-- Should a folder that's on one side only get its one line if its files aren't all in one section?
-  Today it doesn't, as the storekeeper would copy or delete it whole. Rules 4 and 8 require that
-  where it holds something unreadable, or where "Removed" would cover a new or changed file. For a
-  renamed file, a link, or a recorded file among new ones, it's a choice: those are listed in other
-  sections, so one line couldn't stand for all that's in the folder.
+None.
 
 ## Rules that must always hold
 1. A file with the same contents on both sides is never reported as edited, whatever its times say.
@@ -23,14 +19,19 @@
 10. A save that fails or is killed leaves the old record or the new one, whole.
 11. Files that one copy may have stamped count once toward a time zone's offset other than +0s.
 12. No side is called newer if an adopted offset that's still in use could reverse the order.
+13. No warning on a file under "Only" is left out, or hidden by a folder's line.
 
 ## Other rules
 - Files are paired by their exact paths. Of the rest, two with the same contents are paired as
   renamed, if they aren't empty and neither side has another such unpaired copy.
+- A file under "Only" may be the same as a regular file on the other side, in any section, whose
+  whole path differs only in capitals or in how accents are encoded. Capitals are Unicode's, so SS
+  matches ß. An accented letter doesn't match a plain one, and a folder or a link matches nothing.
+- If several files match, a warning names the first in the order of paths.
 - Symbolic links, pipes and devices are listed as not compared. Empty folders aren't mentioned.
 - A folder gets one line only if the other side has nothing at its path, not even an empty folder or
-  a file, and all that's listed below it is in one section. A renamed file is below the folders of
-  both its names. If a folder gets no line, its subfolders still may.
+  a file, and all that's listed below it is in one section, with no warning. A renamed file is below
+  the folders of both its names. If a folder gets no line, its subfolders still may.
 - A folder's line counts names, as the summary does, so each hard link counts.
 - Two folders that are the same, or one inside the other, are refused.
 - Names count as one file if they share an inode on either side, or a chain of such names joins them.

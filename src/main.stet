@@ -13,6 +13,7 @@ import ./records { Record }
 import ./renames
 import ./report
 import ./survey { Item }
+import ./warnings
 
 claim never uses files except [files.read, record_file.renew]
 
@@ -27,7 +28,7 @@ claim before record_file.renew(file, _, stick, depot) {
 }
 
 // The report is of the comparison of its own items, under the --min-files that was given.
-claim before report.write(items, found, _, _, _) {
+claim before report.write(items, found, _, _, _, _) {
   any cli.read<Options>(_, _, _, _, _) returned options {
     any comparison.compare(compared, min_files, _) returned outcome {
       identical(compared, items) and min_files == options.min_files and identical(outcome, found)
@@ -36,13 +37,22 @@ claim before report.write(items, found, _, _, _) {
 }
 
 // Its fates are the ones that were found.
-claim before report.write(_, _, by_name, _, _) {
+claim before report.write(_, _, by_name, _, _, _) {
   any fates.find(_, _, _, _) returned outcome { identical(outcome, by_name) }
 }
 
 // So are the folders that it takes to be on one side only.
-claim before report.write(_, _, _, lone, _) {
+claim before report.write(_, _, _, _, lone, _) {
   any survey.Survey.lone_folders(_) returned outcome { identical(outcome, lone) }
+}
+
+// Its warnings were found for those items and fates.
+claim before report.write(items, _, by_name, warned, _, _) {
+  any warnings.find(surveyed, its_fates) returned outcome {
+    identical(surveyed.items, items)
+      and identical(its_fates, by_name)
+      and identical(outcome, warned)
+  }
 }
 
 // Compares a memory stick with the depot's folder, allowing for clock offsets and rounding.
@@ -95,11 +105,12 @@ fn run(options: Options) -> u8 {
   }
 
   lone = surveyed.lone_folders()
-  var items = take surveyed.items
-  by_name = fates.find(edit items, record, stick, depot)
+  by_name = fates.find(edit surveyed.items, record, stick, depot)
+  warned = warnings.find(surveyed, by_name)
+  items = take surveyed.items
   found = comparison.compare(items, options.min_files, local)
   style = report.Style { local, lists_all: options.all }
-  io.write_stdout(report.write(items, found, by_name, lone, style))
+  io.write_stdout(report.write(items, found, by_name, warned, lone, style))
   exit_code(items)
 }
 

@@ -1687,3 +1687,37 @@ test "a file under Only has a warning just where a plain version gives it one" (
     }
   })
 }
+
+test "a file that can't be read or was renamed is named as it is on its own side" with scenarios {
+  with_folders(() => {
+    put_unlike("stick", ["LINK", "LOCKED", "NEW\n", "OLD\n", "folder"])
+    put_both("locked", "chain")
+    file_details.chmod("depot/locked", 0)
+    write_file("stick/new\n", "moved")
+    write_file("depot/old\n", "moved")
+    write_file("depot/FOLDER/a", "bell")
+    file_details.make_symlink("locked", "depot/link")
+    expect lines_under("Only on the stick", run_command("stick depot").stdout) == [
+      "LINK",
+      "LOCKED: may be the same file as locked at the depot",
+      `NEW\x0a`,
+      `OLD\x0a: may be the same file as old\x0a at the depot`,
+      "folder",
+    ]
+  })
+}
+
+test "with a record, a file under Only is warned of one that's under Removed" with scenarios {
+  after_remembering(() => {
+    io.remove("stick/a.txt")
+    write_file("stick/A.TXT", "lamp replaced")
+    expect since().stdout.contains("""
+      Removed from the stick
+        a.txt
+
+      Only on the stick
+        A.TXT: may be the same file as a.txt at the depot
+
+      """)
+  })
+}

@@ -10,6 +10,7 @@ import ./rounding
 import ./seasons { Candidate, Model, Season }
 import ./stamps { Stamps }
 import ./survey { Item, Side }
+import ./warnings { Warning }
 import ./wording
 
 // The parts of the report, in order.
@@ -63,6 +64,7 @@ pub fn write(
   items: [Item],
   found: Comparison,
   fates: Map<Text, Fate>,
+  warned: Map<Text, Warning>,
   lone: Set<Text>,
   style: Style,
 ) -> Text {
@@ -75,13 +77,19 @@ pub fn write(
 
   for item in items {
     (section, note) = place(item, fates.get(item.name)) else continue
-    entries.get_or_insert(section, []).push((item.name, "  {wording.name(item.name)}{note}\n"))
+    ending = warned.get(item.name).map(warning => warning_text(warning)) else note
+    entries.get_or_insert(section, []).push((item.name, "  {wording.name(item.name)}{ending}\n"))
   }
 
   // Only this section has both kinds of entry.
   if edit entries.get(:both_changed) is some(listed) { listed.sort() }
 
-  whole = if style.lists_all { Map<Text, Tally>() } else { whole_folders(items, fates, lone) }
+  whole = if style.lists_all {
+    Map<Text, Tally>()
+  } else {
+    whole_folders(items, fates, warned, lone)
+  }
+
   var out = clock_section(found.model, style), totals = List<Text>()
   for section in Section.all {
     listed = entries.get(section) else continue
@@ -139,6 +147,10 @@ table place_alone(side: Side, fate: Fate?) -> (Section, Str) {
   :stick | some(:removed_from(:depot)) => (:depot_removed, "")
   :stick | some(_)                     => (:both_changed, ": changed on the stick, removed from the depot")
   :depot | some(_)                     => (:both_changed, ": changed at the depot, removed from the stick")
+}
+
+fn warning_text(warning: Warning) -> Text {
+  ": may be the same file as {wording.name(warning.other)} {warning.side.place}"
 }
 
 fn edit_entry(change: Edit, fate: Fate?, model: Model, style: Style) -> Text {

@@ -8,6 +8,10 @@ pub table Side | place: Str {
   depot        | "at the depot"
 }
 
+pub fn Side.opposite(self) -> Side {
+  if self is :stick { :depot } else { :stick }
+}
+
 pub type Finding =
   | compared(Pair)
   | only(Side, size: Int)
@@ -113,6 +117,19 @@ fn Listing.folders_not_in(self, other: Listing) -> Set<Text> {
   }
 
   folders
+}
+
+// The listing of that side has a regular file with this name.
+pub spec fn Survey.has_file(self, side: Side, name: Str) -> Bool {
+  if side is :stick { @on_stick.has(name, :file) } else { @at_depot.has(name, :file) }
+}
+
+// Returns the names of a side's regular files, whatever was found of them.
+pub fn Survey.files_on(self, side: Side) -> List<Text> {
+  claim every name: Text { result.has(name) == @has_file(side, name) }
+
+  listing = if side is :stick { @on_stick } else { @at_depot }
+  listing.entries.keys().filter(name => listing.has(name, :file))
 }
 
 // Returns true if this file or folder was seen below either folder, by any name.

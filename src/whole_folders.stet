@@ -24,20 +24,31 @@ spec fn is_all_in(section: Section?, folder: Str, items: [Item], fates: Map<Text
   }
 }
 
+spec fn holds_no_warning(folder: Str, warned: Map<Text, Warning>) -> Bool {
+  every name, _ in warned { not is_below(name, folder) }
+}
+
 // Returns those of the `lone` folders that could have a line. The storekeeper copies or deletes
-// such a folder in one go, so its heading has to be true of everything in it.
-fn whole_folders(items: [Item], fates: Map<Text, Fate>, lone: Set<Text>) -> Map<Text, Tally> {
+// such a folder in one go, so its heading has to be true of everything in it, with no warning.
+fn whole_folders(
+  items: [Item],
+  fates: Map<Text, Fate>,
+  warned: Map<Text, Warning>,
+  lone: Set<Text>,
+) -> Map<Text, Tally> {
   claim every folder, tally in result {
     lone.has(folder)
       and is_all_in(tally.section, folder, items, fates)
       and tally.files == items.count(item => is_in(item, folder))
       and tally.files >= 3
+      and holds_no_warning(folder, warned)
   }
 
   claim every folder: Text, section: Section {
     if lone.has(folder)
         and is_all_in(section, folder, items, fates)
-        and items.count(item => is_in(item, folder)) >= 3 {
+        and items.count(item => is_in(item, folder)) >= 3
+        and holds_no_warning(folder, warned) {
       result.has(folder)
     }
   }
@@ -66,7 +77,13 @@ fn whole_folders(items: [Item], fates: Map<Text, Fate>, lone: Set<Text>) -> Map<
     count_in(edit tallies, folders_holding(item, lone), section)
   }
 
-  tallies.retain((_, tally) => tally.section is not none and tally.files >= min_folder_files)
+  var with_warnings = Set<Text>()
+  for name, _ in warned { with_warnings.add_all(folders_above(name, lone)) }
+
+  tallies.retain((folder, tally) => {
+    tally.section is not none and tally.files >= min_folder_files and not with_warnings.has(folder)
+  })
+
   tallies
 }
 

@@ -1721,3 +1721,77 @@ test "with a record, a file under Only is warned of one that's under Removed" wi
       """)
   })
 }
+
+const sheets: List<(Text, Text)> = [
+  ("a.txt", "tides\n"),
+  ("b.txt", "tides\n"),
+  ("c.txt", "tides\n"),
+  ("d.txt", "buoy 4\n"),
+  ("e.txt", "buoy 5\n"),
+  ("f.txt", ""),
+  ("g.txt", ""),
+  ("old/x.txt", "buoy 6\n"),
+  ("old/y.txt", "buoy 7\n"),
+  ("old/z.txt", "tides\n"),
+]
+
+// All of the sheets are remembered, and then each side keeps just these.
+fn expect_after_keeping(on_stick: [Text], at_depot: [Text], sections: Str) {
+  with_folders(() => {
+    for (name, text) in sheets {
+      put_both(name, text)
+      if on_stick.has(name) { write_file("stick2/{name}", text) }
+      if at_depot.has(name) { write_file("depot2/{name}", text) }
+    }
+
+    expect run_command("stick depot --remember crew.rec")
+      == CommandResult { stdout: "10 remembered, 0 not in step.\n" }
+    expect_report("stick2 depot2 --since crew.rec", sections)
+  })
+}
+
+test "where each side removed a different duplicate, both lines say so" with scenarios {
+  expect_after_keeping(["b.txt", "c.txt", "d.txt", "f.txt"], ["a.txt", "e.txt", "g.txt"], """
+    Removed from the stick
+      a.txt: the stick kept these contents as b.txt, which the depot removed
+      e.txt
+      g.txt
+
+    Removed from the depot
+      b.txt: the depot kept these contents as a.txt, which the stick removed
+      c.txt: the depot kept these contents as a.txt, which the stick removed
+      d.txt
+      f.txt
+
+    3 removed from the stick, 4 removed from the depot.
+    """)
+}
+
+test "a folder's line doesn't hide such a duplicate" with scenarios {
+  expect_after_keeping(["b.txt", "old/x.txt", "old/y.txt", "old/z.txt"], ["a.txt"], """
+    Removed from the stick
+      a.txt: the stick kept these contents as b.txt, which the depot removed
+
+    Removed from the depot
+      b.txt: the depot kept these contents as a.txt, which the stick removed
+      old/x.txt
+      old/y.txt
+      old/z.txt: the depot kept these contents as a.txt, which the stick removed
+
+    1 removed from the stick, 4 removed from the depot.
+    """)
+}
+
+test "duplicates that are all under one heading get no warning" with scenarios {
+  expect_after_keeping(["a.txt", "b.txt", "old/x.txt", "old/y.txt", "old/z.txt"], ["d.txt"], """
+    Removed from the stick
+      d.txt
+
+    Removed from the depot
+      a.txt
+      b.txt
+      old/ (3 files)
+
+    1 removed from the stick, 5 removed from the depot.
+    """)
+}

@@ -1795,3 +1795,45 @@ test "duplicates that are all under one heading get no warning" with scenarios {
     1 removed from the stick, 5 removed from the depot.
     """)
 }
+
+// What has become of one of those sheets since it was remembered.
+type Keeping = both_keep | stick_keeps | depot_keeps | neither_keeps | stick_changes | depot_changes
+
+test "a removed file has a warning just where a plain version gives it one" (
+  contents: [Sheet; 10],
+  keepings: [Keeping; 10],
+) with scenarios {
+  with_folders(() => {
+    var text_of = Map<Text, Text>()
+    for at, (name, _) in sheets {
+      text_of[name] = if contents[at] is :blank { "" } else { contents[at].name }
+      put_both(name, text_of[name])
+    }
+
+    expect run_command("stick depot --remember crew.rec").exit_code == 0
+
+    for side in ["stick2", "depot2"] { io.make_folders("./{side}") }
+    for at, (name, _) in sheets {
+      text = text_of[name]
+      match keepings[at] {
+        :both_keep => for side in ["stick2", "depot2"] { write_file("{side}/{name}", text) }
+        :stick_keeps => write_file("stick2/{name}", text)
+        :depot_keeps => write_file("depot2/{name}", text)
+        :neither_keeps => {}
+        :stick_changes => write_file("stick2/{name}", "crew")
+        :depot_changes => write_file("depot2/{name}", "shed")
+      }
+    }
+
+    arguments = "stick2 depot2 --since crew.rec"
+    printed = run_command("{arguments} --all").stdout
+    for (here, there) in [("stick", "depot"), ("depot", "stick")] {
+      others = lines_under("Removed from the {there}", printed).map(line => "{line.cut(':').0}")
+      expect_endings(arguments, "Removed from the {here}", name => {
+        if text_of[name] == "" { return "" }
+        other = others.first_where(each => text_of[each] == text_of[name]) else return ""
+        ": the {here} kept these contents as {other}, which the {there} removed"
+      })
+    }
+  })
+}

@@ -19,7 +19,7 @@ None.
 10. A save that fails or is killed leaves the old record or the new one, whole.
 11. Files that one copy may have stamped count once toward a time zone's offset other than +0s.
 12. No side is called newer if an adopted offset that's still in use could reverse the order.
-13. No warning on a file under "Only" is left out, or hidden by a folder's line.
+13. No warning on a file under "Only" or "Removed" is left out, or hidden by a folder's line.
 
 ## Other rules
 - Files are paired by their exact paths. Of the rest, two with the same contents are paired as
@@ -27,6 +27,8 @@ None.
 - A file under "Only" may be the same as a regular file on the other side, in any section, whose
   whole path differs only in capitals or in how accents are encoded. Capitals are Unicode's, so SS
   matches ß. An accented letter doesn't match a plain one, and a folder or a link matches nothing.
+- If the same contents, not empty, are under both "Removed" headings, each such line has a warning,
+  even if another copy is safe elsewhere. A pair that's found to be renamed is under neither.
 - If several files match, a warning names the first in the order of paths.
 - Symbolic links, pipes and devices are listed as not compared. Empty folders aren't mentioned.
 - A folder gets one line only if the other side has nothing at its path, not even an empty folder or

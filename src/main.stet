@@ -48,7 +48,7 @@ claim before report.write(_, _, _, _, lone, _) {
 
 // Its warnings were found for those items and fates.
 claim before report.write(items, _, by_name, warned, _, _) {
-  any warnings.find(surveyed, its_fates) returned outcome {
+  any warnings.find(surveyed, its_fates, _) returned outcome {
     identical(surveyed.items, items)
       and identical(its_fates, by_name)
       and identical(outcome, warned)
@@ -106,7 +106,7 @@ fn run(options: Options) -> u8 {
 
   lone = surveyed.lone_folders()
   by_name = fates.find(edit surveyed.items, record, stick, depot)
-  warned = warnings.find(surveyed, by_name)
+  warned = warnings.find(surveyed, by_name, record)
   items = take surveyed.items
   found = comparison.compare(items, options.min_files, local)
   style = report.Style { local, lists_all: options.all }

@@ -150,7 +150,12 @@ table place_alone(side: Side, fate: Fate?) -> (Section, Str) {
 }
 
 fn warning_text(warning: Warning) -> Text {
-  ": may be the same file as {wording.name(warning.other)} {warning.side.place}"
+  (other, side) = (wording.name(warning.other), warning.side)
+  match warning.likeness {
+    :path => ": may be the same file as {other} {side.place}"
+    :contents =>
+      ": the {side.name} kept these contents as {other}, which the {side.opposite().name} removed"
+  }
 }
 
 fn edit_entry(change: Edit, fate: Fate?, model: Model, style: Style) -> Text {

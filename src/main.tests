@@ -16,8 +16,10 @@ fn with_folders(scene: fn()) {
 // `at` is a time such as "1980-01-01T00:00:00", or "07-01T10:00:00" for one in 2026.
 fn put(path: Path, text: Str, at: Str) {
   io.save(path, text)
-  moment = time.parse("{at}Z") else time.parse("2026-{at}Z") else panic("a bad time")
-  modified = system.FileTime.of(moment)
+  year = if at.find('-') == 2 { "2026-" } else { "" }
+  stamp = time.Timestamp.parse("{year}{at}Z") catch _ { panic("a bad time") }
+  (seconds, nanos) = stamp.to_parts()
+  modified = system.FileTime.from_seconds(seconds, nanos)
   file_details.set_times(path, modified, modified)
 }
 
@@ -142,6 +144,18 @@ test "the report shows an irregular offset, and an edit that it doesn't reach" w
       1 unclear, 4 identical.
 
       """
+  })
+}
+
+test "under an irregular offset, only the times that were rounded are said to be" with scenarios {
+  with_folders(() => {
+    for n in 1..=4 {
+      on_stick = if n < 4 { "10:07:12" } else { "10:07:13.123456789" }
+      put_identical("{n}", "07-0{n}T{on_stick}", "07-0{n}T10:00:00.123456789")
+    }
+
+    expect run_command("stick depot").stdout.lines().filter(line => line.contains("rounded"))
+      == ["    3 times rounded to even seconds on the stick"]
   })
 }
 

@@ -10,6 +10,9 @@ pub data Rounding { side: Side, grain: Grain, direction: Direction, files: Size 
 
 // Returns the rounding on each side that has some, among the files that support this offset.
 pub fn seen_in(offset: Offset) -> List<Rounding> {
+  // Nothing is said to be rounded to nanoseconds, which is no rounding.
+  claim every seen in result { seen.grain is not :exact }
+
   var found = Map<Side, Rounding>()
   for file in offset.support {
     excess = file.times.stick - file.times.depot - offset.range.middle()

@@ -28,3 +28,45 @@ test "the depot's copy can be the rounded one" {
   expect seen([(0, 1)])
     == [Rounding { side: :depot, grain: :two_seconds, direction: :down, files: 1 }]
 }
+
+// A file was saved this far into a second, and then one side's copy may have been rounded down.
+type Fraction = Int where 0 <= it < 1_000_000_000
+type Savings = List<(Fraction, Side, Grain)> where 1 <= it.size <= 20
+
+fn rounded(time: Nanos, grain: Grain) -> Nanos { time.floor_div(grain.step) * grain.step }
+
+// A plain version of a time's step.
+fn step_of(time: Nanos) -> Nanos {
+  Grain.all.map(grain => grain.step).filter(step => time % step == 0).max() else 1
+}
+
+test "under an irregular offset, the times on a coarser step are the rounded ones" (
+  files: Savings,
+  drift: Fraction,
+) {
+  shift = 433 * second + each(0, i128(drift))
+  witnesses = List.filled_by(files.size, id => {
+    (fraction, side, grain) = files[id]
+    depot = origin + i128(id) * hour + i128(fraction)
+    stick = depot + shift
+    if side is :stick {
+      witness(id, depot, rounded(stick, grain))
+    } else {
+      witness(id, rounded(depot, grain), stick)
+    }
+  })
+
+  for offset in offsets.infer(witnesses, 1) {
+    steps = offset.support.map(file => (step_of(file.times.stick), step_of(file.times.depot)))
+    for side in Side.all {
+      coarser = steps.filter_map(((stick, depot)) => {
+        (own, other) = if side is :stick { (stick, depot) } else { (depot, stick) }
+        if own > other { own } else { none }
+      })
+
+      said = seen_in(offset).filter(seen => seen.side == side)
+      expect said.sum(seen => seen.files) == coarser.size
+      expect said.first()?.grain.step == coarser.min()
+    }
+  }
+}

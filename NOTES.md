@@ -73,6 +73,8 @@ None.
   each, unless an offset an hour from it is adopted too.
 - Any time may have been rounded, either way, by the coarsest step that it falls on. So two times on
   even seconds have to be at least 10 seconds apart, after the offset, for one to be newer.
+- Under an irregular offset, a time is said to be rounded just when it falls on a coarser step than
+  its other copy's. Nothing is said to be rounded to nanoseconds.
 - Where only the 6 seconds withhold a verdict, the entry says that the edits are too close to call.
   So does each "with offset" line, for its own offset.
 - If one identical file got a new time that no clock explains, within a minute of a differing file's

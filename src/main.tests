@@ -133,7 +133,7 @@ test "the report shows an irregular offset, and an edit that it doesn't reach" w
         about +7m 12s: adopted, 3 separate files (3 needed)
           2026-01-01 to 2026-01-03: first, second, third
           not counted again, as hard links or one batch: batch
-          2 times rounded to even seconds on the stick
+          3 times rounded to even seconds on the stick
 
       Different, but neither can be called newer
         lamp: rival offsets could reverse the order

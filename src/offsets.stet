@@ -28,13 +28,15 @@ spec fn shows(file: Witness, shift: Int) -> Bool {
   shift - 4 * second < file.times.stick - file.times.depot < shift + 4 * second
 }
 
-// All of the files show this one shift. A zone's range is just that shift. An irregular one is
-// close to it, and has every shift that any of the files may have had before rounding.
+// All of the files show this one shift. A zone's range is just that shift, which each file may have
+// had before rounding. An irregular one is close to it, and has every shift that any of them may
+// have had.
 spec fn explains(shift: Int, kind: Kind, range: Range, files: [Witness]) -> Bool {
   (every file in files { shows(file, shift) }) and match kind {
     :zone => range.low == shift == range.high
       and shift % (15 * minute) == 0
       and -26 * hour <= shift <= 26 * hour
+      and every file in files { file.times.gap().low <= shift <= file.times.gap().high }
     :irregular => shift - 8 * second < range.low <= shift <= range.high < shift + 8 * second
       and every file in files {
         range.low <= file.times.gap().low and file.times.gap().high <= range.high

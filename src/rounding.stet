@@ -16,10 +16,13 @@ pub fn seen_in(offset: Offset) -> List<Rounding> {
   var found = Map<Side, Rounding>()
   for file in offset.support {
     excess = file.times.stick - file.times.depot - offset.range.middle()
-    if excess == 0 { continue }
+    (stick, depot) = (grain_of(file.times.stick), grain_of(file.times.depot))
+
+    // An irregular offset isn't known exactly, so only the steps can show that a time was moved.
+    is_rounded = if offset.kind is :irregular { stick != depot } else { excess != 0 }
+    if not is_rounded { continue }
 
     // The copy with the coarser time is the one that was rounded.
-    (stick, depot) = (grain_of(file.times.stick), grain_of(file.times.depot))
     (side, grain, moved_by) = if stick.step >= depot.step {
       (Side.stick, stick, excess)
     } else {

@@ -3,6 +3,7 @@
 import collections
 import os
 import random
+import shutil
 import subprocess
 import sys
 import time
@@ -41,6 +42,7 @@ def run(*options):
 # Four seasons, in which every tenth file was edited on both sides, half an hour apart.
 random.seed(1)
 names, truth = [], {}
+days_from_rival = {}  # for each edit that the other season's offset would reverse
 for number in range(COUNT):
     name = f"{number % 100}/{number}"
     stamp = START + random.randrange(4 * SEASON)
@@ -52,6 +54,8 @@ for number in range(COUNT):
         truth[name] = random.choice(["stick", "depot"])
         lead = HOUR // 2 if truth[name] == "stick" else -HOUR // 2
         put(f"depot/{name}", f"Sheet {number}", stamp - lead)
+        if (truth[name] == "depot") == (stamp - START) // SEASON % 2:
+            days_from_rival[name] = min(abs(stamp - START - n * SEASON) for n in [1, 2, 3]) / DAY
 
 # These differ only in their last byte.
 for side in ["stick", "depot"]:
@@ -69,7 +73,11 @@ def verdicts(report):
 
 found = verdicts(run())
 assert all(truth[name] == side for name, side in found.items())
-assert "survey.raw" in found and len(found) > 0.99 * len(truth)
+
+# The depot's clocks don't change, so each offset is a rival for 45 days past its season's files.
+assert not any(days < 44 for name, days in days_from_rival.items() if name in found)
+clear = {name for name in truth if days_from_rival.get(name, 46) > 45}
+assert "survey.raw" in found and len(clear & found.keys()) > 0.99 * len(clear)
 
 # Once the stick is copied without its times, files agree only by chance. That's no ground for a
 # verdict.
@@ -115,3 +123,26 @@ in_folder = collections.Counter(name.split("/")[0] for name in edited)
 expected = [f"  {folder}/ ({count} files)" for folder, count in in_folder.items() if folder != "1"]
 expected += [f"  {name}" for name in edited if name.startswith("1/") and name != "1/1"]
 assert listed == sorted(expected) + ["  survey.raw"]
+
+# Sheets that were saved together are copied slowly, so that a few land on each quarter hour.
+for side in ["stick", "depot"]:
+    shutil.rmtree(side)
+for number, name in enumerate(names):
+    copied_at = START + HOUR + number * 4 * HOUR // COUNT
+    put(f"stick/{name}", "blank form", copied_at - copied_at % (2 * SECOND))
+    put(f"depot/{name}", "blank form", START + SECOND // 3)
+put("stick/x", "crew", START + DAY + HOUR // 2)
+put("depot/x", "shed", START + DAY)
+report = run()
+assert ": adopted" not in report and "as a copy may have stamped them" in report
+assert not verdicts(report)
+
+# Each side removes different ones of those forms, and then both add sheets under other capitals.
+run("--remember", "forms.rec")
+for number, name in enumerate(names):
+    os.remove(f"{'stick' if number % 2 else 'depot'}/{name}")
+    put(f"stick/B\u00d8YE/{name}", "crew", START)
+    put(f"depot/b\u00f8ye/{name}", "depot", START)
+report = run("--since", "forms.rec")
+assert report.count(" kept these contents as ") == COUNT
+assert report.count(": may be the same file as ") == 2 * COUNT

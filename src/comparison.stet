@@ -45,6 +45,10 @@ spec fn name_and_times_if_edited(item: Item) -> (Text, Stamps)? {
 
 // The verdict is true under each offset that the evidence leaves open.
 spec fn is_safe(verdict: Order, times: Stamps, model: Model) -> Bool {
+  opaque
+
+  claim if verdict is :unclear { result }
+
   (every offset in model.offsets {
     if not offset.is_stray() and seasons.was_in_use(offset, times.stick) {
       holds_under(verdict, times, offset.range)
@@ -160,11 +164,29 @@ pub fn compare(items: [Item], min_files: MinFiles, local: Zone) -> Comparison {
     }
   }
 
+  prove every file: Witness {
+    if is_under_one_of(file, model.offsets) {
+      witnesses.has(file) and not predates_1981(file.times)
+    }
+  }
+
   copies = Restamps(model.offsets, model.fallback().range, min_files)
   var edits = List<Edit>()
   for at, item in items {
     invariant edits.map(change => (change.name, change.times))
       == items[..at].filter_map(name_and_times_if_edited)
+    invariant every change in edits { is_safe(change.order, change.times, model) }
+    invariant every change in edits {
+      every side: Side {
+        if is_near_a_copy(change.times, side, model) { change.order is :unclear }
+      }
+    }
+
+    invariant every change in edits {
+      if change.distrust is some(:restamped(:sure(side))) {
+        is_near_a_copy(change.times, side, model)
+      }
+    }
 
     if item.finding is :compared(pair) and not pair.is_identical {
       distrust = distrust_of(pair.times, copies)

@@ -1,7 +1,7 @@
 // Finds the clock offsets that identical files reveal, and adopts those with enough support.
 import ./links { are_linked, splits_none }
 import ./order
-import ./restamps { LaterTimes, may_be_a_copys }
+import ./restamps { LaterTimes, is_unexplained, may_be_a_copys }
 import ./stamps { Nanos, Range, Stamps, hour, minute, second }
 
 // Every time zone is a whole number of quarter hours from UTC, between -12 and +14 hours.
@@ -201,6 +201,7 @@ pub fn infer(witnesses: [Witness], min_files: MinFiles) -> List<Offset> {
   groups = agreeing_groups(irregular)
   for at, group in groups {
     invariant every offset in found { is_drawn_from(offset, witnesses) }
+    invariant every offset in found { offset.kind is :irregular and offset.copied.size == 0 }
     invariant every files in groups[..at] {
       every file in files { is_under_one_of(file, found) }
     }
@@ -213,14 +214,35 @@ pub fn infer(witnesses: [Witness], min_files: MinFiles) -> List<Offset> {
   // A slow copy passes through every delay, so a few of its files may land on a time zone's shift
   // by chance. It can't have a delay of zero.
   copies = LaterTimes(found)
+  spec irregular_offsets = found
   for shift, group in by_shift {
     invariant every offset in found { is_drawn_from(offset, witnesses) }
+    invariant every offset in irregular_offsets { found.has(offset) }
+    invariant every offset in found { offset.kind is :zone or irregular_offsets.has(offset) }
+    invariant every offset in found {
+      if offset.kind is :zone and offset.range.low != 0 {
+        counts_once(offset, copies)
+      } else {
+        offset.copied.size == 0
+      }
+    }
+
+    invariant every file in irregular { is_under_one_of(file, found) }
+    invariant every done, files in by_shift {
+      _rest.has(done) or every file in files { is_under_one_of(file, found) }
+    }
 
     doubts = if shift == 0 { no_copies } else { copies }
     found.push(weigh(:zone, Range.exactly(shift), group, min_files, doubts, proof_only(shift)))
   }
 
+  prove every file in witnesses { is_under_one_of(file, found) }
   found.sort_by(offset => offset.range.low)
+  prove every times: Stamps {
+    is_unexplained(times, found) == is_unexplained(times, irregular_offsets)
+  }
+
+  prove every times: Stamps { copies.has_near(times) == may_be_a_copys(times, found) }
   found
 }
 
@@ -288,6 +310,16 @@ fn agreeing_groups(witnesses: [Witness]) -> List<List<Witness>> {
   groups
 }
 
+// Of the offset's files that are near `copies`, at most one counts. No other file is in `copied`,
+// and nor is the oldest of those.
+spec fn counts_once(offset: Offset, copies: LaterTimes) -> Bool {
+  offset.support.count(file => copies.has_near(file.times)) <= 1 and every file in offset.copied {
+    copies.has_near(file.times) and any first in offset.support + offset.repeats {
+      copies.has_near(first.times) and first.times.depot <= file.times.depot
+    }
+  }
+}
+
 // Works out which of the witnesses that agree on an offset count toward it. All of those that are
 // near `copies` count as one, the oldest.
 fn weigh(
@@ -299,7 +331,9 @@ fn weigh(
   shift: ProofOnly<Nanos>,
 ) -> Offset {
   proved require explains(shift, kind, range, witnesses)
-  claim result.kind == kind and result.min_files == min_files
+  claim result.kind == kind and result.range == range and result.min_files == min_files
+  claim counts_once(result, copies)
+  claim if result.copied.size > 0 { copies.has_near(result.copied[0].times) }
   claim result.support.size + result.repeats.size + result.copied.size == witnesses.size
   claim every witness in result.support { witnesses.has(witness) }
   claim every witness in result.repeats { witnesses.has(witness) }
@@ -336,6 +370,20 @@ fn weigh(
 
     invariant every file in in_order[..at] {
       support.has(file) or repeats.has(file) or copied.has(file)
+    }
+
+    invariant support.count(file => copies.has_near(file.times))
+      <= if has_seen_copy { 1 } else { 0 }
+    invariant if has_seen_copy {
+      at > 0 and any first in support + repeats {
+        copies.has_near(first.times) and first.times.depot <= in_order[at - 1].times.depot
+      }
+    }
+
+    invariant every file in copied {
+      copies.has_near(file.times) and any first in support + repeats {
+        copies.has_near(first.times) and first.times.depot <= file.times.depot
+      }
     }
 
     // `counted` has whole families, so it has both of a file's ids or neither.

@@ -42,7 +42,7 @@ pub spec fn is_a_clock(offset: Offset) -> Bool {
 }
 
 // These are the times of an identical file that no clock explains.
-spec fn is_unexplained(times: Stamps, found: [Offset]) -> Bool {
+pub spec fn is_unexplained(times: Stamps, found: [Offset]) -> Bool {
   any offset in found {
     not is_a_clock(offset) and any file in offset.support + offset.repeats { file.times == times }
   }
@@ -162,9 +162,19 @@ pub spec fn may_be_a_copys(file: Stamps, found: [Offset]) -> Bool {
 pub type LaterTimes { stick: List<Nanos>, depot: List<Nanos> }
   claim are_in_order(@stick) and are_in_order(@depot)
 
-pub fn LaterTimes.empty() -> LaterTimes { LaterTimes { stick: [], depot: [] } }
+pub spec fn LaterTimes.has_near(self, file: Stamps) -> Bool {
+  if file.stick > file.depot { has_near(@stick, file.stick) } else { has_near(@depot, file.depot) }
+}
+
+pub fn LaterTimes.empty() -> LaterTimes {
+  claim every file: Stamps { not result.has_near(file) }
+
+  LaterTimes { stick: [], depot: [] }
+}
 
 pub fn LaterTimes.new(found: [Offset]) -> LaterTimes {
+  claim every file: Stamps { result.has_near(file) == may_be_a_copys(file, found) }
+
   files = unexplained_times(found)
   LaterTimes {
     stick: files.filter(file => file.stick > file.depot).map(file => Nanos(file.stick)).sorted(),
@@ -174,6 +184,8 @@ pub fn LaterTimes.new(found: [Offset]) -> LaterTimes {
 
 // Returns whether the file's later time is within a minute of one of these, on the same side.
 pub fn LaterTimes.is_near(self, file: Stamps) -> Bool {
+  claim result == @has_near(file)
+
   if file.stick > file.depot {
     are_near(@stick, file.stick, count: 1)
   } else {

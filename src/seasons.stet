@@ -37,6 +37,7 @@ pub type Model {
   local: Zone,
 }
   claim every season in @seasons { is_drawn_from(season, @offsets) }
+  claim every season in @doubted { season.offset < @offsets.size }
   // Every offset but a stray has seasons for all of its files.
   claim every at, offset in @offsets {
     offset.is_stray() or spans_all(@seasons, at, offset.support)
@@ -46,12 +47,19 @@ pub type Model {
   claim (@unseen is none) == every offset in @offsets { not offset.is_adopted() }
   claim if @unseen is some(range) { allows_for_adopted(range, @offsets) }
 
+spec fn is_from_the_oldest(files: [Witness]) -> Bool {
+  every j in 0..files.size {
+    every i in 0..j { files[i].times.depot <= files[j].times.depot }
+  }
+}
+
 // The season's files support its offset, and its span runs from the first of them to the last.
 spec fn is_season_of(season: Season, support: [Witness]) -> Bool {
   0 < season.files.size <= support.size
     and (every file in season.files { support.has(file) })
     and season.span.low == season.files[0].times.depot
     and season.span.high == season.files[season.files.size - 1].times.depot
+    and is_from_the_oldest(season.files)
     and every i in 1..season.files.size {
       0 <= season.files[i].times.depot - season.files[i - 1].times.depot <= 90 * day
     }
@@ -68,6 +76,7 @@ spec fn spans_all(seasons: [Season], offset: Int, support: [Witness]) -> Bool {
       if 0 <= last.times.depot - first.times.depot <= 90 * day {
         any season in seasons {
           season.offset == offset
+            and season.files.has(first)
             and season.span.low <= first.times.depot
             and last.times.depot <= season.span.high
         }
@@ -193,6 +202,8 @@ pub fn Model.new(witnesses: [Witness], min_files: MinFiles, local: Zone) -> Mode
 
 // A file that may be a copy's may as well show a real clock, long after the one that counts.
 fn doubted_seasons(found: [Offset], established: [Range]) -> List<Season> {
+  claim every season in result { season.offset < found.size }
+
   var seasons = List<Season>()
   for at, offset in found {
     if offset.copied.is_empty() { continue }
@@ -209,10 +220,7 @@ fn doubted_seasons(found: [Offset], established: [Range]) -> List<Season> {
 }
 
 fn split_into_seasons(offset: Size, support: [Witness]) -> List<Season> {
-  proved require every j in 0..support.size {
-    every i in 0..j { support[i].times.depot <= support[j].times.depot }
-  }
-
+  proved require is_from_the_oldest(support)
   claim every season in result { season.offset == offset and is_season_of(season, support) }
   claim spans_all(result, offset, support)
 
@@ -220,6 +228,13 @@ fn split_into_seasons(offset: Size, support: [Witness]) -> List<Season> {
   for at, file in support {
     invariant every season in seasons {
       season.offset == offset and is_season_of(season, support[..at])
+    }
+
+    invariant spans_all(seasons, offset, support[..at])
+    invariant if seasons.last() is some(season) {
+      every done in support[..at] {
+        (season.span.low <= done.times.depot) == season.files.has(done)
+      }
     }
 
     invariant if seasons.last() is some(season) { season.span.high == support[at - 1].times.depot }
@@ -351,22 +366,28 @@ spec fn keeps_time(local: Zone, from: Int, until: Int) -> Bool {
   }
 }
 
-// The edit may have been made within 45 days of one of these files, with no change of the depot's
-// clocks between them.
-spec fn is_near_one_of(files: [Witness], edited: Range, local: Zone) -> Bool {
+// Some time from `low` to `high` is within 45 days of one of these files, with no change of the
+// depot's clocks between them.
+spec fn is_near_one_of(files: [Witness], low: Int, high: Int, local: Zone) -> Bool {
   any file in files {
     seen = file.times.depot
-    edited.low - 45 * day <= seen <= edited.high + 45 * day
-      and (edited.low <= seen or keeps_time(local, seen, edited.low))
-      and (seen <= edited.high or keeps_time(local, edited.high, seen))
+    low - 45 * day <= seen <= high + 45 * day
+      and (low <= seen or keeps_time(local, seen, low))
+      and (seen <= high or keeps_time(local, high, seen))
   }
 }
 
+// Under this offset and any rounding, the edit may have been made near one of the files.
+spec fn Model.puts_near(self, files: [Witness], offset: Range, stick: Int) -> Bool {
+  is_near_one_of(files, stick - offset.high - 4 * second, stick - offset.low + 4 * second, @local)
+}
+
 // The offset is trusted, and was seen near the edit or alongside a season that's considered for it.
-pub spec fn Model.is_still_in_use(self, at: Int, stick: Nanos) -> Bool {
+pub spec fn Model.is_still_in_use(self, at: Int, stick: Int) -> Bool {
+  opaque
   @offsets.get(at) is some(offset)
     and is_trusted(offset)
-    and (is_near_one_of(offset.support, real_time(stick, offset), @local) or any own in @seasons {
+    and (@puts_near(offset.support, offset.range, stick) or any own in @seasons {
       own.offset == at
         and any other in @seasons { own.span.overlaps(other.span) and @considers(other, stick) }
     })
@@ -374,11 +395,14 @@ pub spec fn Model.is_still_in_use(self, at: Int, stick: Nanos) -> Bool {
 
 // The season's offset is trusted, and the season hasn't been taken over or has a file near the
 // edit.
-spec fn Model.considers(self, season: Season, stick: Nanos) -> Bool {
+spec fn Model.considers(self, season: Season, stick: Int) -> Bool {
   @offsets.get(season.offset) is some(offset)
     and is_trusted(offset)
-    and (@may_apply(season, stick)
-      or is_near_one_of(season.files, real_time(stick, offset), @local))
+    and (@may_apply(season, stick) or @puts_near(season.files, offset.range, stick))
+}
+
+spec fn has_range(candidates: [Candidate], range: Range) -> Bool {
+  any candidate in candidates { candidate.range == range }
 }
 
 // Returns the offsets that may have applied to an edit with this time on the stick.
@@ -394,16 +418,12 @@ pub fn Model.candidates(self, stick: Nanos) -> List<Candidate> {
 
   // However the seasons fall, a clock that was seen both before and after the edit is allowed for.
   claim every offset in @offsets {
-    if not offset.is_stray() and was_in_use(offset, stick) {
-      any candidate in result { candidate.range == offset.range }
-    }
+    if not offset.is_stray() and was_in_use(offset, stick) { has_range(result, offset.range) }
   }
 
   // So is a clock that's still in use, even if another has taken over from its season.
   claim every at, offset in @offsets {
-    if @is_still_in_use(at, stick) {
-      any candidate in result { candidate.range == offset.range }
-    }
+    if @is_still_in_use(at, stick) { has_range(result, offset.range) }
   }
 
   // An offset with too little support is never all that a verdict rests on.
@@ -427,8 +447,17 @@ pub fn Model.candidates(self, stick: Nanos) -> List<Candidate> {
 
   if not is_spoken_for { found.push(@fallback()) }
   for at in returning { add_rival(edit found, @offsets[at].range, :returning(at)) }
-  for rival in @clocks_in_use(stick) { add_rival(edit found, rival.range, rival.source) }
+
+  in_use = @clocks_in_use(stick)
+  for at, rival in in_use {
+    invariant every done in in_use[..at] { has_range(found, done.range) }
+
+    add_rival(edit found, rival.range, rival.source)
+  }
+
   for at, season in @doubted {
+    invariant every rival in in_use { has_range(found, rival.range) }
+
     offset = @offsets[season.offset]
     if not season.is_ruled_out(real_time(stick, offset)) {
       add_rival(edit found, offset.range, :doubted(at))
@@ -442,8 +471,25 @@ pub fn Model.candidates(self, stick: Nanos) -> List<Candidate> {
 // been taken over may be used again. Returns the adopted clocks that were seen near the edit or
 // haven't been taken over, and then those that were in use alongside them.
 fn Model.clocks_in_use(self, stick: Nanos) -> List<Candidate> {
+  claim every at, offset in @offsets {
+    if @is_still_in_use(at, stick) { has_range(result, offset.range) }
+  }
+
   var found = List<Candidate>(), considered = List<Range>(), others = List<Size>()
   for at, season in @seasons {
+    invariant every i in others { i < @seasons.size }
+    invariant every i in 0..at {
+      if @considers(@seasons[i], stick) {
+        considered.has(@seasons[i].span) and has_range(found, @offsets[@seasons[i].offset].range)
+      }
+    }
+
+    invariant every i in 0..at {
+      if is_trusted(@offsets[@seasons[i].offset]) {
+        others.has(i) or has_range(found, @offsets[@seasons[i].offset].range)
+      }
+    }
+
     offset = @offsets[season.offset]
     if not offset.is_adopted_clock() { continue }
 
@@ -456,7 +502,15 @@ fn Model.clocks_in_use(self, stick: Nanos) -> List<Candidate> {
     }
   }
 
-  for at in others {
+  spec first_found = found
+  for done, at in others {
+    invariant every candidate in first_found { found.has(candidate) }
+    invariant every i in others[..done] {
+      if considered.any(span => span.overlaps(@seasons[i].span)) {
+        has_range(found, @offsets[@seasons[i].offset].range)
+      }
+    }
+
     season = @seasons[at]
     if considered.any(span => span.overlaps(season.span)) {
       found.push(Candidate { range: @offsets[season.offset].range, source: :alongside(at) })
@@ -474,6 +528,8 @@ fn real_time(stick: Nanos, offset: Offset) -> Range {
 
 // Adds an offset, unless it's there already for another reason.
 fn add_rival(edit found: List<Candidate>, range: Range, source: Source) {
+  claim has_range(found, range) and every candidate in old found { found.has(candidate) }
+
   if not found.any(candidate => candidate.range == range) {
     found.push(Candidate { range, source })
   }
@@ -523,6 +579,10 @@ fn Season.speaks_for(self, time: Range, local: Zone) -> Bool {
 // Unlike `speaks_for`, this makes a rival, so a change of the clocks only counts if it's surely
 // between the file and the edit.
 fn Season.has_file_near(self, time: Range, local: Zone) -> Bool {
+  claim if is_from_the_oldest(@files) and is_near_one_of(@files, time.low, time.high, local) {
+    result
+  }
+
   @neighbors_of(time).any(seen => {
     between = Range.exactly(seen).joined(Range.exactly(max(time.low, min(seen, time.high))))
     between.high - between.low <= reach and not clocks_are_set_in(between, local)
@@ -531,6 +591,14 @@ fn Season.has_file_near(self, time: Range, local: Zone) -> Bool {
 
 // Returns the depot's times of the last file before this time, and of the next.
 fn Season.neighbors_of(self, time: Range) -> List<Nanos> {
+  claim if is_from_the_oldest(@files) {
+    every file in @files {
+      any seen in result {
+        file.times.depot <= seen < time.low or time.low <= seen <= file.times.depot
+      }
+    }
+  }
+
   next = @files.partition_point(file => file.times.depot < time.low)
   [next - 1, next].filter_map(at => @files.get(at)?.times.depot)
 }
@@ -542,6 +610,10 @@ fn clocks_change_in(span: Range, local: Zone) -> Bool {
 
 // This is `clocks_change_in`, but it passes over a change to just the zone's name.
 fn clocks_are_set_in(span: Range, local: Zone) -> Bool {
+  claim if result {
+    span.low < span.high and not keeps_time(local, span.low, span.high)
+  }
+
   (some(first), some(last)) = (moment_of(span.low), moment_of(span.high)) else return false
   var from = first
   while local.next_change(from) is some(change) and change <= last {

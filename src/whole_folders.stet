@@ -78,7 +78,15 @@ fn whole_folders(
   }
 
   var with_warnings = Set<Text>()
-  for name, _ in warned { with_warnings.add_all(folders_above(name, lone)) }
+  for name, _ in warned {
+    invariant every folder: Text {
+      with_warnings.has(folder)
+        == (lone.has(folder)
+          and any done, _ in warned { not _rest.has(done) and is_below(done, folder) })
+    }
+
+    with_warnings.add_all(folders_above(name, lone))
+  }
 
   tallies.retain((folder, tally) => {
     tally.section is not none and tally.files >= min_folder_files and not with_warnings.has(folder)

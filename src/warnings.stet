@@ -4,7 +4,7 @@ import unicode
 import ./contents { Digest }
 import ./fates { Fate }
 import ./records { Record }
-import ./survey { Side, Survey }
+import ./survey { Item, Side, Survey }
 
 const empty_digest: Digest = sha256.sha256("")
 
@@ -16,8 +16,37 @@ pub type Likeness =
 // `other` is that file's name, and `side` is where it is.
 pub data Warning { likeness: Likeness, side: Side, other: Text }
 
+// The item is under "Only", and the other side has a file by the name `other`.
+spec fn faces(item: Item, side: Side, other: Str, found: Survey, fates: Map<Text, Fate>) -> Bool {
+  item.finding is :only(own, _)
+    and own != side
+    and not fates.has(item.name)
+    and found.has_file(side, other)
+}
+
+// `side` removed this file and the other side removed `other`, though both held the same contents,
+// which weren't empty.
+spec fn mirrors(name: Str, side: Side, other: Str, fates: Map<Text, Fate>, record: Record) -> Bool {
+  fates.get(name) is some(:removed_from(one))
+    and fates.get(other) is some(:removed_from(two))
+    and one == side
+    and two != side
+    and record.digests.get(name) is some(digest)
+    and record.digests.get(other) == digest
+    and digest != empty_digest
+}
+
 // Returns the warnings by the names of their files.
 pub fn find(found: Survey, fates: Map<Text, Fate>, record: Record) -> Map<Text, Warning> {
+  // No warning is left out or altered, since no file has both kinds.
+  claim every name: Text {
+    if fates.has(name) {
+      result.get(name) == duplicates(fates, record).get(name)
+    } else {
+      result.get(name) == namesakes(found, fates).get(name)
+    }
+  }
+
   var warnings = namesakes(found, fates)
   for name, warning in duplicates(fates, record) { warnings[name] = warning }
   warnings
@@ -25,10 +54,49 @@ pub fn find(found: Survey, fates: Map<Text, Fate>, record: Record) -> Map<Text, 
 
 // Returns the warnings for the files under "Only".
 fn namesakes(found: Survey, fates: Map<Text, Fate>) -> Map<Text, Warning> {
+  claim every item in found.items {
+    every side: Side, other: Text {
+      if faces(item, side, other, found, fates) and path_key(other) == path_key(item.name) {
+        result.has(item.name)
+      }
+    }
+  }
+
+  // Each names the first such file.
+  claim every name, warning in result {
+    warning.likeness is :path
+      and (any item in found.items {
+        item.name == name and faces(item, warning.side, warning.other, found, fates)
+      })
+      and path_key(warning.other) == path_key(name)
+      and every other: Text {
+        if found.has_file(warning.side, other) and path_key(other) == path_key(name) {
+          warning.other <= other
+        }
+      }
+  }
+
   on_stick = first_by_key(found.files_on(:stick).map(name => (path_key(name), name)))
   at_depot = first_by_key(found.files_on(:depot).map(name => (path_key(name), name)))
+  prove every other: Text {
+    (if found.has_file(:stick, other) { on_stick.has(path_key(other)) })
+      and (if found.has_file(:depot, other) { at_depot.has(path_key(other)) })
+  }
+
   var warnings = Map<Text, Warning>()
-  for item in found.items {
+  for at, item in found.items {
+    invariant every done in found.items[..at] {
+      if done.finding is :only(side, _) and not fates.has(done.name) {
+        is_matched = if side is :stick {
+          at_depot.has(path_key(done.name))
+        } else {
+          on_stick.has(path_key(done.name))
+        }
+
+        if is_matched { warnings.has(done.name) }
+      }
+    }
+
     :only(side, _) = item.finding else continue
     if fates.has(item.name) { continue }
 
@@ -47,10 +115,33 @@ fn path_key(path: Str) -> Text { unicode.nfd(unicode.fold_full(unicode.nfd(path)
 
 // Returns the warnings for the files under "Removed".
 fn duplicates(fates: Map<Text, Fate>, record: Record) -> Map<Text, Warning> {
+  claim every name: Text, side: Side, other: Text {
+    if mirrors(name, side, other, fates, record) {
+      result.get(name) is some(warning) and warning.other <= other
+    }
+  }
+
+  claim every name, warning in result {
+    warning.likeness is :contents and mirrors(name, warning.side, warning.other, fates, record)
+  }
+
   removed = fates.keys().filter_map(name => (try removal(name, fates, record), name))
   firsts = first_by_key(removed)
+  prove every name: Text, side: Side, other: Text {
+    if mirrors(name, side, other, fates, record) {
+      removed.has(((side, record.digests[name]), name))
+        and removed.has(((side.opposite(), record.digests[name]), other))
+    }
+  }
+
   var warnings = Map<Text, Warning>()
-  for ((side, digest), name) in removed {
+  for at, ((side, digest), name) in removed {
+    invariant every done in removed[..at] {
+      if firsts.get((done.0.0.opposite(), done.0.1)) is some(other) {
+        warnings.get(done.1) is some(warning) and warning.other == other
+      }
+    }
+
     if firsts.get((side.opposite(), digest)) is some(other) {
       warnings[name] = Warning { likeness: :contents, side, other }
     }
@@ -68,6 +159,9 @@ fn removal(name: Str, fates: Map<Text, Fate>, record: Record) -> (Side, Digest)?
 
 // Returns the first name, in the order of paths, that has each key.
 fn first_by_key<K: Key + Copy>(names: [(K, Text)]) -> Map<K, Text> {
+  claim every key, first in result { names.has((key, first)) }
+  claim every pair in names { result.get(pair.0) is some(first) and first <= pair.1 }
+
   var firsts = Map<K, Text>()
   for (key, name) in names {
     if firsts.get(key) is not some(first) or name < first { firsts[key] = name }

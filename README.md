@@ -64,8 +64,26 @@ A folder that's on one side only, and holds at least three files, gets one line 
     400 removed from the depot, 121 only on the stick.
 
 The heading is true of every file in such a folder, so you can copy or delete it in one go. If the
-crew had changed or added a sheet in 2025/, or it held something renamed or not compared, its files
-would be listed by name. Its other subfolders could still get a line each.
+crew had changed or added a sheet in 2025/, or it held something renamed, not compared or with a
+warning, its files would be listed by name. Its other subfolders could still get a line each.
+
+## Warnings
+
+A stick may take two paths for one if they differ only in capitals, or in how an accent is encoded.
+Look at both files before you copy either across, since it may overwrite the other:
+
+    Only on the stick
+      SHEET.TXT: may be the same file as sheet.txt at the depot
+
+With a record, each side may turn out to have removed a different duplicate. Keep one of them, since
+removing all that's listed could leave no copy:
+
+    Removed from the stick
+      a.txt: the stick kept these contents as b.txt, which the depot removed
+
+    Removed from the depot
+      b.txt: the depot kept these contents as a.txt, which the stick removed
+      c.txt: the depot kept these contents as a.txt, which the stick removed
 
 ## A whole trip
 
@@ -124,12 +142,21 @@ The report doesn't warn of these. If one may apply, look at both copies before y
 - **A crew's clock that no identical file shows, or only one batch.** That includes a clock that
   was changed since those files or for a spell between them, and a stick that the depot loaded,
   whose untouched files show only the depot's clock.
-- **A clock that's used again after another seems to have taken over,** as when the crew's and the
-  depot's both stamp files. Its offset may be left out for that edit, even though it's adopted.
+- **A clock that's used again long after another took over.** Even an adopted offset may be left out
+  for an edit that's over 45 days from its files, or past a change of the depot's clocks, unless
+  the two clocks' seasons overlap.
 - **A clock that drifts,** so that its files don't agree on one offset. They're ignored.
 - **A copy that lost its times, and left no identical file within a minute,** or whose delays are
-  whole quarter hours. It has to leave three if the offset decides which side got the new times.
+  all whole quarter hours. It has to leave three if the offset decides which side got the new times.
+  An empty file doesn't show a copy.
+- **Two copies that lost their times,** one to each side at the same pace. They can look like a
+  clock.
+- **A slow copy under `--min-files 1`.** Its files that land on a quarter hour count as one, and
+  then that's enough to adopt an offset.
 - **A clock that's set to a wrong date after 1980.** An earlier time is unknown, and gets no verdict.
+
+A name that's listed and then said not to exist is taken as deleted, so a damaged stick may hide a
+file.
 
 ## What's proved
 
@@ -152,7 +179,12 @@ A *season* is a run of an offset's files with no gap of over 90 days.
   offset with that many is always adopted. That files with the same shift are gathered under one
   offset is only tested.
 - No two supporting files are hard links to one another, directly or by way of the offset's other
-  files. A file only goes uncounted as such a link, or as part of an irregular offset's batch.
+  files.
+- A file *may be a copy's* if its later time is within a minute of the later time of an identical
+  file that no clock explains, on the same side. At most one such file supports each time zone's
+  offset other than +0s.
+- A file only goes uncounted as such a link, as part of an irregular offset's batch, or as one that
+  may be a copy's, under such an offset that has another which is at least as old at the depot.
 - An offset needs no more than `--min-files`, or else a twentieth of the separate identical files,
   rounded up, however many hard links they have.
 - All of an offset's files show one shift, to within 4 seconds. A time zone's offset is exactly that
@@ -167,6 +199,9 @@ A *season* is a run of an offset's files with no gap of over 90 days.
   - Any season's offset, adopted or not, until a season with enough files of its own takes over. If
     the two overlap, that can be 45 days past the first one's files. The same goes backward in time.
     One file with an irregular shift never takes over.
+  - Any adopted offset with a supporting file within 45 days of the edit, unless the depot's clocks
+    change in between. Also any with a season that overlaps another adopted offset's, where that
+    one hasn't been taken over or has such a file. Neither holds of one file's irregular shift.
   - An adopted offset with a season within 45 days of the edit, or else the whole *fallback range*.
     That has every adopted offset, and an hour either side of each that has no adopted neighbor an
     hour away. With none adopted, it's every shift up to 26 hours. So an offset with too little
@@ -212,10 +247,17 @@ Here contents count as the same if their SHA-256 is, and nothing may change a fi
 - A folder is found to be on one side only just when it could be read, and the other's listing has
   nothing by that name, and has no link or unreadable folder on the way to it.
 - It's picked for a line just when it holds at least three files, and all that was found below it is
-  assigned to the same "Only" or "Removed" section. Its number is the count of those files. Of
-  several such folders above a file, the outermost is chosen.
+  assigned to the same "Only" or "Removed" section, with no warning. Its number is the count of
+  those files. Of several such folders above a file, the outermost is chosen.
 - So nothing in it was found to be unreadable, renamed or changed since it was recorded, and no file
   in a removed folder is new.
+
+**Warnings**
+- A file that's assigned to "Only" gets a warning just when the other side's listing has a regular
+  file with a matching path. Which paths match is only tested.
+- A file that's found to be removed from one side gets one just when a file with the same recorded
+  contents, not empty, is found to be removed from the other.
+- Each warning names the first such file.
 
 **Writes**
 - Without `--remember`, the program makes no call that changes a file. The system may still update
@@ -228,16 +270,18 @@ Here contents count as the same if their SHA-256 is, and nothing may change a fi
 - That the offsets which are considered include the real one, and not many more. That's tried in
   made-up worlds whose true order is known, with seasons, irregular offsets, two clocks at once,
   hard links, touched files and copies that lost their times.
+- That files which aren't counted, as they may be a copy's, can still withhold a verdict.
 - That evidence stops at a change of the local clocks, however short the season, and that a season
   which may be back is a rival.
 - Which files are empty, which shifts count as a time zone's, and that an irregular offset needs its
   full twentieth.
 - That 6 seconds are enough for a clock that rounding makes look like a time zone's.
-- Spotting a copy by files whose side is uncertain, and describing the rounding.
+- Spotting a copy by files whose side is uncertain, and describing the rounding. Of that, it's only
+  proved that nothing is found to be rounded to nanoseconds.
 - That the listings have every file and every unreadable folder, and that renamed files are found,
   also on a failing disk.
-- The report's text. Where each file is listed is compared with a plain version's answer, for
-  generated folders.
+- The report's text. Where each file is listed, and its warning, are compared with a plain version's
+  answer, for generated folders.
 - That a folder's line is printed once, in place of its files and where the first would have been,
   and not under `--all`. That's compared with a plain version too, for generated trees.
 - That FILE's record is the one that's used and renewed, over generated trips that are compared with

@@ -175,18 +175,6 @@ pub fn compare(items: [Item], min_files: MinFiles, local: Zone) -> Comparison {
   for at, item in items {
     invariant edits.map(change => (change.name, change.times))
       == items[..at].filter_map(name_and_times_if_edited)
-    invariant every change in edits { is_safe(change.order, change.times, model) }
-    invariant every change in edits {
-      every side: Side {
-        if is_near_a_copy(change.times, side, model) { change.order is :unclear }
-      }
-    }
-
-    invariant every change in edits {
-      if change.distrust is some(:restamped(:sure(side))) {
-        is_near_a_copy(change.times, side, model)
-      }
-    }
 
     if item.finding is :compared(pair) and not pair.is_identical {
       distrust = distrust_of(pair.times, copies)

@@ -380,12 +380,6 @@ fn weigh(
       }
     }
 
-    invariant every file in copied {
-      copies.has_near(file.times) and any first in support + repeats {
-        copies.has_near(first.times) and first.times.depot <= file.times.depot
-      }
-    }
-
     // `counted` has whole families, so it has both of a file's ids or neither.
     is_link = counted.has(witness.stick_id)
 

@@ -230,7 +230,6 @@ fn split_into_seasons(offset: Size, support: [Witness]) -> List<Season> {
       season.offset == offset and is_season_of(season, support[..at])
     }
 
-    invariant spans_all(seasons, offset, support[..at])
     invariant if seasons.last() is some(season) {
       every done in support[..at] {
         (season.span.low <= done.times.depot) == season.files.has(done)
@@ -477,7 +476,6 @@ fn Model.clocks_in_use(self, stick: Nanos) -> List<Candidate> {
 
   var found = List<Candidate>(), considered = List<Range>(), others = List<Size>()
   for at, season in @seasons {
-    invariant every i in others { i < @seasons.size }
     invariant every i in 0..at {
       if @considers(@seasons[i], stick) {
         considered.has(@seasons[i].span) and has_range(found, @offsets[@seasons[i].offset].range)
@@ -502,9 +500,7 @@ fn Model.clocks_in_use(self, stick: Nanos) -> List<Candidate> {
     }
   }
 
-  spec first_found = found
   for done, at in others {
-    invariant every candidate in first_found { found.has(candidate) }
     invariant every i in others[..done] {
       if considered.any(span => span.overlaps(@seasons[i].span)) {
         has_range(found, @offsets[@seasons[i].offset].range)

@@ -2,7 +2,7 @@
 
 ## Open questions about the spec
 - Should a file that isn't counted, as it may be a copy's, still make its offset a rival months from
-  the one that counts? Today it does, since it may as well show a real clock, and rule 3 comes first.
+  the one that counts? Today it does, as it may show a real clock, and rule 3 comes first.
 
 ## Rules that must always hold
 1. A file with the same contents on both sides is never reported as edited, whatever its times say.

@@ -148,7 +148,8 @@ fn are_near(sorted: [Nanos], time: Stamp, count: MinFiles) -> Bool {
   sorted.get(first + count - 1) is some(last) and last <= time + minute
 }
 
-// The file's later time is within a minute of that of a file that no clock explains, on one side.
+// The file's later time is within a minute of that of a file that no clock explains, and is on
+// the same side.
 pub spec fn may_be_a_copys(file: Stamps, found: [Offset]) -> Bool {
   any other: Stamps {
     is_unexplained(other, found)

@@ -25,6 +25,7 @@ pub data Season {
   until: Nanos? = none,
 }
 
+// What the identical files say of the stick's clock.
 // - `doubted`: the seasons that offsets would have if the files that may be a copy's all counted.
 //   They can only withhold a verdict.
 // - `unseen`: covers what the offset may be at a time that no identical file speaks for. It's none

@@ -719,7 +719,34 @@ test "folders that can't be compared are refused" with scenarios {
     expect run_command("stick gone")
       == CommandResult { exit_code: 2, stderr: "shiftclock: \"gone\": no such file or folder\n" }
     expect run_command("stick/inner/file depot").exit_code == 2
-    expect run_command("stick depot --min-files 0").exit_code == 2
+  })
+}
+
+test "--min-files has to be at least 1" with scenarios {
+  with_folders(() => {
+    put_both("a.txt", "buoy 1\n")
+    result = run_command("stick depot --min-files 0")
+    expect result.exit_code == 2 and result.stdout == "" and result.stderr.contains("min-files")
+  })
+}
+
+test "a file that faces a folder isn't compared, and that folder's files are on one side only"
+    with scenarios {
+  with_folders(() => {
+    write_file("stick/north", "rota\n")
+    write_file("depot/north/a.txt", "buoy 1\n")
+    expect_report(
+      "stick depot",
+      """
+        Only at the depot
+          north/a.txt
+
+        Not compared
+          north: it isn't a regular file at the depot
+
+        1 only at the depot, 1 not compared.
+        """,
+    )
   })
 }
 
@@ -917,11 +944,12 @@ test "a file that isn't a whole record is refused" with scenarios {
     saved = io.read("crew.rec")
     io.save("short", saved[..saved.size - 1])
     io.save("damaged", saved.replace("a", "b"))
+    write_file("cut", "shiftclock record\ncut")
     write_file("rota.txt", "Monday: north channel\n")
     write_file("blank", "")
     option = each("--remember", "--since")
     for file in ["rota.txt", "blank"] { expect_refused(option, file, "it isn't a record") }
-    for file in ["short", "damaged"] {
+    for file in ["short", "damaged", "cut"] {
       expect_refused(option, file, "the record is cut short or damaged")
     }
   })
@@ -1152,6 +1180,34 @@ test "a record doesn't change what's said of a renamed file, or of one out of si
     file_details.chmod("stick/north", 0)
     expect since() == run_command("stick depot")
     expect since().stdout.ends_with("\n1 renamed, 3 not compared, 2 identical.\n")
+  })
+}
+
+test "a renamed pair isn't recorded, so its file isn't later called removed" with scenarios {
+  with_folders(() => {
+    for side in ["stick", "depot", "stick2"] { write_file("{side}/a.txt", "buoy 1\n") }
+    for path in ["stick/new.txt", "depot/old.txt", "stick2/new.txt"] {
+      write_file(path, "buoy 2\n")
+    }
+
+    write_file("depot2/A.TXT", "buoy 1, repainted\n")
+    expect run_command("stick depot --remember crew.rec")
+      == CommandResult { exit_code: 1, stdout: "1 remembered, 1 not in step.\n" }
+    expect_report(
+      "stick2 depot2 --since crew.rec",
+      """
+        Removed from the depot
+          a.txt
+
+        Only on the stick
+          new.txt
+
+        Only at the depot
+          A.TXT: may be the same file as a.txt on the stick
+
+        1 removed from the depot, 1 only on the stick, 1 only at the depot.
+        """,
+    )
   })
 }
 
@@ -1569,6 +1625,27 @@ test "an accent may be encoded either way, but doesn't match a plain letter" wit
           a\u{30a}s.txt: may be the same file as \u{c5}s.txt on the stick
 
         1 only on the stick, 2 only at the depot.
+        """,
+    )
+  })
+}
+
+test "SS matches the sharp s, and a backslash in a name is doubled" with scenarios {
+  with_folders(() => {
+    write_file("stick/STRASSE.TXT", "lamp replaced\n")
+    write_file("stick/a\\b.txt", "sunk\n")
+    write_file("depot/stra\u{df}e.txt", "chain worn\n")
+    expect_report(
+      "stick depot",
+      """
+        Only on the stick
+          STRASSE.TXT: may be the same file as stra\u{df}e.txt at the depot
+          a\\\\b.txt
+
+        Only at the depot
+          stra\u{df}e.txt: may be the same file as STRASSE.TXT on the stick
+
+        2 only on the stick, 1 only at the depot.
         """,
     )
   })

@@ -1,8 +1,10 @@
 // These tests run the real main on a simulated machine.
 import file_details
-import time
 import server/scenarios { CommandResult, check_all_or_nothing, check_concurrent }
 import server/scenarios { main_host, read_file_bytes, run_command, write_file }
+import ./end_to_end/files { Sheet, put, put_both, put_edited, put_identical, put_july, put_named }
+import ./end_to_end/files { put_shifted, put_summer }
+import ./end_to_end/reports { entries_in, expect_report, lines_under, no_offsets }
 import ./records
 
 fn with_folders(scene: fn()) {
@@ -11,39 +13,6 @@ fn with_folders(scene: fn()) {
     io.make_folders("depot")
     scene()
   })
-}
-
-// `at` is a time such as "1980-01-01T00:00:00", or "07-01T10:00:00" for one in 2026.
-fn put(path: Path, text: Str, at: Str) {
-  io.save(path, text)
-  year = if at.find('-') == 2 { "2026-" } else { "" }
-  stamp = time.Timestamp.parse("{year}{at}Z") catch _ { panic("a bad time") }
-  (seconds, nanos) = stamp.to_parts()
-  modified = system.FileTime.from_seconds(seconds, nanos)
-  file_details.set_times(path, modified, modified)
-}
-
-fn put_identical(name: Str, stick: Str, depot: Str) {
-  put("stick/{name}", name, stick)
-  put("depot/{name}", name, depot)
-}
-
-fn put_edited(name: Str, stick: Str, depot: Str) {
-  put("stick/{name}", "crew", stick)
-  put("depot/{name}", "shed", depot)
-}
-
-// The stick is an hour ahead, and rounds down to even seconds.
-fn put_summer() {
-  put_identical("june", "06-01T11:00:00", "06-01T10:00:01.5")
-  put_identical("july", "07-01T11:00:00", "07-01T10:00:00.25")
-  put_identical("august", "08-01T11:00:02", "08-01T10:00:03")
-}
-
-fn put_july() {
-  for n in 1..=3 {
-    put_identical("july{n}", "07-0{n}T11:00:00", "07-0{n}T10:00:01")
-  }
 }
 
 test "each kind of file has its place in the report" with scenarios {
@@ -179,14 +148,6 @@ test "after summer's last file, winter may be back, though the depot keeps UTC" 
 
       """)
   })
-}
-
-// Each day, such as "07-01", gets a file that's at 10:00 at the depot, and `hours` later on the
-// stick.
-fn put_shifted(hours: Int, days: [Text]) {
-  for day in days {
-    put_identical("{day}+{hours}", "{day}T{10 + hours}:00:00", "{day}T10:00:00")
-  }
 }
 
 // Each day gets an edit that's newer on the stick under +0s, and at the depot under +1h.
@@ -325,12 +286,6 @@ test "identical files aren't edits, whatever their times" with scenarios {
     expect result.exit_code == 0 and result.stdout.ends_with("Identical\n  a\n\n1 identical.\n")
   })
 }
-
-const no_offsets = """
-  Clock offsets (how far the stick's times are ahead of the depot's)
-    none is adopted: too few identical files agree
-
-  """
 
 test "empty files show no offset" with scenarios {
   with_folders(() => {
@@ -750,9 +705,8 @@ test "a file that faces a folder isn't compared, and that folder's files are on 
   })
 }
 
-// With so few paths and contents, generated folders often share them.
+// With so few paths, generated folders often share them.
 const paths: List<Text> = ["a", "b", "c", "d/a", "d/e/a"]
-type Sheet = blank | lamp | bell | chain
 type Slot = absent | readable(Sheet) | locked(Sheet)
 type Slots = [Slot; 5]
 
@@ -814,20 +768,6 @@ fn expected_entry(at: Int, stick: Slots, depot: Slots) -> Text? {
   "{heading}: {paths[at]}"
 }
 
-// Returns each file that the report lists, after its section's heading.
-fn entries_in(printed: Str) -> List<Text> {
-  var heading = "", entries = List<Text>()
-  for line in printed.lines() {
-    if not line.starts_with(" ") {
-      heading = line
-    } else if not line.starts_with("   ") and not heading.starts_with("Clock offsets") {
-      entries.push("{heading}: {line.trim().cut(':').0}")
-    }
-  }
-
-  entries
-}
-
 test "the report lists each file once, where a plain version puts it" (stick: Slots, depot: Slots)
     with scenarios {
   with_folders(() => {
@@ -838,10 +778,6 @@ test "the report lists each file once, where a plain version puts it" (stick: Sl
     expect entries_in(result.stdout).sorted() == expected.sorted()
     expect result.exit_code == exit_code_for(expected)
   })
-}
-
-fn put_both(name: Str, text: Str) {
-  for side in ["stick", "depot"] { write_file("{side}/{name}", text) }
 }
 
 fn recorded_names(path: Str) -> List<Text> {
@@ -1294,16 +1230,6 @@ test "over several trips, each file is listed where a plain version puts it" (vi
   })
 }
 
-// Each file holds its own name, so no two names are paired as renamed.
-fn put_named(side: Str, names: [Str]) {
-  for name in names { write_file("{side}/{name}", "{name}\n") }
-}
-
-fn expect_report(arguments: Str, sections: Str) {
-  expect run_command(arguments)
-    == CommandResult { exit_code: 1, stdout: "{no_offsets}\n{sections}\n" }
-}
-
 test "a folder on one side gets one line, unless all is asked for" with scenarios {
   with_folders(() => {
     put_named("stick", ["new.txt", "photos/1.jpg", "photos/2.jpg", "photos/3.jpg", "rota.txt"])
@@ -1651,16 +1577,11 @@ test "SS matches the sharp s, and a backslash in a name is doubled" with scenari
   })
 }
 
-// Each file holds its side and its name, so no two are identical.
-fn put_unlike(side: Str, names: [Str]) {
-  for name in names { write_file("{side}/{name}", "{side}/{name}\n") }
-}
-
 test "a folder's line doesn't hide a file that may be one on the other side" with scenarios {
   with_folders(() => {
-    put_unlike("stick", ["PHOTOS/1.jpg", "PHOTOS/2.jpg", "PHOTOS/3.jpg"])
-    put_unlike("stick", ["PHOTOS/old/4.jpg", "PHOTOS/old/5.jpg", "PHOTOS/old/6.jpg"])
-    put_unlike("depot", ["photos/1.jpg"])
+    put_named("stick", ["PHOTOS/1.jpg", "PHOTOS/2.jpg", "PHOTOS/3.jpg"])
+    put_named("stick", ["PHOTOS/old/4.jpg", "PHOTOS/old/5.jpg", "PHOTOS/old/6.jpg"])
+    put_named("depot", ["photos/1.jpg"])
     expect_report(
       "stick depot",
       """
@@ -1681,8 +1602,8 @@ test "a folder's line doesn't hide a file that may be one on the other side" wit
 
 test "the first of several such files is named, and it may be in any section" with scenarios {
   with_folders(() => {
-    put_unlike("stick", ["a.txt"])
-    put_unlike("depot", ["A.TXT", "A.txt", "BLANK.TXT"])
+    put_named("stick", ["a.txt"])
+    put_named("depot", ["A.TXT", "A.txt", "BLANK.TXT"])
     put_both("blank.txt", "")
     expect_report(
       "stick depot",
@@ -1738,13 +1659,6 @@ fn plant_spellings(side: Path, holdings: Spelled) {
   }
 }
 
-// Returns the lines under this heading, without their indent.
-fn lines_under(heading: Str, printed: Str) -> List<Text> {
-  (_, rest) = printed.cut_text("\n{heading}\n")
-  listed = rest else return []
-  listed.cut_text("\n\n").0.lines().map(line => "{line[2..]}")
-}
-
 // Expects each of these files' lines to end as given, and no folder's line to hide one that has an
 // ending.
 fn expect_endings(arguments: Str, heading: Str, ending: fn(Str) -> Text) {
@@ -1781,7 +1695,7 @@ test "a file under Only has a warning just where a plain version gives it one" (
 
 test "a file that can't be read or was renamed is named as it is on its own side" with scenarios {
   with_folders(() => {
-    put_unlike("stick", ["LINK", "LOCKED", "NEW\n", "OLD\n", "folder"])
+    put_named("stick", ["LINK", "LOCKED", "NEW\n", "OLD\n", "folder"])
     put_both("locked", "chain")
     file_details.chmod("depot/locked", 0)
     write_file("stick/new\n", "moved")

@@ -7,6 +7,8 @@ pub const no_offsets = """
 
   """
 
+pub fn since() -> CommandResult { run_command("stick depot --since crew.rec") }
+
 // Expects a report with no offsets, and then these sections and their summary.
 pub fn expect_report(arguments: Str, sections: Str) {
   expect run_command(arguments)

@@ -1,11 +1,9 @@
 // These tests run the real main on a simulated machine.
 import file_details
-import server/scenarios { CommandResult, check_all_or_nothing, check_concurrent, main_host }
-import server/scenarios { read_file_bytes, run_command, write_file }
-import ./records
+import server/scenarios { CommandResult, run_command, write_file }
 import ./end_to_end/files { put, put_both, put_edited, put_identical, put_july, put_shifted }
 import ./end_to_end/files { put_summer }
-import ./end_to_end/reports { entries_in, expect_report, no_offsets, since }
+import ./end_to_end/reports { expect_report, no_offsets }
 
 pub fn with_folders(scene: fn()) {
   scenarios.run(main, autostart: false, () => {
@@ -712,374 +710,5 @@ test "a file that faces a folder isn't compared, and that folder's files are on 
         1 only at the depot, 1 not compared.
         """,
     )
-  })
-}
-
-fn recorded_names(path: Str) -> List<Text> {
-  record = records.decode(read_file_bytes(path) else panic("no record")) else panic("a bad record")
-  record.digests.keys().sorted()
-}
-
-test "remembering counts the report's files, and has its exit code" with scenarios {
-  with_folders(() => {
-    remember = "stick depot --remember crew.rec"
-    expect run_command(remember) == CommandResult { stdout: "0 remembered, 0 not in step.\n" }
-
-    put_both("a", "lamp")
-    put_both("blank", "")
-    expect run_command(remember) == CommandResult { stdout: "2 remembered, 0 not in step.\n" }
-
-    write_file("stick/new name", "bell")
-    write_file("depot/old name", "bell")
-    file_details.make_symlink("a", "depot/link")
-    expect run_command(remember)
-      == CommandResult { exit_code: 1, stdout: "2 remembered, 2 not in step.\n" }
-
-    put_both("b", "chain")
-    file_details.chmod("depot/a", 0)
-    expect run_command(remember)
-      == CommandResult { exit_code: 2, stdout: "2 remembered, 3 not in step.\n" }
-    expect recorded_names("crew.rec") == ["a", "b", "blank"]
-  })
-}
-
-fn refusal(file: Str, reason: Str) -> CommandResult {
-  CommandResult { exit_code: 2, stderr: "shiftclock: {file}: {reason}\n" }
-}
-
-// Returns the name and the details of everything in the working folder.
-fn snapshot() -> List<(Text, io.Stat)> {
-  io.walk(".", _ => true).map(entry => (entry.name, entry.stat))
-}
-
-fn expect_refused(option: Str, file: Str, reason: Str) {
-  before = snapshot()
-  expect run_command("stick depot {option} {file}") == refusal(file, reason)
-  expect snapshot() == before
-}
-
-const inside = "a record can't be inside either folder"
-
-test "no record is made inside either folder, even by way of a link" with scenarios {
-  with_folders(() => {
-    put_both("north/a", "lamp")
-    side: Path = each("stick", "depot")
-    file_details.make_symlink("{side}/north", "way")
-    file_details.make_symlink("{side}/north/crew.rec", "dangling")
-    file_details.make_symlink("dangling", "twice")
-    file_details.make_symlink("../crew.rec", "{side}/out")
-    for file in ["{side}/crew.rec", "{side}/south/crew.rec", "{side}/out"] {
-      expect_refused("--remember", file, inside)
-    }
-
-    for file in ["way/crew.rec", "way/../crew.rec", "dangling", "twice"] {
-      expect_refused("--remember", file, inside)
-    }
-  })
-}
-
-test "a record that has got inside a folder is refused, by any of its names" with scenarios {
-  with_folders(() => {
-    expect run_command("stick depot --remember crew.rec").exit_code == 0
-    side: Path = each("stick", "depot")
-    io.copy_file("crew.rec", "{side}/copy")
-    file_details.make_symlink("{side}/copy", "soft")
-    file_details.make_hard_link("{side}/copy", "hard")
-    file_details.make_symlink("../crew.rec", "{side}/out")
-    option = each("--remember", "--since")
-    for file in ["{side}/copy", "soft", "hard", "{side}/out"] {
-      expect_refused(option, file, inside)
-    }
-  })
-}
-
-test "a record may be beside the folders, or behind a link that leads elsewhere" with scenarios {
-  with_folders(() => {
-    put_both("a", "lamp")
-    io.make_folders("depot2")
-    file_details.make_symlink("depot2/crew.rec", "link")
-    for file in ["stick.rec", "stick/../crew.rec", "link", "link"] {
-      expect run_command("stick depot --remember {file}").exit_code == 0
-    }
-
-    for file in ["stick.rec", "crew.rec", "depot2/crew.rec"] {
-      expect recorded_names(file) == ["a"]
-    }
-  })
-}
-
-test "a file that isn't a whole record is refused" with scenarios {
-  with_folders(() => {
-    put_both("a", "lamp")
-    expect run_command("stick depot --remember crew.rec").exit_code == 0
-    saved = io.read("crew.rec")
-    io.save("short", saved[..saved.size - 1])
-    io.save("damaged", saved.replace("a", "b"))
-    write_file("cut", "shiftclock record\ncut")
-    write_file("rota.txt", "Monday: north channel\n")
-    write_file("blank", "")
-    option = each("--remember", "--since")
-    for file in ["rota.txt", "blank"] { expect_refused(option, file, "it isn't a record") }
-    for file in ["short", "damaged", "cut"] {
-      expect_refused(option, file, "the record is cut short or damaged")
-    }
-  })
-}
-
-test "a save that fails exits with 2, and leaves the old record" with scenarios {
-  with_folders(() => {
-    put_both("a", "lamp")
-    expect run_command("stick depot --remember gone/crew.rec")
-      == refusal(`"gone/crew.rec"`, "no such file or folder")
-    expect run_command("stick depot --remember crew.rec").exit_code == 0
-
-    put_both("b", "bell")
-    main_host().edit_disk((edit disk) => { disk.free_bytes = 0 })
-    result = run_command("stick depot --remember crew.rec")
-    expect result.exit_code == 2 and result.stdout == "" and result.stderr.contains("crew.rec")
-    expect recorded_names("crew.rec") == ["a"]
-  })
-}
-
-test "whatever fails, the record is the old one or the new one" with scenarios {
-  with_folders(() => {
-    put_both("a", "lamp")
-    expect run_command("stick depot --remember crew.rec").exit_code == 0
-    put_both("a", "bell")
-    check_all_or_nothing("stick depot --remember crew.rec")
-  })
-}
-
-// The folders are empty, since a failed read rightly makes a first record that lacks that file.
-test "whatever fails, a first record is whole or isn't there" with scenarios {
-  with_folders(() => check_all_or_nothing("stick depot --remember crew.rec"))
-}
-
-test "two runs at once both leave their entries in the record" with scenarios {
-  with_folders(() => {
-    put_both("a", "lamp")
-    write_file("stick/b", "chain")
-    for path in ["stick2/a", "stick2/b", "depot2/b"] { write_file(path, "bell") }
-    check_concurrent("stick depot --remember crew.rec", "stick2 depot2 --remember crew.rec")
-  })
-}
-
-test "--since needs a record, and can't go with --remember" with scenarios {
-  with_folders(() => {
-    expect run_command("stick depot --since crew.rec")
-      == refusal(`"./crew.rec"`, "no such file or folder")
-
-    expect run_command("stick depot --remember crew.rec").exit_code == 0
-    result = run_command("stick depot --since crew.rec --remember crew.rec")
-    expect result.exit_code == 2 and result.stdout == ""
-    expect result.stderr.contains("--remember and --since can't be used together")
-  })
-}
-
-test "a record says who changed each file, over two trips and under other mounts" with scenarios {
-  with_folders(() => {
-    for at, name in ["a.txt", "b.txt", "north/c.txt", "d.txt", "e.txt"] {
-      put_both(name, "buoy {at + 1}\n")
-    }
-
-    put_both("blank.txt", "")
-    write_file("stick/f.txt", "buoy 6\n")
-    write_file("depot/f.txt", "buoy 6, moved\n")
-    expect run_command("stick depot --remember crew.rec")
-      == CommandResult { exit_code: 1, stdout: "6 remembered, 1 not in step.\n" }
-
-    write_file("stick2/a.txt", "buoy 1\nlamp replaced\n")
-    write_file("depot2/a.txt", "buoy 1\n")
-    write_file("stick2/b.txt", "buoy 2\n")
-    write_file("depot2/b.txt", "buoy 9\n")
-    write_file("stick2/north/c.txt", "buoy 3\n")
-    write_file("depot2/d.txt", "buoy 4\n")
-    write_file("stick2/e.txt", "buoy 5\nchain worn\n")
-    write_file("stick2/f.txt", "buoy 6\n")
-    before = snapshot()
-    expect run_command("stick2 depot2 --since crew.rec") == CommandResult {
-      exit_code: 1,
-      stdout: """
-        {no_offsets}
-        Changed on both sides
-          e.txt: changed on the stick, removed from the depot
-
-        Changed only on the stick
-          a.txt
-
-        Changed only at the depot
-          b.txt
-
-        Removed from the stick
-          d.txt
-
-        Removed from the depot
-          north/c.txt
-
-        Only on the stick
-          f.txt
-
-        1 changed on both sides, 1 changed only on the stick, 1 changed only at the depot, 1 removed from the stick, 1 removed from the depot, 1 only on the stick.
-
-        """,
-    }
-
-    expect snapshot() == before
-    expect run_command("stick2 depot2 --remember crew.rec")
-      == CommandResult { exit_code: 1, stdout: "0 remembered, 6 not in step.\n" }
-
-    write_file("stick3/a.txt", "buoy 1\n")
-    write_file("depot3/a.txt", "buoy 1\nrepainted\n")
-    write_file("stick3/blank.txt", "")
-    write_file("depot3/e.txt", "buoy 5\nsunk\n")
-    expect run_command("stick3 depot3 --since crew.rec") == CommandResult {
-      exit_code: 1,
-      stdout: """
-        {no_offsets}
-        Changed on both sides
-          e.txt: changed at the depot, removed from the stick
-
-        Changed only at the depot
-          a.txt
-
-        Only on the stick
-          blank.txt
-
-        1 changed on both sides, 1 changed only at the depot, 1 only on the stick.
-
-        """,
-    }
-  })
-}
-
-test "a file that changed on both sides keeps its verdict and evidence" with scenarios {
-  after_remembering(() => {
-    put_edited("a.txt", "07-04T11:10:00", "07-04T10:20:00")
-    expect since().exit_code == 1 and since().stdout.ends_with("""
-      Changed on both sides
-        a.txt: the depot's edit is later by 9m 56s to 10m 4s
-          stick 2026-07-04 11:10:00 UTC, depot 2026-07-04 10:20:00 UTC
-          offset +1h (3 files, 2026-07-01 to 2026-07-03)
-
-      1 changed on both sides, 3 identical.
-
-      """)
-  })
-}
-
-test "a change on one side needs no clock, nor a new size or time" with scenarios {
-  after_remembering(() => {
-    put("stick/a.txt", "A.TXT", each("1980-01-01T00:00:00", "07-03T13:00:00", "07-04T11:00:00"))
-    expect since().exit_code == 1
-      and since().stdout.ends_with(
-        "\nChanged only on the stick\n  a.txt\n\n1 changed only on the stick, 3 identical.\n"
-      )
-  })
-}
-
-test "a changed copy that the times call older may have been put back" with scenarios {
-  after_remembering(() => {
-    put("stick/a.txt", "lamp", "06-20T11:00:00")
-    expect since().exit_code == 1 and since().stdout.ends_with("""
-      Different, but neither can be called newer
-        a.txt: an old copy may have been put back on the stick
-          stick 2026-06-20 11:00:00 UTC, depot 2026-07-03 12:00:00 UTC
-          only the stick's copy has changed, but the times call it the older
-
-      1 unclear, 3 identical.
-
-      """)
-  })
-}
-
-test "an old copy may have been put back at the depot too" with scenarios {
-  after_remembering(() => {
-    put("depot/a.txt", "lamp", "07-03T11:59:50")
-    expect since().stdout.contains("  a.txt: an old copy may have been put back at the depot\n")
-    expect since().stdout.ends_with("\n1 unclear, 3 identical.\n")
-
-    // This is too close to call, so the times don't object.
-    put("depot/a.txt", "lamp", "07-03T11:59:52")
-    expect since().stdout.ends_with("\n1 changed only at the depot, 3 identical.\n")
-  })
-}
-
-test "the same change on both sides is identical, and can be remembered" with scenarios {
-  after_remembering(() => {
-    put("stick/a.txt", "lamp", "07-04T11:00:00")
-    put("depot/a.txt", "lamp", "07-04T10:00:00")
-    expect since().exit_code == 0 and since().stdout.ends_with("\n\n4 identical.\n")
-    expect run_command("stick depot --remember crew.rec").exit_code == 0
-
-    put("depot/a.txt", "bell", "07-05T10:00:00")
-    expect since().stdout.ends_with(
-      "\nChanged only at the depot\n  a.txt\n\n1 changed only at the depot, 3 identical.\n"
-    )
-  })
-}
-
-test "the files that changed on both sides are in order of name" with scenarios {
-  after_remembering(() => {
-    for name in ["a.txt", "july2"] { put_edited(name, "07-04T11:10:00", "07-04T10:20:00") }
-    write_file("stick/july1", "crew")
-    io.remove("depot/july1")
-    expect entries_in(since().stdout)
-      == ["a.txt", "july1", "july2"].map(name => "Changed on both sides: {name}")
-  })
-}
-
-test "a record doesn't change what's said of a renamed file, or of one out of sight"
-    with scenarios {
-  after_remembering(() => {
-    put_both("north/b", "bell")
-    expect run_command("stick depot --remember crew.rec").exit_code == 0
-    io.rename("stick/a.txt", "stick/A.TXT")
-    io.remove("depot/july1")
-    io.make_folders("depot/july1")
-    file_details.chmod("stick/north", 0)
-    expect since() == run_command("stick depot")
-    expect since().stdout.ends_with("\n1 renamed, 3 not compared, 2 identical.\n")
-  })
-}
-
-test "a renamed pair isn't recorded, so its file isn't later called removed" with scenarios {
-  with_folders(() => {
-    for side in ["stick", "depot", "stick2"] { write_file("{side}/a.txt", "buoy 1\n") }
-    for path in ["stick/new.txt", "depot/old.txt", "stick2/new.txt"] {
-      write_file(path, "buoy 2\n")
-    }
-
-    write_file("depot2/A.TXT", "buoy 1, repainted\n")
-    expect run_command("stick depot --remember crew.rec")
-      == CommandResult { exit_code: 1, stdout: "1 remembered, 1 not in step.\n" }
-    expect_report(
-      "stick2 depot2 --since crew.rec",
-      """
-        Removed from the depot
-          a.txt
-
-        Only on the stick
-          new.txt
-
-        Only at the depot
-          A.TXT: may be the same file as a.txt on the stick
-
-        1 removed from the depot, 1 only on the stick, 1 only at the depot.
-        """,
-    )
-  })
-}
-
-test "a recorded file that's on one side and can't be read isn't called removed" with scenarios {
-  after_remembering(() => {
-    io.remove("depot/a.txt")
-    file_details.chmod("stick/a.txt", 0)
-    expect since().exit_code == 2 and since().stdout.ends_with("""
-      Not compared
-        a.txt: can't read stick/a.txt: access is denied
-
-      1 not compared, 3 identical.
-
-      """)
   })
 }

@@ -1,4 +1,4 @@
-// Puts files in the two folders, for the tests that run the real main.
+// Sets up and inspects the two folders, for the tests that run the real main.
 import file_details
 import io
 import system
@@ -57,4 +57,9 @@ pub fn put_july() {
   for n in 1..=3 {
     put_identical("july{n}", "07-0{n}T11:00:00", "07-0{n}T10:00:01")
   }
+}
+
+// Returns the name and the details of everything in the working folder.
+pub fn snapshot() -> List<(Text, io.Stat)> {
+  io.walk(".", _ => true).map(entry => (entry.name, entry.stat))
 }

@@ -13,15 +13,20 @@ fn surveyed() -> Survey {
   survey(io.Folder.open_to_read("stick"), io.Folder.open_to_read("depot"))
 }
 
-fn findings() -> List<Text> {
-  surveyed().items.map(item => match item.finding {
-    :compared(pair) => "{item.name} {if pair.is_identical { "identical" } else { "different" }}"
-    :only(side, _) => "{item.name} only {side.name}"
-    :not_a_file(side) => "{item.name} not a file {side.name}"
-    :out_of_sight(side) => "{item.name} out of sight {side.name}"
-    :unreadable(e) => "{item.name} {e.reason.name}"
-  })
+// Returns the item's names, and what was found of it.
+pub fn describe(item: Item) -> Text {
+  what = match item.finding {
+    :compared(pair) => if pair.is_identical { "identical" } else { "different" }
+    :only(side, _) => "only {side.name}"
+    :not_a_file(side) => "not a file {side.name}"
+    :out_of_sight(side) => "out of sight {side.name}"
+    :unreadable(e) => "unreadable ({e.reason.name})"
+  }
+
+  if item.depot_name is some(name) { "{item.name} -> {name} {what}" } else { "{item.name} {what}" }
 }
+
+fn findings() -> List<Text> { surveyed().items.map(describe) }
 
 test "files are paired by their paths" {
   write([("stick/a/b", "1"), ("depot/a/b", "1"), ("stick/c", "2"), ("depot/c", "3")])
@@ -46,7 +51,8 @@ test "what can't be read is neither identical, different nor missing" {
   write([("stick/e", "3"), ("depot/e", "3")])
   file_details.chmod("stick/a", 0)
   file_details.chmod("depot/d", 0)
-  expect findings() == ["a denied", "a/b/c out of sight stick", "d denied", "e identical"]
+  expect findings()
+    == ["a unreadable (denied)", "a/b/c out of sight stick", "d unreadable (denied)", "e identical"]
 }
 
 test "whichever call to the disk fails, nothing false is found" {
@@ -55,7 +61,7 @@ test "whichever call to the disk fails, nothing false is found" {
   found = findings() catch io.Error(_) { return }
   for finding in found {
     expect ["a/b identical", "c different"].has(finding)
-      or finding.ends_with(" other")
+      or finding.ends_with(" unreadable (other)")
       or finding.starts_with("a/b out of sight")
   }
 
@@ -66,7 +72,8 @@ test "whichever call to the disk fails, nothing false is found" {
 test "nothing is called missing from a folder whose names can be listed, but not looked up" {
   write([("stick/a/b", "1"), ("depot/a/b", "1"), ("depot/a/c/d", "2")])
   file_details.chmod("stick/a", 0x100)
-  expect findings() == ["a denied", "a/b out of sight stick", "a/c/d out of sight stick"]
+  expect findings()
+    == ["a unreadable (denied)", "a/b out of sight stick", "a/c/d out of sight stick"]
 
   file_details.chmod("stick", 0x100)
   expect findings() fails io.Error { reason: :denied, .. }

@@ -18,6 +18,10 @@ fn edited_item(stick: Nanos, depot: Nanos) -> Item {
   Item { name, finding: :compared(pair) }
 }
 
+fn add_identical(edit items: List<Item>, depot: Nanos, stick: Nanos) {
+  items.push(identical_item(samples.witness(items.size, depot, stick)))
+}
+
 test "the identical files decide the one that differs" {
   items = shifted(hour, [1, 2, 3]).map(witness => identical_item(witness))
   edited = edited_item(on_day(4) + 50 * minute, on_day(4))
@@ -101,6 +105,21 @@ fn World.on_stick(self, time: Nanos) -> Nanos {
   @rounding.apply(time + i128(@quarters[Int((time - origin) / (150 * day))]) * 15 * minute)
 }
 
+fn millis(count: Int) -> Nanos { i128(count) * 1_000_000 }
+
+fn instant(ms: Int) -> Nanos { origin + millis(ms) }
+
+// `true_lead` is how much later the stick's edit was. A lead of `clear_from` can't be unclear, and
+// one that's 6 seconds more has to get a verdict.
+fn expect_right(verdict: Order, true_lead: Nanos, clear_from: Nanos) {
+  expect match verdict {
+    :stick_newer(range) => 0 < range.low <= true_lead <= range.high
+    :depot_newer(range) => 0 < range.low <= -true_lead <= range.high
+    :too_close => true_lead.abs() < clear_from + 6 * second
+    :unclear => true_lead.abs() < clear_from
+  }
+}
+
 test "if each season left a file, the verdict is never wrong" (
   world: World,
   more_files: List<Instant>,
@@ -118,11 +137,8 @@ test "if each season left a file, the verdict is never wrong" (
   true_lead = i128(lead) * each(1_000_000, second, hour)
   items.push(edited_item(world.on_stick(edited), edited - true_lead))
 
-  match compare(items, each(1, 3), Zone.new_utc()).edits[0].order {
-    :stick_newer(range) => expect 0 < range.low <= true_lead <= range.high
-    :depot_newer(range) => expect 0 < range.low <= -true_lead <= range.high
-    :too_close | :unclear => expect true_lead.abs() < 29 * hour
-  }
+  verdict = compare(items, each(1, 3), Zone.new_utc()).edits[0].order
+  expect_right(verdict, true_lead, 29 * hour - 6 * second)
 }
 
 fn on_stick_in(local: Zone, time: Nanos) -> Nanos {
@@ -149,12 +165,8 @@ test "if the stick follows the local clocks, the verdict is right even in an uns
   true_lead = i128(lead) * second
   items.push(edited_item(on_london_stick(edited), edited - true_lead))
 
-  match compare(items, 1, samples.london()).edits[0].order {
-    :stick_newer(range) => expect range.low <= true_lead <= range.high
-    :depot_newer(range) => expect range.low <= -true_lead <= range.high
-    :too_close => expect true_lead.abs() < 2 * hour + 10 * second
-    :unclear => expect true_lead.abs() < 2 * hour + 4 * second
-  }
+  verdict = compare(items, 1, samples.london()).edits[0].order
+  expect_right(verdict, true_lead, 2 * hour + 4 * second)
 }
 
 type SummerDays = Int where 1 <= it <= 300
@@ -208,8 +220,7 @@ test "once both seasons have left a file, the verdict is right at a depot that k
 }
 
 // More worlds, in which a crew's laptop may be set to anything. `drift` is how far its clock is
-// past a quarter hour, in milliseconds. The last test of these covers the drifts that this leaves
-// out.
+// past a quarter hour, in milliseconds. `SlightDrift` has the drifts that this leaves out.
 type Drift = Int where 6000 <= it <= 894_000
 type Days = Int where -400 <= it <= 400
 type SeasonInstant = Int where 0 <= it <= 90 * 86_400_000
@@ -217,28 +228,9 @@ type SeasonFiles = List<SeasonInstant> where it.size <= 20
 
 data Laptop { quarters: Quarters, drift: Drift?, rounding: Rounding }
 
-fn millis(count: Int) -> Nanos { i128(count) * 1_000_000 }
-
-fn instant(ms: Int) -> Nanos { origin + millis(ms) }
-
 fn Laptop.shift(self) -> Nanos { i128(@quarters) * 15 * minute + millis(@drift else 0) }
 
 fn Laptop.stamp(self, time: Nanos) -> Nanos { @rounding.apply(time + @shift()) }
-
-fn add_identical(edit items: List<Item>, depot: Nanos, stick: Nanos) {
-  items.push(identical_item(samples.witness(items.size, depot, stick)))
-}
-
-// `true_lead` is how much later the stick's edit was. A lead of `clear_from` can't be unclear, and
-// one that's 6 seconds more has to get a verdict.
-fn expect_right(verdict: Order, true_lead: Nanos, clear_from: Nanos) {
-  expect match verdict {
-    :stick_newer(range) => 0 < range.low <= true_lead <= range.high
-    :depot_newer(range) => 0 < range.low <= -true_lead <= range.high
-    :too_close => true_lead.abs() < clear_from + 6 * second
-    :unclear => true_lead.abs() < clear_from
-  }
-}
 
 test "an irregular offset gives the right verdict, even if the date is wrong" (
   laptop: Laptop,

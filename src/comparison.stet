@@ -4,8 +4,9 @@ import ./offsets { MinFiles, Witness, is_under_one_of }
 import ./order { Order, holds_under }
 import ./restamps { Restamps, Suspect }
 import ./seasons { Model }
+import ./sides { Side }
 import ./stamps { Stamps, is_known, second }
-import ./survey { Item, Side }
+import ./survey { Item }
 
 // Why a file's times can't be taken for those of its edits.
 pub type Distrust = unknown(Side) | both_unknown | restamped(Suspect)

@@ -2,7 +2,8 @@
 import io
 import ./contents { Digest }
 import ./records { Record }
-import ./survey { Item, Side }
+import ./sides { Side }
+import ./survey { Item }
 
 pub type Fate =
   | changed_on_both

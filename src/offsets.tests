@@ -1,6 +1,6 @@
 import ./samples { on_day, origin, shifted, witness }
+import ./sides { Side }
 import ./stamps { day, second }
-import ./survey { Side }
 
 fn adopted(witnesses: [Witness], min_files: MinFiles = 3) -> List<Range> {
   infer(witnesses, min_files).filter(offset => offset.is_adopted()).map(offset => offset.range)

@@ -2,7 +2,8 @@
 // contents. Renaming keeps a file's time, so such a pair is evidence like any other.
 import io
 import ./contents { Digest }
-import ./survey { Item, Side }
+import ./sides { Side }
+import ./survey { Item }
 
 // The positions, among the items, of files that look alike.
 type Twins { stick: List<Size> = [], depot: List<Size> = [] }

@@ -8,8 +8,9 @@ import ./offsets { Offset, Witness }
 import ./order { Order }
 import ./rounding
 import ./seasons { Candidate, Model, Season }
+import ./sides { Side }
 import ./stamps { Stamps }
-import ./survey { Item, Side }
+import ./survey { Item }
 import ./warnings { Warning }
 import ./wording
 

@@ -1,8 +1,8 @@
 // Finds the moments at which files were copied without their times. A file that was stamped then
 // shows when it was copied, and not when it was edited.
 import ./offsets { MinFiles, Offset }
+import ./sides { Side }
 import ./stamps { Nanos, Range, Stamp, Stamps, minute }
-import ./survey { Side }
 
 // This many files always show a copy. Asking more of an offset mustn't let a stale file win.
 const enough_for_a_copy = 3

@@ -1,8 +1,8 @@
 // Works out what rounding the identical files show. This is for the reader: a verdict allows for
 // any rounding that its own two stamps could have had.
 import ./offsets { Offset }
+import ./sides { Side }
 import ./stamps { Grain, grain_of }
-import ./survey { Side }
 
 pub type Direction = down | up | either
 

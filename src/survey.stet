@@ -2,15 +2,7 @@
 import io
 import system { FsError }
 import ./contents { Pair }
-
-pub table Side | place: Str {
-  stick        | "on the stick"
-  depot        | "at the depot"
-}
-
-pub fn Side.opposite(self) -> Side {
-  if self is :stick { :depot } else { :stick }
-}
+import ./sides { Side }
 
 pub type Finding =
   | compared(Pair)

@@ -4,7 +4,8 @@ import unicode
 import ./contents { Digest }
 import ./fates { Fate }
 import ./records { Record }
-import ./survey { Item, Side, Survey }
+import ./sides { Side }
+import ./survey { Item, Survey }
 
 const empty_digest: Digest = sha256.sha256("")
 

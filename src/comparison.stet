@@ -130,7 +130,7 @@ pub fn compare(items: [Item], min_files: MinFiles, local: Zone) -> Comparison {
   }
 
   // No time is taken for a copy's if a clock explains every identical file.
-  claim if every offset in result.model.offsets { restamps.is_a_clock(offset) } {
+  claim if every offset in result.model.offsets { restamps.explains_its_files(offset) } {
     every change in result.edits { change.distrust is not some(:restamped(_)) }
   }
 

@@ -91,9 +91,16 @@ pub type Offset {
 
 pub fn Offset.is_adopted(self) -> Bool { @support.size >= @min_files }
 
+// The offset is adopted, and isn't just one file's irregular shift.
+pub spec fn Offset.is_adopted_clock_spec(self) -> Bool {
+  @is_adopted() and (@kind is :zone or @support.size > 1)
+}
+
 // Any touched or copied file has an irregular shift of its own, so one such file doesn't show a
 // clock, even if it's enough to adopt an offset.
 pub fn Offset.is_adopted_clock(self) -> Bool {
+  claim result == @is_adopted_clock_spec()
+
   @is_adopted() and (@kind is :zone or @support.size > 1)
 }
 

@@ -37,14 +37,17 @@ pub spec fn Restamps.is_sure_of(self, side: Side, time: Int) -> Bool {
   if side is :stick { has_near(@stick.sure, time) } else { has_near(@depot.sure, time) }
 }
 
-pub spec fn is_a_clock(offset: Offset) -> Bool {
+// A time zone's shift explains a file's times even if it isn't adopted, but an irregular one has to
+// be an adopted clock.
+pub spec fn explains_its_files(offset: Offset) -> Bool {
   offset.kind is :zone or (offset.is_adopted() and offset.support.size > 1)
 }
 
 // These are the times of an identical file that no clock explains.
 pub spec fn is_unexplained(times: Stamps, found: [Offset]) -> Bool {
   any offset in found {
-    not is_a_clock(offset) and any file in offset.support + offset.repeats { file.times == times }
+    not explains_its_files(offset)
+      and any file in offset.support + offset.repeats { file.times == times }
   }
 }
 
@@ -68,7 +71,7 @@ pub spec fn shows_copy(found: [Offset], stick_clock: Range, side: Side, time: In
 
 // `stick_clock` covers the offsets that the stick's clock may have had.
 pub fn Restamps.new(found: [Offset], stick_clock: Range, min_files: MinFiles) -> Restamps {
-  claim if every offset in found { is_a_clock(offset) } { result.is_empty() }
+  claim if every offset in found { explains_its_files(offset) } { result.is_empty() }
   claim every side: Side, time: Nanos {
     result.is_sure_of(side, time) == shows_copy(found, stick_clock, side, time)
   }

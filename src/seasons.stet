@@ -86,15 +86,10 @@ spec fn spans_all(seasons: [Season], offset: Int, support: [Witness]) -> Bool {
   }
 }
 
-// The offset is adopted, and isn't just one file's irregular shift, which any touched file has.
-spec fn is_trusted(offset: Offset) -> Bool {
-  offset.is_adopted() and (offset.kind is :zone or offset.support.size > 1)
-}
-
-// The season has enough files of its own, and its offset is trusted.
+// The season has enough files of its own, and its offset is an adopted clock.
 pub spec fn is_established(season: Season, found: [Offset]) -> Bool {
   found.get(season.offset) is some(offset)
-    and is_trusted(offset)
+    and offset.is_adopted_clock_spec()
     and season.files.size >= offset.min_files
 }
 
@@ -338,10 +333,10 @@ pub spec fn Model.may_apply(self, season: Season, stick: Int) -> Bool {
   }
 }
 
-// The season's offset is trusted, and puts the edit within 45 days of the season.
+// The season's offset is an adopted clock, and puts the edit within 45 days of the season.
 pub spec fn Model.vouches(self, season: Season, stick: Int) -> Bool {
   @offsets.get(season.offset) is some(offset)
-    and is_trusted(offset)
+    and offset.is_adopted_clock_spec()
     and season.span.low - 45 * day <= stick - offset.range.low + 4 * second
     and stick - offset.range.high - 4 * second <= season.span.high + 45 * day
 }
@@ -382,22 +377,23 @@ spec fn Model.puts_near(self, files: [Witness], offset: Range, stick: Int) -> Bo
   is_near_one_of(files, stick - offset.high - 4 * second, stick - offset.low + 4 * second, @local)
 }
 
-// The offset is trusted, and was seen near the edit or alongside a season that's considered for it.
+// The offset is an adopted clock, and was seen near the edit or alongside a season that's
+// considered for it.
 pub spec fn Model.is_still_in_use(self, at: Int, stick: Int) -> Bool {
   opaque
   @offsets.get(at) is some(offset)
-    and is_trusted(offset)
+    and offset.is_adopted_clock_spec()
     and (@puts_near(offset.support, offset.range, stick) or any own in @seasons {
       own.offset == at
         and any other in @seasons { own.span.overlaps(other.span) and @considers(other, stick) }
     })
 }
 
-// The season's offset is trusted, and the season hasn't been taken over or has a file near the
-// edit.
+// The season's offset is an adopted clock, and the season hasn't been taken over or has a file near
+// the edit.
 spec fn Model.considers(self, season: Season, stick: Int) -> Bool {
   @offsets.get(season.offset) is some(offset)
-    and is_trusted(offset)
+    and offset.is_adopted_clock_spec()
     and (@may_apply(season, stick) or @puts_near(season.files, offset.range, stick))
 }
 
@@ -484,7 +480,7 @@ fn Model.clocks_in_use(self, stick: Nanos) -> List<Candidate> {
     }
 
     invariant every i in 0..at {
-      if is_trusted(@offsets[@seasons[i].offset]) {
+      if @offsets[@seasons[i].offset].is_adopted_clock_spec() {
         others.has(i) or has_range(found, @offsets[@seasons[i].offset].range)
       }
     }

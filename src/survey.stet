@@ -34,7 +34,7 @@ fn list(side: Side, folder: io.Folder) -> Listing {
 fn Listing.has(self, name: Str, kind: system.FileKind) -> Bool { @entries.get(name)?.kind == kind }
 
 // No folder on the way to this name is a link, or couldn't be read.
-spec fn Listing.sees(self, name: Str) -> Bool {
+spec fn Listing.has_in_sight_spec(self, name: Str) -> Bool {
   every at in 0..name.size {
     if name.bytes[at] == '/' {
       not @failures.has(name[..at]) and not @has(name[..at], :link)
@@ -43,7 +43,7 @@ spec fn Listing.sees(self, name: Str) -> Bool {
 }
 
 fn Listing.has_in_sight(self, name: Str) -> Bool {
-  claim result == @sees(name)
+  claim result == @has_in_sight_spec(name)
 
   var path = name
   while path.cut_last('/') is (parent, some(_)) {
@@ -62,13 +62,14 @@ fn Listing.has_in_sight(self, name: Str) -> Bool {
 }
 
 // The listing would have shown anything with this name, and has nothing.
-spec fn Listing.lacks(self, name: Str) -> Bool {
-  not @entries.has(name) and not @failures.has(name) and @sees(name)
+spec fn Listing.rules_out_anything(self, name: Str) -> Bool {
+  not @entries.has(name) and not @failures.has(name) and @has_in_sight_spec(name)
 }
 
 // The listing would have shown anything with this name, and has nothing or a readable folder.
-spec fn Listing.lacks_file(self, name: Str) -> Bool {
-  @lacks(name) or (@has(name, :folder) and not @failures.has(name) and @sees(name))
+spec fn Listing.rules_out_file_spec(self, name: Str) -> Bool {
+  @rules_out_anything(name)
+    or (@has(name, :folder) and not @failures.has(name) and @has_in_sight_spec(name))
 }
 
 fn Listing.rules_out_file(self, name: Str) -> Bool {
@@ -79,13 +80,13 @@ fn Listing.rules_out_file(self, name: Str) -> Bool {
 
 // Returns true if it's known that neither side has a file at this path.
 pub fn Survey.is_gone(self, name: Str) -> Bool {
-  claim result == (@on_stick.lacks_file(name) and @at_depot.lacks_file(name))
+  claim result == (@on_stick.rules_out_file_spec(name) and @at_depot.rules_out_file_spec(name))
 
   @on_stick.rules_out_file(name) and @at_depot.rules_out_file(name)
 }
 
 spec fn Listing.has_folder_alone(self, name: Str, other: Listing) -> Bool {
-  @has(name, :folder) and not @failures.has(name) and other.lacks(name)
+  @has(name, :folder) and not @failures.has(name) and other.rules_out_anything(name)
 }
 
 // Returns the readable folders at whose paths the other side is known to have nothing.
@@ -133,9 +134,13 @@ pub fn Survey.lists(self, device: Int, inode: Int) -> Bool {
 // A file is said to be on one side only just when it's there, and is known not to be on the other.
 spec fn is_fair(finding: Finding?, name: Str, stick: Listing, depot: Listing) -> Bool {
   (finding is some(:only(:stick, _)))
-      == (stick.has(name, :file) and not stick.failures.has(name) and depot.lacks(name))
+      == (stick.has(name, :file)
+        and not stick.failures.has(name)
+        and depot.rules_out_anything(name))
     and (finding is some(:only(:depot, _)))
-      == (depot.has(name, :file) and not depot.failures.has(name) and stick.lacks(name))
+      == (depot.has(name, :file)
+        and not depot.failures.has(name)
+        and stick.rules_out_anything(name))
 }
 
 // The two files were opened and compared without a failure, and this is what was found.
@@ -146,8 +151,8 @@ pub spec fn was_compared(pair: Pair, stick_name: Str, depot_name: Str) -> Bool {
 }
 
 // Says what to report of a file that only the other side's listing has.
-fn Listing.lacking(self, name: Str, other: Listing) -> Finding {
-  claim (result is :only(_, _)) == (not @entries.has(name) and @sees(name))
+fn Listing.finding_for_unmatched(self, name: Str, other: Listing) -> Finding {
+  claim (result is :only(_, _)) == (not @entries.has(name) and @has_in_sight_spec(name))
   claim if result is :only(side, _) { side == other.side }
   claim result is not :compared(_)
 
@@ -285,8 +290,8 @@ fn unpaired(name: Str, stick: Listing, depot: Listing) -> Finding? {
   claim if stick.failures.has(name) or depot.failures.has(name) { result is some(:unreadable(_)) }
 
   if (stick.failures.get(name) else depot.failures.get(name)) is some(e) { return :unreadable(e) }
-  if stick.has(name, :file) { return depot.lacking(name, stick) }
-  if depot.has(name, :file) { return stick.lacking(name, depot) }
+  if stick.has(name, :file) { return depot.finding_for_unmatched(name, stick) }
+  if depot.has(name, :file) { return stick.finding_for_unmatched(name, depot) }
   if stick.entries.has(name) and not stick.has(name, :folder) { return :not_a_file(:stick) }
   if depot.entries.has(name) and not depot.has(name, :folder) { return :not_a_file(:depot) }
   none

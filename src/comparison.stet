@@ -57,7 +57,7 @@ spec fn is_safe(verdict: Order, times: Stamps, model: Model) -> Bool {
   })
     and (every season in model.seasons {
       if model.may_apply(season, times.stick) {
-        holds_under(verdict, times, model.offsets[season.offset].range)
+        holds_under(verdict, times, model.offsets[season.offset_index].range)
       }
     })
     and (every at, offset in model.offsets {
@@ -65,7 +65,7 @@ spec fn is_safe(verdict: Order, times: Stamps, model: Model) -> Bool {
     })
     and (holds_under(verdict, times, model.fallback().range) or any season in model.seasons {
       model.vouches(season, times.stick)
-        and holds_under(verdict, times, model.offsets[season.offset].range)
+        and holds_under(verdict, times, model.offsets[season.offset_index].range)
     })
 }
 

@@ -79,8 +79,8 @@ test "an identical file with an unknown time shows neither an offset nor a copy"
   (depot, stick) = each((unknown, on_day(9)), (on_day(5), unknown), (unknown, unknown))
   var items: List<Item> = [edited_item(on_day(9), on_day(5))]
   add_identical(edit items, depot, stick)
-  found = compare(items, 1, Zone.new_utc())
-  expect found.model.offsets.is_empty() and found.edits[0].order is :stick_newer(_)
+  compared = compare(items, 1, Zone.new_utc())
+  expect compared.model.offsets.is_empty() and compared.edits[0].order is :stick_newer(_)
 }
 
 // A world in which the truth is known. The stick's clock has an offset for each 150 days.
@@ -308,12 +308,12 @@ test "hard links neither adopt an offset nor change a verdict" (
   edited = edited_item(laptop.stamp(on_day(9)), on_day(9) - i128(lead) * second)
   alone = compare(files.map(file => identical_item(file)) + [edited], 3, Zone.new_utc())
   all = each(files + linked, linked + files)
-  found = compare(all.map(file => identical_item(file)) + [edited], 3, Zone.new_utc())
-  [offset] = found.model.offsets else panic("expected one offset")
+  compared = compare(all.map(file => identical_item(file)) + [edited], 3, Zone.new_utc())
+  [offset] = compared.model.offsets else panic("expected one offset")
   expect offset.support.size <= Set.of(all.map(file => file.stick_id)).size
   expect offset.support.size <= Set.of(all.map(file => file.depot_id)).size
   expect offset.support.size == files.size and offset.is_adopted() == (files.size >= 3)
-  expect found.edits == alone.edits
+  expect compared.edits == alone.edits
 }
 
 type SlightDrift = Int where -6000 <= it <= 6000
@@ -476,7 +476,7 @@ test "however fast a copy is and whenever it starts, it gives no offset and no w
   true_lead = i128(lead) * second
   items.push(edited_item(rounding.apply(on_day(7)), on_day(7) - true_lead))
 
-  found = compare(items, each(2, 3), Zone.new_utc())
-  expect found.model.offsets.all(offset => not offset.is_adopted() or offset.range.low == 0)
-  expect_right(found.edits[0].order, true_lead, 27 * hour)
+  compared = compare(items, each(2, 3), Zone.new_utc())
+  expect compared.model.offsets.all(offset => not offset.is_adopted() or offset.range.low == 0)
+  expect_right(compared.edits[0].order, true_lead, 27 * hour)
 }

@@ -11,7 +11,9 @@ fn clock_section(model: Model, style: Style) -> Text {
   }
 
   var by_offset = Map<Size, List<Season>>()
-  for season in model.seasons { by_offset.get_or_insert(season.offset, []).push(season) }
+  for season in model.seasons {
+    by_offset.get_or_insert(season.offset_index, []).push(season)
+  }
 
   var strays = List<Witness>(), unadopted = 0
   for at, offset in model.offsets {
@@ -115,7 +117,7 @@ fn basis(candidate: Candidate, model: Model, style: Style) -> Text {
     :unseen_season => "{limits} (no adopted offset was seen in this season)"
     :season(at) | :alongside(at) => {
       season = model.seasons[at]
-      files = backing(model.offsets[season.offset], season.files)
+      files = backing(model.offsets[season.offset_index], season.files)
       why = if candidate.source is :alongside(_) { ", in use alongside another" } else { "" }
       "{wording.offset(candidate.range)} ({files}, {dates(season, style)}{why})"
     }

@@ -13,11 +13,11 @@ pub type Fate =
 
 // The file was read to its end, and has this digest.
 spec fn was_read_as(path: Str, digest: Digest) -> Bool {
-  any contents.digest_of(file) returned found { file.name == path and found == digest }
+  any contents.digest_of(file) returned actual { file.name == path and actual == digest }
 }
 
 spec fn was_read_as_other_than(path: Str, digest: Digest) -> Bool {
-  any contents.digest_of(file) returned found { file.name == path and found != digest }
+  any contents.digest_of(file) returned actual { file.name == path and actual != digest }
 }
 
 // Every copy that's there was read, and one that would be discarded has the recorded contents.
@@ -82,12 +82,12 @@ pub fn find(
     }
 
     recorded = record.digests.get(items[at].name) else continue
-    found = fate_of(items[at], recorded, stick, depot) catch e {
+    outcome = fate_of(items[at], recorded, stick, depot) catch e {
       items[at].finding = :unreadable(e)
       continue
     }
 
-    if found is some(fate) { fates[items[at].name] = fate }
+    if outcome is some(fate) { fates[items[at].name] = fate }
   }
 
   fates

@@ -28,10 +28,12 @@ claim before record_file.renew(file, _, stick, depot) {
 }
 
 // The report is of the comparison of its own items, under the --min-files that was given.
-claim before report.write(items, found, _, _, _, _) {
+claim before report.write(items, compared, _, _, _, _) {
   any cli.read<Options>(_, _, _, _, _) returned options {
-    any comparison.compare(compared, min_files, _) returned outcome {
-      identical(compared, items) and min_files == options.min_files and identical(outcome, found)
+    any comparison.compare(its_items, min_files, _) returned outcome {
+      identical(its_items, items)
+        and min_files == options.min_files
+        and identical(outcome, compared)
     }
   }
 }
@@ -108,9 +110,9 @@ fn run(options: Options) -> u8 {
   by_name = fates.find(edit surveyed.items, record, stick, depot)
   warned = warnings.find(surveyed, by_name, record)
   items = take surveyed.items
-  found = comparison.compare(items, options.min_files, local)
+  compared = comparison.compare(items, options.min_files, local)
   style = report.Style { local, lists_all: options.all }
-  io.write_stdout(report.write(items, found, by_name, warned, lone, style))
+  io.write_stdout(report.write(items, compared, by_name, warned, lone, style))
   exit_code(items)
 }
 

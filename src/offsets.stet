@@ -118,8 +118,8 @@ spec fn is_drawn_from(offset: Offset, witnesses: [Witness]) -> Bool {
     and (every file in offset.copied { witnesses.has(file) })
 }
 
-pub spec fn is_under_one_of(file: Witness, found: [Offset]) -> Bool {
-  any offset in found {
+pub spec fn is_under_one_of(file: Witness, offsets: [Offset]) -> Bool {
+  any offset in offsets {
     offset.support.has(file) or offset.repeats.has(file) or offset.copied.has(file)
   }
 }
@@ -202,31 +202,31 @@ pub fn infer(witnesses: [Witness], min_files: MinFiles) -> List<Offset> {
     }
   }
 
-  var found = List<Offset>()
+  var offsets = List<Offset>()
   no_copies = LaterTimes.empty()
   needed = support_needed(irregular, witnesses, min_files)
   groups = agreeing_groups(irregular)
   for at, group in groups {
-    invariant every offset in found { is_drawn_from(offset, witnesses) }
-    invariant every offset in found { offset.kind is :irregular and offset.copied.size == 0 }
+    invariant every offset in offsets { is_drawn_from(offset, witnesses) }
+    invariant every offset in offsets { offset.kind is :irregular and offset.copied.size == 0 }
     invariant every files in groups[..at] {
-      every file in files { is_under_one_of(file, found) }
+      every file in files { is_under_one_of(file, offsets) }
     }
 
     range = order.hull(group.map(witness => witness.times.gap()))
     spec shift = group[0].times.gap().high
-    found.push(weigh(:irregular, range, group, needed, no_copies, proof_only(shift)))
+    offsets.push(weigh(:irregular, range, group, needed, no_copies, proof_only(shift)))
   }
 
   // A slow copy passes through every delay, so a few of its files may land on a time zone's shift
   // by chance. It can't have a delay of zero.
-  copies = LaterTimes(found)
-  spec irregular_offsets = found
+  copies = LaterTimes(offsets)
+  spec irregular_offsets = offsets
   for shift, group in by_shift {
-    invariant every offset in found { is_drawn_from(offset, witnesses) }
-    invariant every offset in irregular_offsets { found.has(offset) }
-    invariant every offset in found { offset.kind is :zone or irregular_offsets.has(offset) }
-    invariant every offset in found {
+    invariant every offset in offsets { is_drawn_from(offset, witnesses) }
+    invariant every offset in irregular_offsets { offsets.has(offset) }
+    invariant every offset in offsets { offset.kind is :zone or irregular_offsets.has(offset) }
+    invariant every offset in offsets {
       if offset.kind is :zone and offset.range.low != 0 {
         counts_once(offset, copies)
       } else {
@@ -234,23 +234,23 @@ pub fn infer(witnesses: [Witness], min_files: MinFiles) -> List<Offset> {
       }
     }
 
-    invariant every file in irregular { is_under_one_of(file, found) }
+    invariant every file in irregular { is_under_one_of(file, offsets) }
     invariant every done, files in by_shift {
-      _rest.has(done) or every file in files { is_under_one_of(file, found) }
+      _rest.has(done) or every file in files { is_under_one_of(file, offsets) }
     }
 
     doubts = if shift == 0 { no_copies } else { copies }
-    found.push(weigh(:zone, Range.exactly(shift), group, min_files, doubts, proof_only(shift)))
+    offsets.push(weigh(:zone, Range.exactly(shift), group, min_files, doubts, proof_only(shift)))
   }
 
-  prove every file in witnesses { is_under_one_of(file, found) }
-  found.sort_by(offset => offset.range.low)
+  prove every file in witnesses { is_under_one_of(file, offsets) }
+  offsets.sort_by(offset => offset.range.low)
   prove every times: Stamps {
-    is_unexplained(times, found) == is_unexplained(times, irregular_offsets)
+    is_unexplained(times, offsets) == is_unexplained(times, irregular_offsets)
   }
 
-  prove every times: Stamps { copies.has_near(times) == may_be_a_copys(times, found) }
-  found
+  prove every times: Stamps { copies.has_near(times) == may_be_a_copys(times, offsets) }
+  offsets
 }
 
 // Among thousands of arbitrary shifts, a few agree by chance, so more files are needed there.

@@ -86,8 +86,8 @@ test "the twentieth is of separate files, whatever chains of links they have" (
     names.push(name)
   }
 
-  found = infer(each(names, names.reversed()), 1)
-  expect found.all(offset => offset.min_files == count.ceil_div(20))
+  offsets = infer(each(names, names.reversed()), 1)
+  expect offsets.all(offset => offset.min_files == count.ceil_div(20))
 }
 
 test "a batch ends after a minute" {
@@ -118,9 +118,9 @@ test "a copy's files count once, even if the oldest is a link to a file that's c
   })
 
   files[1].depot_id = files[0].depot_id
-  found = infer(files + [witness(9, on_day(-9), copied_at)], 2)
-  expect found[0].support == files[..1] and found[0].repeats == files[1..2]
-  expect found[0].copied == files[2..] and not found[0].is_adopted()
+  offsets = infer(files + [witness(9, on_day(-9), copied_at)], 2)
+  expect offsets[0].support == files[..1] and offsets[0].repeats == files[1..2]
+  expect offsets[0].copied == files[2..] and not offsets[0].is_adopted()
 }
 
 type Shift = Int where -12 <= it <= 12

@@ -36,7 +36,7 @@ pub fn check(file: Path) {
 spec fn is_outside(file: Path, folder: Path) -> Bool { io.is_within(file, folder) returned false }
 
 // Brings the record up to date with a survey of these two folders, or makes a new one.
-pub fn renew(file: Path, found: Survey, stick: Path, depot: Path) {
+pub fn renew(file: Path, surveyed: Survey, stick: Path, depot: Path) {
   // Only this file is written, and neither it nor what it leads to is in either folder.
   claim never uses files except [files.read, io.update]
   claim before io.update(path, _, _, _) {
@@ -50,27 +50,29 @@ pub fn renew(file: Path, found: Survey, stick: Path, depot: Path) {
 
   // A save follows a link even if its target is missing, which `io.is_within` doesn't.
   target = file_details.resolve_link(file)
-  refuse_if_inside(file, found, stick, depot)
-  if is_inside(target, found, stick, depot) {
+  refuse_if_inside(file, surveyed, stick, depot)
+  if is_inside(target, surveyed, stick, depot) {
     fail Refused { path: file.display(), reason: :inside }
   }
 
   io.update(file, saved => {
     var record = if saved is some(bytes) { decode(file, bytes) } else { Record() }
-    record.renew(found)
+    record.renew(surveyed)
     record.encode()
   })
 }
 
-pub fn refuse_if_inside(file: Path, found: Survey, stick: Path, depot: Path) {
-  if is_inside(file, found, stick, depot) { fail Refused { path: file.display(), reason: :inside } }
+pub fn refuse_if_inside(file: Path, surveyed: Survey, stick: Path, depot: Path) {
+  if is_inside(file, surveyed, stick, depot) {
+    fail Refused { path: file.display(), reason: :inside }
+  }
 }
 
 // A path alone doesn't show a hard link, a second mount or a FAT name in other capitals. So this
 // also looks for the file, and for the folder that holds it, among all that was listed.
-fn is_inside(file: Path, found: Survey, stick: Path, depot: Path) -> Bool {
+fn is_inside(file: Path, surveyed: Survey, stick: Path, depot: Path) -> Bool {
   if io.is_within(file, stick) or io.is_within(file, depot) { return true }
-  if io.stat(file) is some(stat) and found.lists(stat.device, stat.inode) { return true }
+  if io.stat(file) is some(stat) and surveyed.lists(stat.device, stat.inode) { return true }
 
   // The limits allow no other way to look at the file's folder.
   parent = match FileInfo.open_parent(file, :read) {
@@ -78,7 +80,7 @@ fn is_inside(file: Path, found: Survey, stick: Path, depot: Path) -> Bool {
     :failed(reason) => fail io.error(file, reason)
   }
 
-  found.lists(parent.device, parent.inode)
+  surveyed.lists(parent.device, parent.inode)
     or [io.stat(stick), io.stat(depot)].any(
       top => top?.device == parent.device and top?.inode == parent.inode
     )

@@ -19,29 +19,29 @@ spec fn shows(item: Item, name: Str, digest: Digest) -> Bool {
 }
 
 // The survey has to have been made with digests.
-pub fn Record.renew(edit self, found: Survey) {
+pub fn Record.renew(edit self, surveyed: Survey) {
   // It only gains contents that both sides held.
   claim every name, digest in @digests {
-    (old @digests).get(name) == digest or any item in found.items { shows(item, name, digest) }
+    (old @digests).get(name) == digest or any item in surveyed.items { shows(item, name, digest) }
   }
 
   // Each path that's in step is recorded, with what it holds now.
-  claim every item in found.items {
+  claim every item in surveyed.items {
     if item.is_in_step() {
       @digests.get(item.name) is some(digest)
-        and any same in found.items { shows(same, item.name, digest) }
+        and any same in surveyed.items { shows(same, item.name, digest) }
     }
   }
 
   // Every other path keeps its entry, unless it's gone.
   claim every name: Text {
-    if not found.items.any(item => item.name == name and item.is_in_step()) {
-      @digests.get(name) == if found.is_gone(name) { none } else { (old @digests).get(name) }
+    if not surveyed.items.any(item => item.name == name and item.is_in_step()) {
+      @digests.get(name) == if surveyed.is_gone(name) { none } else { (old @digests).get(name) }
     }
   }
 
-  @digests.retain((name, _) => not found.is_gone(name))
-  for item in found.items {
+  @digests.retain((name, _) => not surveyed.is_gone(name))
+  for item in surveyed.items {
     if item.is_in_step() and item.finding is :compared(pair) {
       @digests[item.name] = pair.digest else panic("the survey took no digests")
     }

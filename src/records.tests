@@ -11,9 +11,9 @@ fn record_of(files: [(Str, Str)]) -> Record {
 
 fn renewed(take record: Record) -> Record {
   (stick, depot) = (io.Folder.open_to_read("stick"), io.Folder.open_to_read("depot"))
-  var found = survey.survey(stick, depot, with_digests: true)
-  renames.pair_up(edit found.items, stick, depot)
-  record.renew(found)
+  var surveyed = survey.survey(stick, depot, with_digests: true)
+  renames.pair_up(edit surveyed.items, stick, depot)
+  record.renew(surveyed)
   record
 }
 

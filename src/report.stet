@@ -63,16 +63,16 @@ pub data Style { local: Zone, lists_all: Bool }
 // `lone` has the folders that are on one side only.
 pub fn write(
   items: [Item],
-  found: Comparison,
+  compared: Comparison,
   fates: Map<Text, Fate>,
   warned: Map<Text, Warning>,
   lone: Set<Text>,
   style: Style,
 ) -> Text {
   var entries = Map<Section, List<(Str, Text)>>()
-  for change in found.edits {
+  for change in compared.edits {
     fate = fates.get(change.name)
-    entry = edit_entry(change, fate, found.model, style)
+    entry = edit_entry(change, fate, compared.model, style)
     entries.get_or_insert(section_of(fate, change.order), []).push((change.name, entry))
   }
 
@@ -91,7 +91,7 @@ pub fn write(
     whole_folders(items, fates, warned, lone)
   }
 
-  var out = clock_section(found.model, style), totals = List<Text>()
+  var out = clock_section(compared.model, style), totals = List<Text>()
   for section in Section.all {
     listed = entries.get(section) else continue
     totals.push("{listed.size} {section.in_summary}")

@@ -44,8 +44,8 @@ pub spec fn explains_its_files(offset: Offset) -> Bool {
 }
 
 // These are the times of an identical file that no clock explains.
-pub spec fn is_unexplained(times: Stamps, found: [Offset]) -> Bool {
-  any offset in found {
+pub spec fn is_unexplained(times: Stamps, offsets: [Offset]) -> Bool {
+  any offset in offsets {
     not explains_its_files(offset)
       and any file in offset.support + offset.repeats { file.times == times }
   }
@@ -61,22 +61,22 @@ spec fn is_surely_later(file: Stamps, side: Side, stick_clock: Range) -> Bool {
 }
 
 // A file that no clock explains surely got a new time on this side, within a minute of `time`.
-pub spec fn shows_copy(found: [Offset], stick_clock: Range, side: Side, time: Int) -> Bool {
+pub spec fn shows_copy(offsets: [Offset], stick_clock: Range, side: Side, time: Int) -> Bool {
   any file: Stamps {
-    is_unexplained(file, found)
+    is_unexplained(file, offsets)
       and is_surely_later(file, side, stick_clock)
       and time - minute <= time_on(side, file) <= time + minute
   }
 }
 
 // `stick_clock` covers the offsets that the stick's clock may have had.
-pub fn Restamps.new(found: [Offset], stick_clock: Range, min_files: MinFiles) -> Restamps {
-  claim if every offset in found { explains_its_files(offset) } { result.is_empty() }
+pub fn Restamps.new(offsets: [Offset], stick_clock: Range, min_files: MinFiles) -> Restamps {
+  claim if every offset in offsets { explains_its_files(offset) } { result.is_empty() }
   claim every side: Side, time: Nanos {
-    result.is_sure_of(side, time) == shows_copy(found, stick_clock, side, time)
+    result.is_sure_of(side, time) == shows_copy(offsets, stick_clock, side, time)
   }
 
-  unexplained = unexplained_times(found)
+  unexplained = unexplained_times(offsets)
 
   // The depot's own computer may have stamped either side.
   shifts = stick_clock.joined(Range.exactly(0))
@@ -87,10 +87,10 @@ pub fn Restamps.new(found: [Offset], stick_clock: Range, min_files: MinFiles) ->
   }
 }
 
-fn unexplained_times(found: [Offset]) -> List<Stamps> {
-  claim every times: Stamps { result.has(times) == is_unexplained(times, found) }
+fn unexplained_times(offsets: [Offset]) -> List<Stamps> {
+  claim every times: Stamps { result.has(times) == is_unexplained(times, offsets) }
 
-  found
+  offsets
     .filter(offset => offset.kind is :irregular and not offset.is_adopted_clock())
     .flat_map(offset => offset.support + offset.repeats)
     .map(file => file.times)
@@ -153,9 +153,9 @@ fn are_near(sorted: [Nanos], time: Stamp, count: MinFiles) -> Bool {
 
 // The file's later time is within a minute of that of a file that no clock explains, and is on
 // the same side.
-pub spec fn may_be_a_copys(file: Stamps, found: [Offset]) -> Bool {
+pub spec fn may_be_a_copys(file: Stamps, offsets: [Offset]) -> Bool {
   any other: Stamps {
-    is_unexplained(other, found)
+    is_unexplained(other, offsets)
       and (other.stick > other.depot) == (file.stick > file.depot)
       and -minute <= max(other.stick, other.depot) - max(file.stick, file.depot) <= minute
   }
@@ -176,10 +176,10 @@ pub fn LaterTimes.empty() -> LaterTimes {
   LaterTimes { stick: [], depot: [] }
 }
 
-pub fn LaterTimes.new(found: [Offset]) -> LaterTimes {
-  claim every file: Stamps { result.has_near(file) == may_be_a_copys(file, found) }
+pub fn LaterTimes.new(offsets: [Offset]) -> LaterTimes {
+  claim every file: Stamps { result.has_near(file) == may_be_a_copys(file, offsets) }
 
-  files = unexplained_times(found)
+  files = unexplained_times(offsets)
   LaterTimes {
     stick: files.filter(file => file.stick > file.depot).map(file => Nanos(file.stick)).sorted(),
     depot: files.filter(file => file.stick <= file.depot).map(file => Nanos(file.depot)).sorted(),

@@ -13,7 +13,7 @@ pub fn seen_in(offset: Offset) -> List<Rounding> {
   // Nothing is said to be rounded to nanoseconds, which is no rounding.
   claim every seen in result { seen.grain is not :exact }
 
-  var found = Map<Side, Rounding>()
+  var by_side = Map<Side, Rounding>()
   for file in offset.support {
     excess = file.times.stick - file.times.depot - offset.range.middle()
     (stick, depot) = (grain_of(file.times.stick), grain_of(file.times.depot))
@@ -38,11 +38,11 @@ pub fn seen_in(offset: Offset) -> List<Rounding> {
       :up
     }
 
-    edit rounding = found.get_or_insert(side, Rounding { side, grain, direction, files: 0 })
+    edit rounding = by_side.get_or_insert(side, Rounding { side, grain, direction, files: 0 })
     rounding.files += 1
     if rounding.direction != direction { rounding.direction = :either }
     if grain.step < rounding.grain.step { rounding.grain = grain }
   }
 
-  found.values()
+  by_side.values()
 }

@@ -1,6 +1,6 @@
 // Places the offsets in time, and says which of them may apply to an edit.
 import zone { Zone }
-import ./offsets { MinFiles, Offset, Witness, widest_zone_shift }
+import ./offsets { MinFiles, Offset, Witness, infer, widest_zone_shift }
 import ./order
 import ./stamps { Nanos, Range, day, hour, moment_of, second }
 
@@ -14,11 +14,11 @@ const year: Nanos = 365 * day + 6 * hour
 const date_drift: Nanos = 8 * day
 
 // A stretch of the depot's time in which an offset was seen.
-// - `offset`: its position in the model's offsets.
+// - `offset_index`: that offset's position in the model's offsets.
 // - `files`: the part of the offset's support that's in the stretch, from the oldest.
 // - `from` and `until`: where the evidence for other seasons rules this one out, if it does.
 pub data Season {
-  offset: Size,
+  offset_index: Size,
   files: List<Witness>,
   span: Range,
   from: Nanos? = none,
@@ -38,7 +38,7 @@ pub type Model {
   local: Zone,
 }
   claim every season in @seasons { is_drawn_from(season, @offsets) }
-  claim every season in @doubted { season.offset < @offsets.size }
+  claim every season in @doubted { season.offset_index < @offsets.size }
   // Every offset but a stray has seasons for all of its files.
   claim every at, offset in @offsets {
     offset.is_stray() or spans_all(@seasons, at, offset.support)
@@ -66,17 +66,17 @@ spec fn is_season_of(season: Season, support: [Witness]) -> Bool {
     }
 }
 
-spec fn is_drawn_from(season: Season, found: [Offset]) -> Bool {
-  season.offset < found.size and is_season_of(season, found[season.offset].support)
+spec fn is_drawn_from(season: Season, offsets: [Offset]) -> Bool {
+  season.offset_index < offsets.size and is_season_of(season, offsets[season.offset_index].support)
 }
 
 // Two of the offset's files are in one season if they're at most 90 days apart, or are the same.
-spec fn spans_all(seasons: [Season], offset: Int, support: [Witness]) -> Bool {
+spec fn spans_all(seasons: [Season], offset_index: Int, support: [Witness]) -> Bool {
   every first in support {
     every last in support {
       if 0 <= last.times.depot - first.times.depot <= 90 * day {
         any season in seasons {
-          season.offset == offset
+          season.offset_index == offset_index
             and season.files.has(first)
             and season.span.low <= first.times.depot
             and last.times.depot <= season.span.high
@@ -87,8 +87,8 @@ spec fn spans_all(seasons: [Season], offset: Int, support: [Witness]) -> Bool {
 }
 
 // The season has enough files of its own, and its offset is an adopted clock.
-pub spec fn is_established(season: Season, found: [Offset]) -> Bool {
-  found.get(season.offset) is some(offset)
+pub spec fn is_established(season: Season, offsets: [Offset]) -> Bool {
+  offsets.get(season.offset_index) is some(offset)
     and offset.is_adopted_clock_spec()
     and season.files.size >= offset.min_files
 }
@@ -111,32 +111,32 @@ spec fn precedes(other: Range, season: Range, time: Int) -> Bool {
   }
 }
 
-spec fn has_fair_limits(season: Season, seasons: [Season], found: [Offset]) -> Bool {
+spec fn has_fair_limits(season: Season, seasons: [Season], offsets: [Offset]) -> Bool {
   (if season.from is some(from) {
     any other in seasons {
-      is_established(other, found) and precedes(other.span, season.span, from - 1)
+      is_established(other, offsets) and precedes(other.span, season.span, from - 1)
     }
   })
     and (if season.until is some(until) {
       any other in seasons {
-        is_established(other, found) and follows(other.span, season.span, until + 1)
+        is_established(other, offsets) and follows(other.span, season.span, until + 1)
       }
     })
 }
 
-spec fn adopts(found: [Offset], low: Int) -> Bool {
-  any offset in found { offset.is_adopted() and offset.range.low == low }
+spec fn adopts(offsets: [Offset], low: Int) -> Bool {
+  any offset in offsets { offset.is_adopted() and offset.range.low == low }
 }
 
 // The range has every adopted offset, and an hour either side of one that has no such neighbor.
-spec fn allows_for_adopted(range: Range, found: [Offset]) -> Bool {
-  every offset in found {
+spec fn allows_for_adopted(range: Range, offsets: [Offset]) -> Bool {
+  every offset in offsets {
     if offset.is_adopted() {
       range.low <= offset.range.low
         and offset.range.high <= range.high
         and ((range.low <= offset.range.low - hour and offset.range.high + hour <= range.high)
-          or adopts(found, offset.range.low - hour)
-          or adopts(found, offset.range.low + hour))
+          or adopts(offsets, offset.range.low - hour)
+          or adopts(offsets, offset.range.low + hour))
     }
   }
 }
@@ -154,14 +154,14 @@ pub data Candidate { range: Range, source: Source }
 
 // `local` is the depot's time zone, which can cast doubt on an offset but never supplies one.
 pub fn Model.new(witnesses: [Witness], min_files: MinFiles, local: Zone) -> Model {
-  claim identical(result.offsets, offsets.infer(witnesses, min_files))
+  claim identical(result.offsets, infer(witnesses, min_files))
 
-  found = offsets.infer(witnesses, min_files)
+  offsets = infer(witnesses, min_files)
   var seasons = List<Season>()
-  for at, offset in found {
-    invariant every season in seasons { is_drawn_from(season, found) }
+  for at, offset in offsets {
+    invariant every season in seasons { is_drawn_from(season, offsets) }
     invariant every done in 0..at {
-      found[done].is_stray() or spans_all(seasons, done, found[done].support)
+      offsets[done].is_stray() or spans_all(seasons, done, offsets[done].support)
     }
 
     if not offset.is_stray() { seasons.append(split_into_seasons(at, offset.support)) }
@@ -172,18 +172,18 @@ pub fn Model.new(witnesses: [Witness], min_files: MinFiles, local: Zone) -> Mode
   // One or two odd files mustn't end a season, even if their offset is adopted from another year.
   established = seasons
     .filter(season => {
-      offset = found[season.offset]
+      offset = offsets[season.offset_index]
       offset.is_adopted_clock() and season.files.size >= offset.min_files
     })
     .map(season => season.span)
   spec unlimited = seasons
   prove every span in established {
-    any other in unlimited { is_established(other, found) and other.span == span }
+    any other in unlimited { is_established(other, offsets) and other.span == span }
   }
 
   for edit season in seasons {
     invariant every i in 0..seasons.size {
-      seasons[i].offset == unlimited[i].offset
+      seasons[i].offset_index == unlimited[i].offset_index
         and seasons[i].span == unlimited[i].span
         and identical(seasons[i].files, unlimited[i].files)
     }
@@ -192,16 +192,16 @@ pub fn Model.new(witnesses: [Witness], min_files: MinFiles, local: Zone) -> Mode
     season.until = earliest_end(season.span, established)
   }
 
-  doubted = doubted_seasons(found, established)
-  Model { unseen: unseen_range(found), offsets: found, seasons, doubted, local }
+  doubted = doubted_seasons(offsets, established)
+  Model { unseen: unseen_range(offsets), offsets, seasons, doubted, local }
 }
 
 // A file that may be a copy's may as well show a real clock, long after the one that counts.
-fn doubted_seasons(found: [Offset], established: [Range]) -> List<Season> {
-  claim every season in result { season.offset < found.size }
+fn doubted_seasons(offsets: [Offset], established: [Range]) -> List<Season> {
+  claim every season in result { season.offset_index < offsets.size }
 
   var seasons = List<Season>()
-  for at, offset in found {
+  for at, offset in offsets {
     if offset.copied.is_empty() { continue }
     files = (offset.support + offset.copied).sorted_by(file => file.times.depot)
     seasons.append(split_into_seasons(at, files))
@@ -215,15 +215,18 @@ fn doubted_seasons(found: [Offset], established: [Range]) -> List<Season> {
   seasons
 }
 
-fn split_into_seasons(offset: Size, support: [Witness]) -> List<Season> {
+fn split_into_seasons(offset_index: Size, support: [Witness]) -> List<Season> {
   proved require is_from_the_oldest(support)
-  claim every season in result { season.offset == offset and is_season_of(season, support) }
-  claim spans_all(result, offset, support)
+  claim every season in result {
+    season.offset_index == offset_index and is_season_of(season, support)
+  }
+
+  claim spans_all(result, offset_index, support)
 
   var seasons = List<Season>()
   for at, file in support {
     invariant every season in seasons {
-      season.offset == offset and is_season_of(season, support[..at])
+      season.offset_index == offset_index and is_season_of(season, support[..at])
     }
 
     invariant if seasons.last() is some(season) {
@@ -244,7 +247,7 @@ fn split_into_seasons(offset: Size, support: [Witness]) -> List<Season> {
       season.files.push(file)
       season.span = season.span.joined(time)
     } else {
-      seasons.push(Season { offset, files: [file], span: time })
+      seasons.push(Season { offset_index, files: [file], span: time })
     }
   }
 
@@ -282,19 +285,19 @@ fn preceded_at(season: Range, other: Range) -> Nanos? {
 
 // An unseen season may have any adopted offset, or be an hour from one, unless an offset that's an
 // hour from that one is adopted too. Then both its summer and its winter are known.
-fn unseen_range(found: [Offset]) -> Range? {
-  claim (result is none) == every offset in found { not offset.is_adopted() }
-  claim if result is some(range) { allows_for_adopted(range, found) }
+fn unseen_range(offsets: [Offset]) -> Range? {
+  claim (result is none) == every offset in offsets { not offset.is_adopted() }
+  claim if result is some(range) { allows_for_adopted(range, offsets) }
 
-  adopted = found.filter(offset => offset.is_adopted()).map(offset => offset.range)
+  adopted = offsets.filter(offset => offset.is_adopted()).map(offset => offset.range)
   if adopted.is_empty() { return none }
 
   known = Set.of(adopted.map(range => range.low))
-  prove every offset in found {
+  prove every offset in offsets {
     if offset.is_adopted() { adopted.has(offset.range) }
   }
 
-  prove every low in known { adopts(found, low) }
+  prove every low in known { adopts(offsets, low) }
 
   allowed = adopted.map(range => {
     is_paired = known.has(range.low - hour) or known.has(range.low + hour)
@@ -325,7 +328,7 @@ fn unseen_range(found: [Offset]) -> Range? {
 
 // Under the season's offset, the edit may have been made before any established season took over.
 pub spec fn Model.may_apply(self, season: Season, stick: Int) -> Bool {
-  @offsets.get(season.offset) is some(offset) and every other in @seasons {
+  @offsets.get(season.offset_index) is some(offset) and every other in @seasons {
     if is_established(other, @offsets) {
       not follows(other.span, season.span, stick - offset.range.high - 4 * second)
         and not precedes(other.span, season.span, stick - offset.range.low + 4 * second)
@@ -335,7 +338,7 @@ pub spec fn Model.may_apply(self, season: Season, stick: Int) -> Bool {
 
 // The season's offset is an adopted clock, and puts the edit within 45 days of the season.
 pub spec fn Model.vouches(self, season: Season, stick: Int) -> Bool {
-  @offsets.get(season.offset) is some(offset)
+  @offsets.get(season.offset_index) is some(offset)
     and offset.is_adopted_clock_spec()
     and season.span.low - 45 * day <= stick - offset.range.low + 4 * second
     and stick - offset.range.high - 4 * second <= season.span.high + 45 * day
@@ -384,7 +387,7 @@ pub spec fn Model.is_still_in_use(self, at: Int, stick: Int) -> Bool {
   @offsets.get(at) is some(offset)
     and offset.is_adopted_clock_spec()
     and (@puts_near(offset.support, offset.range, stick) or any own in @seasons {
-      own.offset == at
+      own.offset_index == at
         and any other in @seasons { own.span.overlaps(other.span) and @considers(other, stick) }
     })
 }
@@ -392,7 +395,7 @@ pub spec fn Model.is_still_in_use(self, at: Int, stick: Int) -> Bool {
 // The season's offset is an adopted clock, and the season hasn't been taken over or has a file near
 // the edit.
 spec fn Model.considers(self, season: Season, stick: Int) -> Bool {
-  @offsets.get(season.offset) is some(offset)
+  @offsets.get(season.offset_index) is some(offset)
     and offset.is_adopted_clock_spec()
     and (@may_apply(season, stick) or @puts_near(season.files, offset.range, stick))
 }
@@ -408,7 +411,7 @@ pub fn Model.candidates(self, stick: Nanos) -> List<Candidate> {
   // No rival is left out, adopted or not, until a season with enough files has taken over.
   claim every at, season in @seasons {
     if @may_apply(season, stick) {
-      result.has(Candidate { range: @offsets[season.offset].range, source: :season(at) })
+      result.has(Candidate { range: @offsets[season.offset_index].range, source: :season(at) })
     }
   }
 
@@ -425,42 +428,42 @@ pub fn Model.candidates(self, stick: Nanos) -> List<Candidate> {
   // An offset with too little support is never all that a verdict rests on.
   claim result.has(@fallback()) or any at, season in @seasons {
     @vouches(season, stick)
-      and result.has(Candidate { range: @offsets[season.offset].range, source: :season(at) })
+      and result.has(Candidate { range: @offsets[season.offset_index].range, source: :season(at) })
   }
 
-  var found = List<Candidate>(), is_spoken_for = false, returning = List<Size>()
+  var rivals = List<Candidate>(), is_spoken_for = false, returning = List<Size>()
   for at, season in @seasons {
-    offset = @offsets[season.offset]
+    offset = @offsets[season.offset_index]
     edited = real_time(stick, offset)
     if season.is_ruled_out(edited) { continue }
 
-    found.push(Candidate { range: offset.range, source: :season(at) })
+    rivals.push(Candidate { range: offset.range, source: :season(at) })
     if offset.is_adopted_clock() and season.speaks_for(edited, @local) {
       is_spoken_for = true
       if @may_be_over(season, edited) { returning.append(@offsets_an_hour_from(offset.range)) }
     }
   }
 
-  if not is_spoken_for { found.push(@fallback()) }
-  for at in returning { add_rival(edit found, @offsets[at].range, :returning(at)) }
+  if not is_spoken_for { rivals.push(@fallback()) }
+  for at in returning { add_rival(edit rivals, @offsets[at].range, :returning(at)) }
 
   in_use = @clocks_in_use(stick)
   for at, rival in in_use {
-    invariant every done in in_use[..at] { has_range(found, done.range) }
+    invariant every done in in_use[..at] { has_range(rivals, done.range) }
 
-    add_rival(edit found, rival.range, rival.source)
+    add_rival(edit rivals, rival.range, rival.source)
   }
 
   for at, season in @doubted {
-    invariant every rival in in_use { has_range(found, rival.range) }
+    invariant every rival in in_use { has_range(rivals, rival.range) }
 
-    offset = @offsets[season.offset]
+    offset = @offsets[season.offset_index]
     if not season.is_ruled_out(real_time(stick, offset)) {
-      add_rival(edit found, offset.range, :doubted(at))
+      add_rival(edit rivals, offset.range, :doubted(at))
     }
   }
 
-  found
+  rivals
 }
 
 // Two clocks may both stamp files, such as the crew's and the depot's, so one that seems to have
@@ -471,26 +474,27 @@ fn Model.clocks_in_use(self, stick: Nanos) -> List<Candidate> {
     if @is_still_in_use(at, stick) { has_range(result, offset.range) }
   }
 
-  var found = List<Candidate>(), considered = List<Range>(), others = List<Size>()
+  var rivals = List<Candidate>(), considered = List<Range>(), others = List<Size>()
   for at, season in @seasons {
     invariant every i in 0..at {
       if @considers(@seasons[i], stick) {
-        considered.has(@seasons[i].span) and has_range(found, @offsets[@seasons[i].offset].range)
+        considered.has(@seasons[i].span)
+          and has_range(rivals, @offsets[@seasons[i].offset_index].range)
       }
     }
 
     invariant every i in 0..at {
-      if @offsets[@seasons[i].offset].is_adopted_clock_spec() {
-        others.has(i) or has_range(found, @offsets[@seasons[i].offset].range)
+      if @offsets[@seasons[i].offset_index].is_adopted_clock_spec() {
+        others.has(i) or has_range(rivals, @offsets[@seasons[i].offset_index].range)
       }
     }
 
-    offset = @offsets[season.offset]
+    offset = @offsets[season.offset_index]
     if not offset.is_adopted_clock() { continue }
 
     edited = real_time(stick, offset)
     if not season.is_ruled_out(edited) or season.has_file_near(edited, @local) {
-      found.push(Candidate { range: offset.range, source: :season(at) })
+      rivals.push(Candidate { range: offset.range, source: :season(at) })
       considered.push(season.span)
     } else {
       others.push(at)
@@ -500,17 +504,17 @@ fn Model.clocks_in_use(self, stick: Nanos) -> List<Candidate> {
   for done, at in others {
     invariant every i in others[..done] {
       if considered.any(span => span.overlaps(@seasons[i].span)) {
-        has_range(found, @offsets[@seasons[i].offset].range)
+        has_range(rivals, @offsets[@seasons[i].offset_index].range)
       }
     }
 
     season = @seasons[at]
     if considered.any(span => span.overlaps(season.span)) {
-      found.push(Candidate { range: @offsets[season.offset].range, source: :alongside(at) })
+      rivals.push(Candidate { range: @offsets[season.offset_index].range, source: :alongside(at) })
     }
   }
 
-  found
+  rivals
 }
 
 // An edit's real time depends on the offset, so each season is tried with its own. Both the edit's
@@ -520,11 +524,11 @@ fn real_time(stick: Nanos, offset: Offset) -> Range {
 }
 
 // Adds an offset, unless it's there already for another reason.
-fn add_rival(edit found: List<Candidate>, range: Range, source: Source) {
-  claim has_range(found, range) and every candidate in old found { found.has(candidate) }
+fn add_rival(edit rivals: List<Candidate>, range: Range, source: Source) {
+  claim has_range(rivals, range) and every candidate in old rivals { rivals.has(candidate) }
 
-  if not found.any(candidate => candidate.range == range) {
-    found.push(Candidate { range, source })
+  if not rivals.any(candidate => candidate.range == range) {
+    rivals.push(Candidate { range, source })
   }
 }
 
@@ -535,7 +539,8 @@ fn Model.may_be_over(self, season: Season, time: Range) -> Bool {
   if clocks_change_in(Range { low: time.low, high: time.high + year }, @local) { return false }
 
   not @seasons.any(other => {
-    other.offset == season.offset and other.covers_in_some_year(time.widened(date_drift))
+    other.offset_index == season.offset_index
+      and other.covers_in_some_year(time.widened(date_drift))
   })
 }
 
@@ -546,13 +551,13 @@ fn Season.covers_in_some_year(self, time: Range) -> Bool {
 
 // Returns the positions of the offsets that may be this one's summer or winter.
 fn Model.offsets_an_hour_from(self, range: Range) -> List<Size> {
-  var found = List<Size>()
+  var positions = List<Size>()
   for at, other in @offsets {
     is_an_hour_off = [-hour, hour].any(change => other.range.overlaps(range.shifted(change)))
-    if is_an_hour_off and not other.is_stray() { found.push(at) }
+    if is_an_hour_off and not other.is_stray() { positions.push(at) }
   }
 
-  found
+  positions
 }
 
 fn Season.is_ruled_out(self, time: Range) -> Bool {

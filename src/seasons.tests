@@ -163,14 +163,14 @@ test "an adopted offset is a rival just where a plain version makes it one" (
     if not offset.is_adopted() { continue }
     stick = on_day(edited) + 12 * hour + offset.range.low
     considered = model.seasons.filter(season => {
-      its = model.offsets[season.offset]
+      its = model.offsets[season.offset_index]
       made = stick - its.range.low
       is_open = not season.is_ruled_out(Range.exactly(made).widened(4 * second))
       its.is_adopted() and (is_open or is_near_plainly(season.files, made, is_in_london))
     })
 
     expected = model.seasons.any(own => {
-      own.offset == at and considered.any(other => own.span.overlaps(other.span))
+      own.offset_index == at and considered.any(other => own.span.overlaps(other.span))
     })
 
     expect model.candidates(stick).any(rival => {

@@ -145,8 +145,8 @@ spec fn is_fair(finding: Finding?, name: Str, stick: Listing, depot: Listing) ->
 
 // The two files were opened and compared without a failure, and this is what was found.
 pub spec fn was_compared(pair: Pair, stick_name: Str, depot_name: Str) -> Bool {
-  any contents.compare(stick, depot, _) returned found {
-    found == pair and stick.name == stick_name and depot.name == depot_name
+  any contents.compare(stick, depot, _) returned outcome {
+    outcome == pair and stick.name == stick_name and depot.name == depot_name
   }
 }
 

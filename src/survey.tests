@@ -58,15 +58,15 @@ test "what can't be read is neither identical, different nor missing" {
 test "whichever call to the disk fails, nothing false is found" {
   write([("stick/a/b", "1"), ("depot/a/b", "1"), ("stick/c", "2"), ("depot/c", "3")])
   Fs.failing_calls = [each(0..80)]
-  found = findings() catch io.Error(_) { return }
-  for finding in found {
+  described = findings() catch io.Error(_) { return }
+  for finding in described {
     expect ["a/b identical", "c different"].has(finding)
       or finding.ends_with(" unreadable (other)")
       or finding.starts_with("a/b out of sight")
   }
 
-  expect found.any(finding => finding.starts_with("a/b "))
-    and found.last()?.starts_with("c ") == true
+  expect described.any(finding => finding.starts_with("a/b "))
+    and described.last()?.starts_with("c ") == true
 }
 
 test "nothing is called missing from a folder whose names can be listed, but not looked up" {
@@ -84,13 +84,13 @@ test "a file is only gone if both sides are known not to have it" {
   write([("{side}/file", "1"), ("{side}/folder/a", "2"), ("{side}/locked/a", "3")])
   file_details.make_symlink("folder", "{side}/link")
   file_details.chmod("{side}/locked", 0)
-  found = surveyed()
+  both_sides = surveyed()
   for name in ["a", "a/b", "file/a", "folder", "folder/b", "locked2/a"] {
-    expect found.is_gone(name)
+    expect both_sides.is_gone(name)
   }
 
   for name in ["file", "folder/a", "link", "link/b", "locked", "locked/b/c"] {
-    expect not found.is_gone(name)
+    expect not both_sides.is_gone(name)
   }
 }
 

@@ -18,11 +18,17 @@ pub type Likeness =
 pub data Warning { likeness: Likeness, side: Side, other: Text }
 
 // The item is under "Only", and the other side has a file by the name `other`.
-spec fn faces(item: Item, side: Side, other: Str, found: Survey, fates: Map<Text, Fate>) -> Bool {
+spec fn faces(
+  item: Item,
+  side: Side,
+  other: Str,
+  surveyed: Survey,
+  fates: Map<Text, Fate>,
+) -> Bool {
   item.finding is :only(own, _)
     and own != side
     and not fates.has(item.name)
-    and found.has_file(side, other)
+    and surveyed.has_file(side, other)
 }
 
 // `side` removed this file and the other side removed `other`, though both held the same contents,
@@ -38,26 +44,26 @@ spec fn mirrors(name: Str, side: Side, other: Str, fates: Map<Text, Fate>, recor
 }
 
 // Returns the warnings by the names of their files.
-pub fn find(found: Survey, fates: Map<Text, Fate>, record: Record) -> Map<Text, Warning> {
+pub fn find(surveyed: Survey, fates: Map<Text, Fate>, record: Record) -> Map<Text, Warning> {
   // No warning is left out or altered, since no file has both kinds.
   claim every name: Text {
     if fates.has(name) {
       result.get(name) == duplicates(fates, record).get(name)
     } else {
-      result.get(name) == namesakes(found, fates).get(name)
+      result.get(name) == namesakes(surveyed, fates).get(name)
     }
   }
 
-  var warnings = namesakes(found, fates)
+  var warnings = namesakes(surveyed, fates)
   for name, warning in duplicates(fates, record) { warnings[name] = warning }
   warnings
 }
 
 // Returns the warnings for the files under "Only".
-fn namesakes(found: Survey, fates: Map<Text, Fate>) -> Map<Text, Warning> {
-  claim every item in found.items {
+fn namesakes(surveyed: Survey, fates: Map<Text, Fate>) -> Map<Text, Warning> {
+  claim every item in surveyed.items {
     every side: Side, other: Text {
-      if faces(item, side, other, found, fates) and path_key(other) == path_key(item.name) {
+      if faces(item, side, other, surveyed, fates) and path_key(other) == path_key(item.name) {
         result.has(item.name)
       }
     }
@@ -66,27 +72,27 @@ fn namesakes(found: Survey, fates: Map<Text, Fate>) -> Map<Text, Warning> {
   // Each names the first such file.
   claim every name, warning in result {
     warning.likeness is :path
-      and (any item in found.items {
-        item.name == name and faces(item, warning.side, warning.other, found, fates)
+      and (any item in surveyed.items {
+        item.name == name and faces(item, warning.side, warning.other, surveyed, fates)
       })
       and path_key(warning.other) == path_key(name)
       and every other: Text {
-        if found.has_file(warning.side, other) and path_key(other) == path_key(name) {
+        if surveyed.has_file(warning.side, other) and path_key(other) == path_key(name) {
           warning.other <= other
         }
       }
   }
 
-  on_stick = first_by_key(found.files_on(:stick).map(name => (path_key(name), name)))
-  at_depot = first_by_key(found.files_on(:depot).map(name => (path_key(name), name)))
+  on_stick = first_by_key(surveyed.files_on(:stick).map(name => (path_key(name), name)))
+  at_depot = first_by_key(surveyed.files_on(:depot).map(name => (path_key(name), name)))
   prove every other: Text {
-    (if found.has_file(:stick, other) { on_stick.has(path_key(other)) })
-      and (if found.has_file(:depot, other) { at_depot.has(path_key(other)) })
+    (if surveyed.has_file(:stick, other) { on_stick.has(path_key(other)) })
+      and (if surveyed.has_file(:depot, other) { at_depot.has(path_key(other)) })
   }
 
   var warnings = Map<Text, Warning>()
-  for at, item in found.items {
-    invariant every done in found.items[..at] {
+  for at, item in surveyed.items {
+    invariant every done in surveyed.items[..at] {
       if done.finding is :only(side, _) and not fates.has(done.name) {
         is_matched = if side is :stick {
           at_depot.has(path_key(done.name))

@@ -96,14 +96,14 @@ fn whole_folders(
 }
 
 spec fn is_tally(
-  found: Tally?,
+  so_far: Tally?,
   folder: Str,
   items: [Item],
   fates: Map<Text, Fate>,
   lone: Set<Text>,
 ) -> Bool {
   files = items.count(item => is_in(item, folder))
-  tally = found else return not lone.has(folder) or files == 0
+  tally = so_far else return not lone.has(folder) or files == 0
   lone.has(folder) and tally.files == files and files > 0 and every section: Section {
     (tally.section == section) == is_all_in(section, folder, items, fates)
   }

@@ -1,15 +1,15 @@
 // Learns the clocks from the identical files, and applies them to the files that differ.
 import zone { Zone }
+import ./copies { CopiedSide, NewTimes }
 import ./offsets { MinFiles, Witness, is_under_one_of }
 import ./order { Order, holds_under }
-import ./restamps { Restamps, Suspect }
 import ./seasons { Model }
 import ./sides { Side }
 import ./stamps { Stamps, is_known, second }
 import ./survey { Item }
 
 // Why a file's times can't be taken for those of its edits.
-pub type Distrust = unknown(Side) | both_unknown | restamped(Suspect)
+pub type Distrust = unknown(Side) | both_unknown | copied(CopiedSide)
 
 // Any distrust leaves the order unclear.
 pub data Edit { name: Text, times: Stamps, order: Order, distrust: Distrust? }
@@ -71,7 +71,7 @@ spec fn is_safe(verdict: Order, times: Stamps, model: Model) -> Bool {
 
 spec fn is_near_a_copy(times: Stamps, side: Side, model: Model) -> Bool {
   time = if side is :stick { times.stick } else { times.depot }
-  restamps.shows_copy(model.offsets, model.fallback().range, side, time)
+  copies.shows_copy(model.offsets, model.fallback().range, side, time)
 }
 
 pub fn compare(items: [Item], min_files: MinFiles, local: Zone) -> Comparison {
@@ -124,14 +124,14 @@ pub fn compare(items: [Item], min_files: MinFiles, local: Zone) -> Comparison {
 
   // A side is only said to have got new times if it did so whatever the offset.
   claim every change in result.edits {
-    if change.distrust is some(:restamped(:sure(side))) {
+    if change.distrust is some(:copied(:sure(side))) {
       is_near_a_copy(change.times, side, result.model)
     }
   }
 
   // No time is taken for a copy's if a clock explains every identical file.
-  claim if every offset in result.model.offsets { restamps.explains_its_files(offset) } {
-    every change in result.edits { change.distrust is not some(:restamped(_)) }
+  claim if every offset in result.model.offsets { copies.explains_its_files(offset) } {
+    every change in result.edits { change.distrust is not some(:copied(_)) }
   }
 
   // The offsets come from identical files alone, and from all of those that can be evidence.
@@ -171,14 +171,14 @@ pub fn compare(items: [Item], min_files: MinFiles, local: Zone) -> Comparison {
     }
   }
 
-  copies = Restamps(model.offsets, model.fallback().range, min_files)
+  new_times = NewTimes(model.offsets, model.fallback().range, min_files)
   var edits = List<Edit>()
   for at, item in items {
     invariant edits.map(change => (change.name, change.times))
       == items[..at].filter_map(name_and_times_if_edited)
 
     if item.finding is :compared(pair) and not pair.is_identical {
-      distrust = distrust_of(pair.times, copies)
+      distrust = distrust_of(pair.times, new_times)
       verdict = if distrust is none { judge(model, pair.times) } else { :unclear }
       edits.push(Edit { name: item.name, times: pair.times, order: verdict, distrust })
     }
@@ -187,12 +187,12 @@ pub fn compare(items: [Item], min_files: MinFiles, local: Zone) -> Comparison {
   Comparison { model, edits }
 }
 
-fn distrust_of(times: Stamps, copies: Restamps) -> Distrust? {
+fn distrust_of(times: Stamps, new_times: NewTimes) -> Distrust? {
   match (is_known(times.stick), is_known(times.depot)) {
     (false, false) => :both_unknown
     (false, true) => :unknown(:stick)
     (true, false) => :unknown(:depot)
-    (true, true) => :restamped(try copies.suspect(times))
+    (true, true) => :copied(try new_times.copied_side(times))
   }
 }
 

@@ -280,7 +280,7 @@ test "with two clocks in use at once, the verdict is right whichever made the ed
   doubt = (usual.shift() - spare.shift()).abs() + 20 * second
 
   // A batch of files from an irregular clock that isn't adopted looks like a copy.
-  looks_copied = change.distrust is some(:restamped(_)) and spare.drift is not none
+  looks_copied = change.distrust is some(:copied(_)) and spare.drift is not none
   expect_right(change.order, true_lead, if looks_copied { day } else { doubt })
 }
 
@@ -408,7 +408,7 @@ test "a time that a copy stamped gives no verdict" (
   items.push(edited_item(laptop.stamp(stick), depot))
 
   change = compare(items, each(1, 2, 3, min_files), Zone.new_utc()).edits[0]
-  expect change.order is :unclear and change.distrust is some(:restamped(_))
+  expect change.order is :unclear and change.distrust is some(:copied(_))
 }
 
 // How long a copy took to get from one file to another, in seconds.
@@ -443,7 +443,7 @@ test "a stale file doesn't win by a copy, however small or slow" (
   }
 
   change = compare(items, each(1, 2, 3, min_files), Zone.new_utc()).edits[0]
-  expect change.order is :unclear and change.distrust is some(:restamped(_))
+  expect change.order is :unclear and change.distrust is some(:copied(_))
 }
 
 // A copy's time for each file, in milliseconds, and the file that it reaches on a quarter hour.

@@ -121,8 +121,8 @@ fn basis(candidate: Candidate, model: Model, style: Style) -> Text {
       why = if candidate.source is :alongside(_) { ", in use alongside another" } else { "" }
       "{wording.offset(candidate.range)} ({files}, {dates(season, style)}{why})"
     }
-    :doubted(at) => {
-      files = "files that may be a copy's, {dates(model.doubted[at], style)}"
+    :copied(at) => {
+      files = "files that may be a copy's, {dates(model.copied_seasons[at], style)}"
       "{wording.offset(candidate.range)} ({files})"
     }
     :returning(at) => {

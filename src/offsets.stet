@@ -1,7 +1,7 @@
 // Finds the clock offsets that identical files reveal, and adopts those with enough support.
+import ./copies { LaterTimes, is_unexplained, may_be_a_copys }
 import ./links { are_linked, splits_none }
 import ./order
-import ./restamps { LaterTimes, is_unexplained, may_be_a_copys }
 import ./stamps { Nanos, Range, Stamps, hour, minute, second }
 
 // Every time zone is a whole number of quarter hours from UTC, between -12 and +14 hours.
@@ -220,7 +220,7 @@ pub fn infer(witnesses: [Witness], min_files: MinFiles) -> List<Offset> {
 
   // A slow copy passes through every delay, so a few of its files may land on a time zone's shift
   // by chance. It can't have a delay of zero.
-  copies = LaterTimes(offsets)
+  later_times = LaterTimes(offsets)
   spec irregular_offsets = offsets
   for shift, group in by_shift {
     invariant every offset in offsets { is_drawn_from(offset, witnesses) }
@@ -228,7 +228,7 @@ pub fn infer(witnesses: [Witness], min_files: MinFiles) -> List<Offset> {
     invariant every offset in offsets { offset.kind is :zone or irregular_offsets.has(offset) }
     invariant every offset in offsets {
       if offset.kind is :zone and offset.range.low != 0 {
-        counts_once(offset, copies)
+        counts_once(offset, later_times)
       } else {
         offset.copied.size == 0
       }
@@ -239,7 +239,7 @@ pub fn infer(witnesses: [Witness], min_files: MinFiles) -> List<Offset> {
       _rest.has(done) or every file in files { is_under_one_of(file, offsets) }
     }
 
-    doubts = if shift == 0 { no_copies } else { copies }
+    doubts = if shift == 0 { no_copies } else { later_times }
     offsets.push(weigh(:zone, Range.exactly(shift), group, min_files, doubts, proof_only(shift)))
   }
 
@@ -249,7 +249,10 @@ pub fn infer(witnesses: [Witness], min_files: MinFiles) -> List<Offset> {
     is_unexplained(times, offsets) == is_unexplained(times, irregular_offsets)
   }
 
-  prove every times: Stamps { copies.has_near(times) == may_be_a_copys(times, offsets) }
+  prove every times: Stamps {
+    later_times.is_near_spec(times) == may_be_a_copys(times, offsets)
+  }
+
   offsets
 }
 
@@ -317,30 +320,31 @@ fn agreeing_groups(witnesses: [Witness]) -> List<List<Witness>> {
   groups
 }
 
-// Of the offset's files that are near `copies`, at most one counts. No other file is in `copied`,
-// and nor is the oldest of those.
-spec fn counts_once(offset: Offset, copies: LaterTimes) -> Bool {
-  offset.support.count(file => copies.has_near(file.times)) <= 1 and every file in offset.copied {
-    copies.has_near(file.times) and any first in offset.support + offset.repeats {
-      copies.has_near(first.times) and first.times.depot <= file.times.depot
+// Of the offset's files that are near `later_times`, at most one counts. No other file is in
+// `copied`, and nor is the oldest of those.
+spec fn counts_once(offset: Offset, later_times: LaterTimes) -> Bool {
+  offset.support.count(file => later_times.is_near_spec(file.times)) <= 1
+    and every file in offset.copied {
+      later_times.is_near_spec(file.times) and any first in offset.support + offset.repeats {
+        later_times.is_near_spec(first.times) and first.times.depot <= file.times.depot
+      }
     }
-  }
 }
 
 // Works out which of the witnesses that agree on an offset count toward it. All of those that are
-// near `copies` count as one, the oldest.
+// near `later_times` count as one, the oldest.
 fn weigh(
   kind: Kind,
   range: Range,
   witnesses: [Witness],
   min_files: MinFiles,
-  copies: LaterTimes,
+  later_times: LaterTimes,
   shift: ProofOnly<Nanos>,
 ) -> Offset {
   proved require explains(shift, kind, range, witnesses)
   claim result.kind == kind and result.range == range and result.min_files == min_files
-  claim counts_once(result, copies)
-  claim if result.copied.size > 0 { copies.has_near(result.copied[0].times) }
+  claim counts_once(result, later_times)
+  claim if result.copied.size > 0 { later_times.is_near_spec(result.copied[0].times) }
   claim result.support.size + result.repeats.size + result.copied.size == witnesses.size
   claim every witness in result.support { witnesses.has(witness) }
   claim every witness in result.repeats { witnesses.has(witness) }
@@ -379,11 +383,11 @@ fn weigh(
       support.has(file) or repeats.has(file) or copied.has(file)
     }
 
-    invariant support.count(file => copies.has_near(file.times))
+    invariant support.count(file => later_times.is_near_spec(file.times))
       <= if has_seen_copy { 1 } else { 0 }
     invariant if has_seen_copy {
       at > 0 and any first in support + repeats {
-        copies.has_near(first.times) and first.times.depot <= in_order[at - 1].times.depot
+        later_times.is_near_spec(first.times) and first.times.depot <= in_order[at - 1].times.depot
       }
     }
 
@@ -396,7 +400,7 @@ fn weigh(
       and support.last() is some(previous)
       and witness.times.depot - previous.times.depot < minute
 
-    is_near_copy = copies.is_near(witness.times)
+    is_near_copy = later_times.is_near(witness.times)
     if is_link or is_same_batch {
       repeats.push(witness)
     } else if is_near_copy and has_seen_copy {

@@ -175,14 +175,14 @@ test "a zone's files count as a plain version counts them, with copies to either
     for id in List.filled_by(files.size, id => id).sorted_by(id => witnesses[id].times.depot) {
       file = files[id]
       if file.was_copied or i128(file.hours) * hour != offset.range.low { continue }
-      is_suspect = file.hours != 0 and files.any(other => {
+      is_near_copy = file.hours != 0 and files.any(other => {
         other.was_copied
           and other.is_later_on_stick() == file.is_later_on_stick()
           and (other.later() - file.later()).abs() <= minute
       })
 
-      if not (is_suspect and has_one) { expected.push(witnesses[id]) }
-      has_one = has_one or is_suspect
+      if not (is_near_copy and has_one) { expected.push(witnesses[id]) }
+      has_one = has_one or is_near_copy
     }
 
     expect offset.support == expected

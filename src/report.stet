@@ -176,11 +176,11 @@ fn explain(change: Edit, model: Model, style: Style) -> (Text, Text) {
   match change.distrust {
     some(:unknown(side)) => ("the {side.name}'s time is unknown, as it's before 1981", "")
     some(:both_unknown) => ("both times are unknown, as they're before 1981", "")
-    some(:restamped(:sure(side))) => (
+    some(:copied(:sure(side))) => (
       "its time {side.place} seems to be that of a copy, not an edit",
       "    identical files were given new times {side.place} within a minute of it\n",
     )
-    some(:restamped(:unsure(side))) => (
+    some(:copied(:unsure(side))) => (
       "its time {side.place} may be a copy's, not an edit's",
       "    identical files within a minute of it got new times on one side or the other\n",
     )

@@ -26,19 +26,19 @@ pub data Season {
 }
 
 // What the identical files say of the stick's clock.
-// - `doubted`: the seasons that offsets would have if the files that may be a copy's all counted.
-//   They can only withhold a verdict.
+// - `copied_seasons`: the seasons that offsets would have if the files that may be a copy's all
+//   counted. They can only withhold a verdict.
 // - `unseen`: covers what the offset may be at a time that no identical file speaks for. It's none
 //   if no offset is adopted.
 pub type Model {
   pub readonly offsets: List<Offset>,
   pub readonly seasons: List<Season>,
-  pub readonly doubted: List<Season>,
+  pub readonly copied_seasons: List<Season>,
   unseen: Range?,
   local: Zone,
 }
   claim every season in @seasons { is_drawn_from(season, @offsets) }
-  claim every season in @doubted { season.offset_index < @offsets.size }
+  claim every season in @copied_seasons { season.offset_index < @offsets.size }
   // Every offset but a stray has seasons for all of its files.
   claim every at, offset in @offsets {
     offset.is_stray() or spans_all(@seasons, at, offset.support)
@@ -145,7 +145,7 @@ spec fn allows_for_adopted(range: Range, offsets: [Offset]) -> Bool {
 pub type Source =
   | season(Size)     // the model's season at this position
   | alongside(Size)  // the season at this position, as it overlaps one that's considered
-  | doubted(Size)    // the model's doubted season at this position
+  | copied(Size)     // the one at this position in the model's `copied_seasons`
   | returning(Size)  // the model's offset at this position, whose season may have come again
   | unseen_season    // no adopted offset was seen at that time of year
   | any_zone         // no offset is adopted at all
@@ -192,12 +192,12 @@ pub fn Model.new(witnesses: [Witness], min_files: MinFiles, local: Zone) -> Mode
     season.until = earliest_end(season.span, established)
   }
 
-  doubted = doubted_seasons(offsets, established)
-  Model { unseen: unseen_range(offsets), offsets, seasons, doubted, local }
+  copied_seasons = seasons_if_copies_counted(offsets, established)
+  Model { unseen: unseen_range(offsets), offsets, seasons, copied_seasons, local }
 }
 
 // A file that may be a copy's may as well show a real clock, long after the one that counts.
-fn doubted_seasons(offsets: [Offset], established: [Range]) -> List<Season> {
+fn seasons_if_copies_counted(offsets: [Offset], established: [Range]) -> List<Season> {
   claim every season in result { season.offset_index < offsets.size }
 
   var seasons = List<Season>()
@@ -454,12 +454,12 @@ pub fn Model.candidates(self, stick: Nanos) -> List<Candidate> {
     add_rival(edit rivals, rival.range, rival.source)
   }
 
-  for at, season in @doubted {
+  for at, season in @copied_seasons {
     invariant every rival in in_use { has_range(rivals, rival.range) }
 
     offset = @offsets[season.offset_index]
     if not season.is_ruled_out(real_time(stick, offset)) {
-      add_rival(edit rivals, offset.range, :doubted(at))
+      add_rival(edit rivals, offset.range, :copied(at))
     }
   }
 

@@ -1,6 +1,7 @@
 // Modification times, and what rounding may have done to them.
 import system { FileTime }
 import time
+import ./sides { Side }
 
 // Any time that a disk can store fits in this, with room for sums and differences.
 pub type Nanos = i128
@@ -21,6 +22,10 @@ pub fn is_known(stamp: Stamp) -> Bool { stamp >= earliest_known }
 
 // The modification times of one file's two copies.
 pub data Stamps { stick: Stamp, depot: Stamp }
+
+pub fn Stamps.on(self, side: Side) -> Stamp {
+  if side is :stick { @stick } else { @depot }
+}
 
 // All the lengths of time from low to high, including both.
 pub data Range { low: Nanos, high: Nanos } where low <= high

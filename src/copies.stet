@@ -96,12 +96,6 @@ pub spec fn LaterTimes.is_near_spec(self, file: Stamps) -> Bool {
   }
 }
 
-pub fn LaterTimes.empty() -> LaterTimes {
-  claim every file: Stamps { not result.is_near_spec(file) }
-
-  LaterTimes { times: SortedTimes([], []) }
-}
-
 pub fn LaterTimes.new(offsets: [Offset]) -> LaterTimes {
   claim every file: Stamps { result.is_near_spec(file) == may_be_a_copys(file, offsets) }
 

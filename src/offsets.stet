@@ -178,79 +178,127 @@ pub fn infer(witnesses: [Witness], min_files: MinFiles) -> List<Offset> {
   claim every offset in result { is_drawn_from(offset, witnesses) }
   claim every file in witnesses { is_under_one_of(file, result) }
 
-  var by_shift = Map<Nanos, List<Witness>>(), irregular = List<Witness>()
-  for at, witness in witnesses {
-    invariant every shift, group in by_shift {
-      group.size > 0
-        and explains(shift, :zone, Range.exactly(shift), group)
-        and every file in group { witnesses.has(file) }
-    }
+  (by_shift, others) = split_by_zone_shift(witnesses)
+  var offsets = irregular_offsets(others, witnesses, min_files)
+  spec irregular = offsets
 
-    invariant every file in irregular { witnesses.has(file) }
-    invariant every file in witnesses[..at] {
-      if zone_shift_in(file.times.gap()) is some(shift) {
-        by_shift.get(shift) is some(group) and group.has(file)
-      } else {
-        irregular.has(file)
-      }
-    }
-
-    if zone_shift_in(witness.times.gap()) is some(shift) {
-      by_shift.get_or_insert(shift, []).push(witness)
-    } else {
-      irregular.push(witness)
-    }
-  }
-
-  var offsets = List<Offset>()
-  no_copies = LaterTimes.empty()
-  needed = support_needed(irregular, witnesses, min_files)
-  groups = agreeing_groups(irregular)
-  for at, group in groups {
-    invariant every offset in offsets { is_drawn_from(offset, witnesses) }
-    invariant every offset in offsets { offset.kind is :irregular and offset.copied.size == 0 }
-    invariant every files in groups[..at] {
-      every file in files { is_under_one_of(file, offsets) }
-    }
-
-    range = order.hull(group.map(witness => witness.times.gap()))
-    spec shift = group[0].times.gap().high
-    offsets.push(weigh(:irregular, range, group, needed, no_copies, proof_only(shift)))
-  }
-
-  // A slow copy passes through every delay, so a few of its files may land on a time zone's shift
-  // by chance. It can't have a delay of zero.
+  // The irregular offsets come first, since their files are what shows a copy.
   later_times = LaterTimes(offsets)
-  spec irregular_offsets = offsets
-  for shift, group in by_shift {
-    invariant every offset in offsets { is_drawn_from(offset, witnesses) }
-    invariant every offset in irregular_offsets { offsets.has(offset) }
-    invariant every offset in offsets { offset.kind is :zone or irregular_offsets.has(offset) }
-    invariant every offset in offsets {
-      if offset.kind is :zone and offset.range.low != 0 {
-        counts_once(offset, later_times)
-      } else {
-        offset.copied.size == 0
-      }
-    }
-
-    invariant every file in irregular { is_under_one_of(file, offsets) }
-    invariant every done, files in by_shift {
-      _rest.has(done) or every file in files { is_under_one_of(file, offsets) }
-    }
-
-    doubts = if shift == 0 { no_copies } else { later_times }
-    offsets.push(weigh(:zone, Range.exactly(shift), group, min_files, doubts, proof_only(shift)))
-  }
+  offsets.append(zone_offsets(by_shift, min_files, later_times, proof_only(witnesses)))
 
   prove every file in witnesses { is_under_one_of(file, offsets) }
   offsets.sort_by(offset => offset.range.low)
   prove every times: Stamps {
-    is_unexplained(times, offsets) == is_unexplained(times, irregular_offsets)
+    is_unexplained(times, offsets) == is_unexplained(times, irregular)
   }
 
   prove every times: Stamps {
     later_times.is_near_spec(times) == may_be_a_copys(times, offsets)
+  }
+
+  offsets
+}
+
+type ByShift = Map<Nanos, List<Witness>>
+
+// Each group has some of the witnesses, and they all show its time zone's shift.
+spec fn are_zone_groups(by_shift: ByShift, witnesses: [Witness]) -> Bool {
+  every shift, group in by_shift {
+    group.size > 0
+      and explains(shift, :zone, Range.exactly(shift), group)
+      and every file in group { witnesses.has(file) }
+  }
+}
+
+// Returns the witnesses that show each time zone's shift, and those that show none.
+fn split_by_zone_shift(witnesses: [Witness]) -> (ByShift, List<Witness>) {
+  claim are_zone_groups(result.0, witnesses)
+  claim result.1.size <= witnesses.size and every file in result.1 { witnesses.has(file) }
+  claim every file in witnesses { is_filed(file, result.0, result.1) }
+
+  var by_shift = ByShift(), others = List<Witness>()
+  for at, witness in witnesses {
+    invariant are_zone_groups(by_shift, witnesses)
+    invariant every file in others { witnesses.has(file) }
+    invariant every file in witnesses[..at] { is_filed(file, by_shift, others) }
+
+    if zone_shift_in(witness.times.gap()) is some(shift) {
+      by_shift.get_or_insert(shift, []).push(witness)
+    } else {
+      others.push(witness)
+    }
+  }
+
+  (by_shift, others)
+}
+
+spec fn is_filed(file: Witness, by_shift: ByShift, others: [Witness]) -> Bool {
+  if zone_shift_in(file.times.gap()) is some(shift) {
+    by_shift.get(shift) is some(group) and group.has(file)
+  } else {
+    others.has(file)
+  }
+}
+
+// Returns the offsets that `files` show. They're those of the witnesses that show no time zone's.
+fn irregular_offsets(files: [Witness], witnesses: [Witness], min_files: MinFiles) -> List<Offset> {
+  proved require every file in files { witnesses.has(file) }
+  claim every offset in result { offset.kind is :irregular and offset.copied.size == 0 }
+  claim every offset in result {
+    offset.min_files >= min_files
+      and (offset.min_files == min_files or is_a_twentieth(offset.min_files, witnesses))
+      and offset.min_files <= max(min_files, files.size.ceil_div(20))
+  }
+
+  claim every offset in result { is_drawn_from(offset, witnesses) }
+  claim every file in files { is_under_one_of(file, result) }
+
+  var offsets = List<Offset>()
+  needed = support_needed(files, witnesses, min_files)
+  groups = agreeing_groups(files)
+  for at, group in groups {
+    invariant every offset in offsets { is_drawn_from(offset, witnesses) }
+    invariant every offset in offsets { offset.kind is :irregular and offset.copied.size == 0 }
+    invariant every done in groups[..at] {
+      every file in done { is_under_one_of(file, offsets) }
+    }
+
+    range = order.hull(group.map(witness => witness.times.gap()))
+    spec shift = group[0].times.gap().high
+    offsets.push(weigh(:irregular, range, group, needed, :batches, proof_only(shift)))
+  }
+
+  offsets
+}
+
+fn zone_offsets(
+  by_shift: ByShift,
+  min_files: MinFiles,
+  later_times: LaterTimes,
+  witnesses: ProofOnly<List<Witness>>,
+) -> List<Offset> {
+  proved require are_zone_groups(by_shift, witnesses)
+  claim every offset in result { offset.kind is :zone and offset.min_files == min_files }
+  claim every offset in result {
+    if offset.range.low == 0 { offset.copied.size == 0 } else { counts_once(offset, later_times) }
+  }
+
+  claim every offset in result { is_drawn_from(offset, witnesses) }
+  claim every _, group in by_shift {
+    every file in group { is_under_one_of(file, result) }
+  }
+
+  var offsets = List<Offset>()
+  for shift, group in by_shift {
+    invariant every offset in offsets { is_drawn_from(offset, witnesses) }
+    invariant every done, files in by_shift {
+      _rest.has(done) or every file in files { is_under_one_of(file, offsets) }
+    }
+
+    // A slow copy passes through every delay, so a few of its files may land on a time zone's shift
+    // by chance. It can't have a delay of zero.
+    as_one: CountAsOne = if shift == 0 { :just_links } else { :copies(later_times) }
+    offsets.push(weigh(:zone, Range.exactly(shift), group, min_files, as_one, proof_only(shift)))
   }
 
   offsets
@@ -320,6 +368,16 @@ fn agreeing_groups(witnesses: [Witness]) -> List<List<Witness>> {
   groups
 }
 
+// Which of an offset's files count as one. Hard links always do.
+type CountAsOne =
+  | just_links
+  | batches                  // also the files that were saved within a minute
+  | copies(read LaterTimes)  // also all the files that are near these times
+
+fn CountAsOne.takes_for_a_copy(self, file: Stamps) -> Bool {
+  self is :copies(later_times) and later_times.is_near(file)
+}
+
 // Of the offset's files that are near `later_times`, at most one counts. No other file is in
 // `copied`, and nor is the oldest of those.
 spec fn counts_once(offset: Offset, later_times: LaterTimes) -> Bool {
@@ -331,20 +389,24 @@ spec fn counts_once(offset: Offset, later_times: LaterTimes) -> Bool {
     }
 }
 
-// Works out which of the witnesses that agree on an offset count toward it. All of those that are
-// near `later_times` count as one, the oldest.
+// Works out which of the witnesses that agree on an offset count toward it. Where several count as
+// one, that's the oldest.
 fn weigh(
   kind: Kind,
   range: Range,
   witnesses: [Witness],
   min_files: MinFiles,
-  later_times: LaterTimes,
+  as_one: CountAsOne,
   shift: ProofOnly<Nanos>,
 ) -> Offset {
   proved require explains(shift, kind, range, witnesses)
+  proved require (as_one is :batches) == (kind is :irregular)
   claim result.kind == kind and result.range == range and result.min_files == min_files
-  claim counts_once(result, later_times)
-  claim if result.copied.size > 0 { later_times.is_near_spec(result.copied[0].times) }
+  claim match as_one {
+    :copies(later_times) => counts_once(result, later_times)
+    :just_links | :batches => result.copied.size == 0
+  }
+
   claim result.support.size + result.repeats.size + result.copied.size == witnesses.size
   claim every witness in result.support { witnesses.has(witness) }
   claim every witness in result.repeats { witnesses.has(witness) }
@@ -383,11 +445,11 @@ fn weigh(
       support.has(file) or repeats.has(file) or copied.has(file)
     }
 
-    invariant support.count(file => later_times.is_near_spec(file.times))
+    invariant support.count(file => as_one.takes_for_a_copy(file.times))
       <= if has_seen_copy { 1 } else { 0 }
     invariant if has_seen_copy {
       at > 0 and any first in support + repeats {
-        later_times.is_near_spec(first.times) and first.times.depot <= in_order[at - 1].times.depot
+        as_one.takes_for_a_copy(first.times) and first.times.depot <= in_order[at - 1].times.depot
       }
     }
 
@@ -396,11 +458,11 @@ fn weigh(
 
     // Files that were saved together, and then copied together without their times, all show the
     // same irregular shift. It's just the delay before the copy, so such a batch counts once.
-    is_same_batch = kind is :irregular
+    is_same_batch = as_one is :batches
       and support.last() is some(previous)
       and witness.times.depot - previous.times.depot < minute
 
-    is_near_copy = later_times.is_near(witness.times)
+    is_near_copy = as_one.takes_for_a_copy(witness.times)
     if is_link or is_same_batch {
       repeats.push(witness)
     } else if is_near_copy and has_seen_copy {

@@ -1,5 +1,6 @@
 // Places the offsets in time, and says which of them may apply to an edit.
 import zone { Zone }
+import ./local_clocks { keeps_time, time_changes_in, time_or_name_changes_in }
 import ./offsets { MinFiles, Offset, Witness, infer, widest_zone_shift }
 import ./order
 import ./stamps { Nanos, Range, day, hour, moment_of, second }
@@ -355,15 +356,6 @@ pub spec fn was_in_use(offset: Offset, stick: Int) -> Bool {
   }
 }
 
-// The depot's clocks are neither put forward nor back between these times.
-spec fn keeps_time(local: Zone, from: Int, until: Int) -> Bool {
-  every a: Moment, b: Moment {
-    if from.floor_div(1_000_000) <= a.ms() <= b.ms() <= until.floor_div(1_000_000) {
-      local.offset_at(a).seconds == local.offset_at(b).seconds
-    }
-  }
-}
-
 // Some time from `low` to `high` is within 45 days of one of these files, with no change of the
 // depot's clocks between them.
 spec fn is_near_one_of(files: [Witness], low: Int, high: Int, local: Zone) -> Bool {
@@ -536,7 +528,9 @@ fn add_rival(edit rivals: List<Candidate>, range: Range, source: Source) {
 // lasted. If it didn't, the time was worked out with the wrong offset, and is an hour out.
 fn Model.may_be_over(self, season: Season, time: Range) -> Bool {
   if season.span.covers(time.widened(hour)) { return false }
-  if clocks_change_in(Range { low: time.low, high: time.high + year }, @local) { return false }
+  if time_or_name_changes_in(Range { low: time.low, high: time.high + year }, @local) {
+    return false
+  }
 
   not @seasons.any(other => {
     other.offset_index == season.offset_index
@@ -571,7 +565,7 @@ fn Season.speaks_for(self, time: Range, local: Zone) -> Bool {
   if not @span.widened(reach).overlaps(time) { return false }
 
   @neighbors_of(time)
-    .any(seen => not clocks_change_in(time.widened(hour).joined(Range.exactly(seen)), local))
+    .any(seen => not time_or_name_changes_in(time.widened(hour).joined(Range.exactly(seen)), local))
 }
 
 // Unlike `speaks_for`, this makes a rival, so a change of the clocks only counts if it's surely
@@ -583,7 +577,7 @@ fn Season.has_file_near(self, time: Range, local: Zone) -> Bool {
 
   @neighbors_of(time).any(seen => {
     between = Range.exactly(seen).joined(Range.exactly(max(time.low, min(seen, time.high))))
-    between.high - between.low <= reach and not clocks_are_set_in(between, local)
+    between.high - between.low <= reach and not time_changes_in(between, local)
   })
 }
 
@@ -599,27 +593,6 @@ fn Season.neighbors_of(self, time: Range) -> List<Nanos> {
 
   next = @files.partition_point(file => file.times.depot < time.low)
   [next - 1, next].filter_map(at => @files.get(at)?.times.depot)
-}
-
-fn clocks_change_in(span: Range, local: Zone) -> Bool {
-  (some(first), some(last)) = (moment_of(span.low), moment_of(span.high)) else return false
-  local.next_change(first) is some(change) and change <= last
-}
-
-// This is `clocks_change_in`, but it passes over a change to just the zone's name.
-fn clocks_are_set_in(span: Range, local: Zone) -> Bool {
-  claim if result {
-    span.low < span.high and not keeps_time(local, span.low, span.high)
-  }
-
-  (some(first), some(last)) = (moment_of(span.low), moment_of(span.high)) else return false
-  var from = first
-  while local.next_change(from) is some(change) and change <= last {
-    if local.offset_at(change).seconds != local.offset_at(first).seconds { return true }
-    from = change
-  }
-
-  false
 }
 
 // Returns what the offset may be at a time that no identical file speaks for.

@@ -3,6 +3,7 @@ import zone { Zone }
 import ./copies { CopiedSide, NewTimes }
 import ./offsets { MinFiles, Witness, is_under_one_of }
 import ./order { Order, holds_under }
+import ./rivals
 import ./seasons { Model }
 import ./sides { Side }
 import ./stamps { Stamps, is_known, second }
@@ -51,27 +52,29 @@ spec fn is_safe(verdict: Order, times: Stamps, model: Model) -> Bool {
   claim if verdict is :unclear { result }
 
   (every offset in model.offsets {
-    if not offset.is_stray() and seasons.was_in_use(offset, times.stick) {
+    if not offset.is_stray() and rivals.was_in_use(offset, times.stick) {
       holds_under(verdict, times, offset.range)
     }
   })
     and (every season in model.seasons {
-      if model.may_apply(season, times.stick) {
+      if rivals.may_apply(model, season, times.stick) {
         holds_under(verdict, times, model.offsets[season.offset_index].range)
       }
     })
     and (every at, offset in model.offsets {
-      if model.is_still_in_use(at, times.stick) { holds_under(verdict, times, offset.range) }
+      if rivals.is_still_in_use(model, at, times.stick) {
+        holds_under(verdict, times, offset.range)
+      }
     })
-    and (holds_under(verdict, times, model.fallback().range) or any season in model.seasons {
-      model.vouches(season, times.stick)
+    and (holds_under(verdict, times, rivals.fallback(model).range) or any season in model.seasons {
+      rivals.vouches(model, season, times.stick)
         and holds_under(verdict, times, model.offsets[season.offset_index].range)
     })
 }
 
 spec fn is_near_a_copy(times: Stamps, side: Side, model: Model) -> Bool {
   time = if side is :stick { times.stick } else { times.depot }
-  copies.shows_copy(model.offsets, model.fallback().range, side, time)
+  copies.shows_copy(model.offsets, rivals.fallback(model).range, side, time)
 }
 
 pub fn compare(items: [Item], min_files: MinFiles, local: Zone) -> Comparison {
@@ -171,7 +174,7 @@ pub fn compare(items: [Item], min_files: MinFiles, local: Zone) -> Comparison {
     }
   }
 
-  new_times = NewTimes(model.offsets, model.fallback().range, min_files)
+  new_times = NewTimes(model.offsets, rivals.fallback(model).range, min_files)
   var edits = List<Edit>()
   for at, item in items {
     invariant edits.map(change => (change.name, change.times))
@@ -200,12 +203,12 @@ fn judge(model: Model, times: Stamps) -> Order {
   claim is_safe(result, times, model)
 
   // A side is named just when it leads by 6 seconds under every offset that's considered.
-  claim (result is :stick_newer(_)) == model.candidates(times.stick)
+  claim (result is :stick_newer(_)) == rivals.candidates(model, times.stick)
     .all(candidate => times.gap().low - candidate.range.high >= 6 * second)
-  claim (result is :depot_newer(_)) == model.candidates(times.stick)
+  claim (result is :depot_newer(_)) == rivals.candidates(model, times.stick)
     .all(candidate => candidate.range.low - times.gap().high >= 6 * second)
 
-  order.decide(times, model.candidates(times.stick).map(candidate => candidate.range))
+  order.decide(times, rivals.candidates(model, times.stick).map(candidate => candidate.range))
 }
 
 // Empty files match by accident, and a file that's linked into both folders has only one time, so

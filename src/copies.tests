@@ -1,4 +1,5 @@
 import zone { Zone }
+import ./rivals
 import ./samples { on_day, shifted, witness }
 import ./seasons { Model }
 import ./stamps { hour, second }
@@ -7,7 +8,7 @@ const copied_at = on_day(9) + 77 * second
 
 fn copied_side(witnesses: [offsets.Witness], stick: Nanos, depot: Nanos) -> CopiedSide? {
   model = Model(witnesses, 3, Zone.new_utc())
-  NewTimes(model.offsets, model.fallback().range, 3).copied_side(Stamps { stick, depot })
+  NewTimes(model.offsets, rivals.fallback(model).range, 3).copied_side(Stamps { stick, depot })
 }
 
 test "a time among those of a copy is taken for one, on the side that was copied to" {

@@ -6,8 +6,9 @@ import ./comparison { Comparison, Edit }
 import ./fates { Fate }
 import ./offsets { Offset, Witness }
 import ./order { Order }
+import ./rivals { Candidate }
 import ./rounding
-import ./seasons { Candidate, Model, Season }
+import ./seasons { Model, Season }
 import ./sides { Side }
 import ./stamps { Stamps }
 import ./survey { Item }
@@ -185,7 +186,7 @@ fn explain(change: Edit, model: Model, style: Style) -> (Text, Text) {
       "    identical files within a minute of it got new times on one side or the other\n",
     )
     none => {
-      candidates = model.candidates(change.times.stick)
+      candidates = rivals.candidates(model, change.times.stick)
       conclusion = lead_text(change.order) else doubt(candidates)
       (conclusion, candidate_lines(change.times, candidates, model, style))
     }

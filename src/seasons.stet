@@ -1,18 +1,13 @@
-// Places the offsets in time, and says which of them may apply to an edit.
+// Places the offsets in time.
 import zone { Zone }
 import ./local_clocks { keeps_time, time_changes_in, time_or_name_changes_in }
-import ./offsets { MinFiles, Offset, Witness, infer, widest_zone_shift }
+import ./offsets { MinFiles, Offset, Witness, infer }
 import ./order
-import ./stamps { Nanos, Range, day, hour, moment_of, second }
+import ./stamps { Nanos, Range, day, hour, year }
 
 // An identical file speaks for this long before and after its time. Twice this is still shorter
 // than a summer or a winter, so neither can hide between two files that are joined.
 pub const reach: Nanos = 45 * day
-
-const year: Nanos = 365 * day + 6 * hour
-
-// Clocks change on a set weekday, so the date can differ by this much between two years.
-const date_drift: Nanos = 8 * day
 
 // A stretch of the depot's time in which an offset was seen.
 // - `offset_index`: that offset's position in the model's offsets.
@@ -35,8 +30,8 @@ pub type Model {
   pub readonly offsets: List<Offset>,
   pub readonly seasons: List<Season>,
   pub readonly copied_seasons: List<Season>,
-  unseen: Range?,
-  local: Zone,
+  pub readonly unseen: Range?,
+  pub readonly local: Zone,
 }
   claim every season in @seasons { is_drawn_from(season, @offsets) }
   claim every season in @copied_seasons { season.offset_index < @offsets.size }
@@ -95,7 +90,7 @@ pub spec fn is_established(season: Season, offsets: [Offset]) -> Bool {
 }
 
 // `other` took over before this time. If the two overlap, it has to outlast `season` by 45 days.
-spec fn follows(other: Range, season: Range, time: Int) -> Bool {
+pub spec fn follows(other: Range, season: Range, time: Int) -> Bool {
   if season.high < other.low {
     other.low < time
   } else {
@@ -104,7 +99,7 @@ spec fn follows(other: Range, season: Range, time: Int) -> Bool {
 }
 
 // This is `follows` with time running backward.
-spec fn precedes(other: Range, season: Range, time: Int) -> Bool {
+pub spec fn precedes(other: Range, season: Range, time: Int) -> Bool {
   if other.high < season.low {
     time < other.high
   } else {
@@ -130,7 +125,7 @@ spec fn adopts(offsets: [Offset], low: Int) -> Bool {
 }
 
 // The range has every adopted offset, and an hour either side of one that has no such neighbor.
-spec fn allows_for_adopted(range: Range, offsets: [Offset]) -> Bool {
+pub spec fn allows_for_adopted(range: Range, offsets: [Offset]) -> Bool {
   every offset in offsets {
     if offset.is_adopted() {
       range.low <= offset.range.low
@@ -141,17 +136,6 @@ spec fn allows_for_adopted(range: Range, offsets: [Offset]) -> Bool {
     }
   }
 }
-
-// Why an offset has to be considered for an edit.
-pub type Source =
-  | season(Size)     // the model's season at this position
-  | alongside(Size)  // the season at this position, as it overlaps one that's considered
-  | copied(Size)     // the one at this position in the model's `copied_seasons`
-  | returning(Size)  // the model's offset at this position, whose season may have come again
-  | unseen_season    // no adopted offset was seen at that time of year
-  | any_zone         // no offset is adopted at all
-
-pub data Candidate { range: Range, source: Source }
 
 // `local` is the depot's time zone, which can cast doubt on an offset but never supplies one.
 pub fn Model.new(witnesses: [Witness], min_files: MinFiles, local: Zone) -> Model {
@@ -327,38 +311,9 @@ fn unseen_range(offsets: [Offset]) -> Range? {
   all
 }
 
-// Under the season's offset, the edit may have been made before any established season took over.
-pub spec fn Model.may_apply(self, season: Season, stick: Int) -> Bool {
-  @offsets.get(season.offset_index) is some(offset) and every other in @seasons {
-    if is_established(other, @offsets) {
-      not follows(other.span, season.span, stick - offset.range.high - 4 * second)
-        and not precedes(other.span, season.span, stick - offset.range.low + 4 * second)
-    }
-  }
-}
-
-// The season's offset is an adopted clock, and puts the edit within 45 days of the season.
-pub spec fn Model.vouches(self, season: Season, stick: Int) -> Bool {
-  @offsets.get(season.offset_index) is some(offset)
-    and offset.is_adopted_clock_spec()
-    and season.span.low - 45 * day <= stick - offset.range.low + 4 * second
-    and stick - offset.range.high - 4 * second <= season.span.high + 45 * day
-}
-
-// The edit falls between two of the offset's files that are at most 90 days apart.
-pub spec fn was_in_use(offset: Offset, stick: Int) -> Bool {
-  any first in offset.support {
-    any last in offset.support {
-      0 <= last.times.depot - first.times.depot <= 90 * day
-        and first.times.depot + offset.range.low - 4 * second <= stick
-        and stick <= last.times.depot + offset.range.high + 4 * second
-    }
-  }
-}
-
 // Some time from `low` to `high` is within 45 days of one of these files, with no change of the
 // depot's clocks between them.
-spec fn is_near_one_of(files: [Witness], low: Int, high: Int, local: Zone) -> Bool {
+pub spec fn is_near_one_of(files: [Witness], low: Int, high: Int, local: Zone) -> Bool {
   any file in files {
     seen = file.times.depot
     low - 45 * day <= seen <= high + 45 * day
@@ -367,201 +322,19 @@ spec fn is_near_one_of(files: [Witness], low: Int, high: Int, local: Zone) -> Bo
   }
 }
 
-// Under this offset and any rounding, the edit may have been made near one of the files.
-spec fn Model.puts_near(self, files: [Witness], offset: Range, stick: Int) -> Bool {
-  is_near_one_of(files, stick - offset.high - 4 * second, stick - offset.low + 4 * second, @local)
-}
-
-// The offset is an adopted clock, and was seen near the edit or alongside a season that's
-// considered for it.
-pub spec fn Model.is_still_in_use(self, at: Int, stick: Int) -> Bool {
-  opaque
-  @offsets.get(at) is some(offset)
-    and offset.is_adopted_clock_spec()
-    and (@puts_near(offset.support, offset.range, stick) or any own in @seasons {
-      own.offset_index == at
-        and any other in @seasons { own.span.overlaps(other.span) and @considers(other, stick) }
-    })
-}
-
-// The season's offset is an adopted clock, and the season hasn't been taken over or has a file near
-// the edit.
-spec fn Model.considers(self, season: Season, stick: Int) -> Bool {
-  @offsets.get(season.offset_index) is some(offset)
-    and offset.is_adopted_clock_spec()
-    and (@may_apply(season, stick) or @puts_near(season.files, offset.range, stick))
-}
-
-spec fn has_range(candidates: [Candidate], range: Range) -> Bool {
-  any candidate in candidates { candidate.range == range }
-}
-
-// Returns the offsets that may have applied to an edit with this time on the stick.
-pub fn Model.candidates(self, stick: Nanos) -> List<Candidate> {
-  claim result.size > 0
-
-  // No rival is left out, adopted or not, until a season with enough files has taken over.
-  claim every at, season in @seasons {
-    if @may_apply(season, stick) {
-      result.has(Candidate { range: @offsets[season.offset_index].range, source: :season(at) })
-    }
-  }
-
-  // However the seasons fall, a clock that was seen both before and after the edit is allowed for.
-  claim every offset in @offsets {
-    if not offset.is_stray() and was_in_use(offset, stick) { has_range(result, offset.range) }
-  }
-
-  // So is a clock that's still in use, even if another has taken over from its season.
-  claim every at, offset in @offsets {
-    if @is_still_in_use(at, stick) { has_range(result, offset.range) }
-  }
-
-  // An offset with too little support is never all that a verdict rests on.
-  claim result.has(@fallback()) or any at, season in @seasons {
-    @vouches(season, stick)
-      and result.has(Candidate { range: @offsets[season.offset_index].range, source: :season(at) })
-  }
-
-  var rivals = List<Candidate>(), is_spoken_for = false, returning = List<Size>()
-  for at, season in @seasons {
-    offset = @offsets[season.offset_index]
-    edited = real_time(stick, offset)
-    if season.is_ruled_out(edited) { continue }
-
-    rivals.push(Candidate { range: offset.range, source: :season(at) })
-    if offset.is_adopted_clock() and season.speaks_for(edited, @local) {
-      is_spoken_for = true
-      if @may_be_over(season, edited) { returning.append(@offsets_an_hour_from(offset.range)) }
-    }
-  }
-
-  if not is_spoken_for { rivals.push(@fallback()) }
-  for at in returning { add_rival(edit rivals, @offsets[at].range, :returning(at)) }
-
-  in_use = @clocks_in_use(stick)
-  for at, rival in in_use {
-    invariant every done in in_use[..at] { has_range(rivals, done.range) }
-
-    add_rival(edit rivals, rival.range, rival.source)
-  }
-
-  for at, season in @copied_seasons {
-    invariant every rival in in_use { has_range(rivals, rival.range) }
-
-    offset = @offsets[season.offset_index]
-    if not season.is_ruled_out(real_time(stick, offset)) {
-      add_rival(edit rivals, offset.range, :copied(at))
-    }
-  }
-
-  rivals
-}
-
-// Two clocks may both stamp files, such as the crew's and the depot's, so one that seems to have
-// been taken over may be used again. Returns the adopted clocks that were seen near the edit or
-// haven't been taken over, and then those that were in use alongside them.
-fn Model.clocks_in_use(self, stick: Nanos) -> List<Candidate> {
-  claim every at, offset in @offsets {
-    if @is_still_in_use(at, stick) { has_range(result, offset.range) }
-  }
-
-  var rivals = List<Candidate>(), considered = List<Range>(), others = List<Size>()
-  for at, season in @seasons {
-    invariant every i in 0..at {
-      if @considers(@seasons[i], stick) {
-        considered.has(@seasons[i].span)
-          and has_range(rivals, @offsets[@seasons[i].offset_index].range)
-      }
-    }
-
-    invariant every i in 0..at {
-      if @offsets[@seasons[i].offset_index].is_adopted_clock_spec() {
-        others.has(i) or has_range(rivals, @offsets[@seasons[i].offset_index].range)
-      }
-    }
-
-    offset = @offsets[season.offset_index]
-    if not offset.is_adopted_clock() { continue }
-
-    edited = real_time(stick, offset)
-    if not season.is_ruled_out(edited) or season.has_file_near(edited, @local) {
-      rivals.push(Candidate { range: offset.range, source: :season(at) })
-      considered.push(season.span)
-    } else {
-      others.push(at)
-    }
-  }
-
-  for done, at in others {
-    invariant every i in others[..done] {
-      if considered.any(span => span.overlaps(@seasons[i].span)) {
-        has_range(rivals, @offsets[@seasons[i].offset_index].range)
-      }
-    }
-
-    season = @seasons[at]
-    if considered.any(span => span.overlaps(season.span)) {
-      rivals.push(Candidate { range: @offsets[season.offset_index].range, source: :alongside(at) })
-    }
-  }
-
-  rivals
-}
-
-// An edit's real time depends on the offset, so each season is tried with its own. Both the edit's
-// time and the season's may have been rounded.
-fn real_time(stick: Nanos, offset: Offset) -> Range {
-  Range { low: stick - offset.range.high, high: stick - offset.range.low }.widened(4 * second)
-}
-
-// Adds an offset, unless it's there already for another reason.
-fn add_rival(edit rivals: List<Candidate>, range: Range, source: Source) {
-  claim has_range(rivals, range) and every candidate in old rivals { rivals.has(candidate) }
-
-  if not rivals.any(candidate => candidate.range == range) {
-    rivals.push(Candidate { range, source })
-  }
-}
-
-// Beyond a season's own files, only the local clocks or another year's files can tell that it
-// lasted. If it didn't, the time was worked out with the wrong offset, and is an hour out.
-fn Model.may_be_over(self, season: Season, time: Range) -> Bool {
-  if season.span.covers(time.widened(hour)) { return false }
-  if time_or_name_changes_in(Range { low: time.low, high: time.high + year }, @local) {
-    return false
-  }
-
-  not @seasons.any(other => {
-    other.offset_index == season.offset_index
-      and other.covers_in_some_year(time.widened(date_drift))
-  })
-}
-
-fn Season.covers_in_some_year(self, time: Range) -> Bool {
+pub fn Season.covers_in_some_year(self, time: Range) -> Bool {
   years = (time.low - @span.low).floor_div(year)
   @span.covers(time.shifted(-years * year))
 }
 
-// Returns the positions of the offsets that may be this one's summer or winter.
-fn Model.offsets_an_hour_from(self, range: Range) -> List<Size> {
-  var positions = List<Size>()
-  for at, other in @offsets {
-    is_an_hour_off = [-hour, hour].any(change => other.range.overlaps(range.shifted(change)))
-    if is_an_hour_off and not other.is_stray() { positions.push(at) }
-  }
-
-  positions
-}
-
-fn Season.is_ruled_out(self, time: Range) -> Bool {
+pub fn Season.is_ruled_out(self, time: Range) -> Bool {
   (@from is some(from) and time.high < from) or (@until is some(until) and until < time.low)
 }
 
 // A file's reach stops where the local clocks change, even on the way to the season's next file. If
 // the edit is past a change, its time was worked out with the wrong offset, so a change within an
 // hour of it counts too.
-fn Season.speaks_for(self, time: Range, local: Zone) -> Bool {
+pub fn Season.speaks_for(self, time: Range, local: Zone) -> Bool {
   if not @span.widened(reach).overlaps(time) { return false }
 
   @neighbors_of(time)
@@ -570,7 +343,7 @@ fn Season.speaks_for(self, time: Range, local: Zone) -> Bool {
 
 // Unlike `speaks_for`, this makes a rival, so a change of the clocks only counts if it's surely
 // between the file and the edit.
-fn Season.has_file_near(self, time: Range, local: Zone) -> Bool {
+pub fn Season.has_file_near(self, time: Range, local: Zone) -> Bool {
   claim if is_from_the_oldest(@files) and is_near_one_of(@files, time.low, time.high, local) {
     result
   }
@@ -593,15 +366,4 @@ fn Season.neighbors_of(self, time: Range) -> List<Nanos> {
 
   next = @files.partition_point(file => file.times.depot < time.low)
   [next - 1, next].filter_map(at => @files.get(at)?.times.depot)
-}
-
-// Returns what the offset may be at a time that no identical file speaks for.
-pub fn Model.fallback(self) -> Candidate {
-  claim allows_for_adopted(result.range, @offsets)
-  claim if every offset in @offsets { not offset.is_adopted() } {
-    result.range.low == -26 * hour and result.range.high == 26 * hour
-  }
-
-  if @unseen is some(range) { return Candidate { range, source: :unseen_season } }
-  Candidate { range: Range.exactly(0).widened(widest_zone_shift), source: :any_zone }
 }

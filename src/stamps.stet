@@ -10,6 +10,7 @@ pub const second: Nanos = 1_000_000_000
 pub const minute: Nanos = 60 * second
 pub const hour: Nanos = 60 * minute
 pub const day: Nanos = 24 * hour
+pub const year: Nanos = 365 * day + 6 * hour
 
 // A time since 1970. Linux keeps its seconds in 64 bits, and the nanoseconds take 30 more.
 pub type Stamp = Nanos where -latest_stamp <= it <= latest_stamp

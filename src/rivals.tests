@@ -1,9 +1,10 @@
+import zone { Zone }
 import ./samples { on_day, shifted }
 
 // Returns the lowest and highest offset, in hours, for each candidate.
 fn hours_at(witnesses: [Witness], stick: Nanos, local: Zone = Zone.new_utc()) -> List<(Int, Int)> {
-  candidates = Model(witnesses, 3, local).candidates(stick)
-  candidates.map(each => (Int(each.range.low / hour), Int(each.range.high / hour)))
+  rivals = candidates(Model(witnesses, 3, local), stick)
+  rivals.map(each => (Int(each.range.low / hour), Int(each.range.high / hour)))
 }
 
 fn winter_and_summer() -> List<Witness> { shifted(0, [10, 50, 85]) + shifted(hour, [95, 150, 200]) }
@@ -33,7 +34,7 @@ test "a change that's just past the edit, or only renames the zone, ends no riva
 test "a lone irregular shift isn't taken for a clock that's still in use, even if it's adopted" {
   witnesses = shifted(0, [1, 50, 100, 150]) + shifted(433 * second, [2]) + shifted(hour, [-9])
   model = Model(witnesses, 1, Zone.new_utc())
-  expect model.candidates(on_day(60)).map(each => each.range) == [Range.exactly(0)]
+  expect candidates(model, on_day(60)).map(each => each.range) == [Range.exactly(0)]
 }
 
 test "beyond a season's files the other may be back, unless the local clocks would show it" {
@@ -173,7 +174,7 @@ test "an adopted offset is a rival just where a plain version makes it one" (
       own.offset_index == at and considered.any(other => own.span.overlaps(other.span))
     })
 
-    expect model.candidates(stick).any(rival => {
+    expect candidates(model, stick).any(rival => {
       rival.range == offset.range and rival.source is not :unseen_season
     }) == expected
   }

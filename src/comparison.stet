@@ -1,10 +1,10 @@
 // Learns the clocks from the identical files, and applies them to the files that differ.
 import zone { Zone }
+import ./clock_model { Model }
 import ./copies { CopiedSide, NewTimes }
 import ./offsets { MinFiles, Witness, is_under_one_of }
 import ./order { Order, holds_under }
 import ./rivals
-import ./seasons { Model }
 import ./sides { Side }
 import ./stamps { Stamps, is_known, second }
 import ./survey { Item }

@@ -1,7 +1,7 @@
 import zone { Zone }
+import ./clock_model { Model }
 import ./rivals
 import ./samples { on_day, shifted, witness }
-import ./seasons { Model }
 import ./stamps { hour, second }
 
 const copied_at = on_day(9) + 77 * second

@@ -2,13 +2,14 @@
 part evidence, whole_folders
 
 import zone { Zone }
+import ./clock_model { Model }
 import ./comparison { Comparison, Edit }
 import ./fates { Fate }
 import ./offsets { Offset, Witness }
 import ./order { Order }
 import ./rivals { Candidate }
 import ./rounding
-import ./seasons { Model, Season }
+import ./seasons { Season }
 import ./sides { Side }
 import ./stamps { Stamps }
 import ./survey { Item }

@@ -1,9 +1,8 @@
 // Says which offsets may have applied to an edit.
+import ./clock_model { Model, allows_for_adopted, is_established }
 import ./local_clocks { time_or_name_changes_in }
 import ./offsets { Offset, Witness, widest_zone_shift }
-import ./seasons {
-  Model, Season, allows_for_adopted, follows, is_established, is_near_one_of, precedes,
-}
+import ./seasons { Season, follows, is_near_one_of, precedes }
 import ./stamps { Nanos, Range, day, hour, second, year }
 
 // Clocks change on a set weekday, so the date can differ by this much between two years.

@@ -1,13 +1,12 @@
-// Places the offsets in time.
+// Splits an offset's files into seasons, and says how far in time each of them reaches.
 import zone { Zone }
 import ./local_clocks { keeps_time, time_changes_in, time_or_name_changes_in }
-import ./offsets { MinFiles, Offset, Witness, infer }
-import ./order
+import ./offsets { Witness }
 import ./stamps { Nanos, Range, day, hour, year }
 
 // An identical file speaks for this long before and after its time. Twice this is still shorter
 // than a summer or a winter, so neither can hide between two files that are joined.
-pub const reach: Nanos = 45 * day
+const reach: Nanos = 45 * day
 
 // A stretch of the depot's time in which an offset was seen.
 // - `offset_index`: that offset's position in the model's offsets.
@@ -21,29 +20,6 @@ pub data Season {
   until: Nanos? = none,
 }
 
-// What the identical files say of the stick's clock.
-// - `copied_seasons`: the seasons that offsets would have if the files that may be a copy's all
-//   counted. They can only withhold a verdict.
-// - `unseen`: covers what the offset may be at a time that no identical file speaks for. It's none
-//   if no offset is adopted.
-pub type Model {
-  pub readonly offsets: List<Offset>,
-  pub readonly seasons: List<Season>,
-  pub readonly copied_seasons: List<Season>,
-  pub readonly unseen: Range?,
-  pub readonly local: Zone,
-}
-  claim every season in @seasons { is_drawn_from(season, @offsets) }
-  claim every season in @copied_seasons { season.offset_index < @offsets.size }
-  // Every offset but a stray has seasons for all of its files.
-  claim every at, offset in @offsets {
-    offset.is_stray() or spans_all(@seasons, at, offset.support)
-  }
-  // Only a season with enough files of its own puts an end to another.
-  claim every season in @seasons { has_fair_limits(season, @seasons, @offsets) }
-  claim (@unseen is none) == every offset in @offsets { not offset.is_adopted() }
-  claim if @unseen is some(range) { allows_for_adopted(range, @offsets) }
-
 spec fn is_from_the_oldest(files: [Witness]) -> Bool {
   every j in 0..files.size {
     every i in 0..j { files[i].times.depot <= files[j].times.depot }
@@ -51,7 +27,7 @@ spec fn is_from_the_oldest(files: [Witness]) -> Bool {
 }
 
 // The season's files support its offset, and its span runs from the first of them to the last.
-spec fn is_season_of(season: Season, support: [Witness]) -> Bool {
+pub spec fn is_season_of(season: Season, support: [Witness]) -> Bool {
   0 < season.files.size <= support.size
     and (every file in season.files { support.has(file) })
     and season.span.low == season.files[0].times.depot
@@ -62,12 +38,8 @@ spec fn is_season_of(season: Season, support: [Witness]) -> Bool {
     }
 }
 
-spec fn is_drawn_from(season: Season, offsets: [Offset]) -> Bool {
-  season.offset_index < offsets.size and is_season_of(season, offsets[season.offset_index].support)
-}
-
 // Two of the offset's files are in one season if they're at most 90 days apart, or are the same.
-spec fn spans_all(seasons: [Season], offset_index: Int, support: [Witness]) -> Bool {
+pub spec fn spans_all(seasons: [Season], offset_index: Int, support: [Witness]) -> Bool {
   every first in support {
     every last in support {
       if 0 <= last.times.depot - first.times.depot <= 90 * day {
@@ -82,125 +54,7 @@ spec fn spans_all(seasons: [Season], offset_index: Int, support: [Witness]) -> B
   }
 }
 
-// The season has enough files of its own, and its offset is an adopted clock.
-pub spec fn is_established(season: Season, offsets: [Offset]) -> Bool {
-  offsets.get(season.offset_index) is some(offset)
-    and offset.is_adopted_clock_spec()
-    and season.files.size >= offset.min_files
-}
-
-// `other` took over before this time. If the two overlap, it has to outlast `season` by 45 days.
-pub spec fn follows(other: Range, season: Range, time: Int) -> Bool {
-  if season.high < other.low {
-    other.low < time
-  } else {
-    season.high + 45 * day <= other.high and season.high + 45 * day < time
-  }
-}
-
-// This is `follows` with time running backward.
-pub spec fn precedes(other: Range, season: Range, time: Int) -> Bool {
-  if other.high < season.low {
-    time < other.high
-  } else {
-    other.low <= season.low - 45 * day and time < season.low - 45 * day
-  }
-}
-
-spec fn has_fair_limits(season: Season, seasons: [Season], offsets: [Offset]) -> Bool {
-  (if season.from is some(from) {
-    any other in seasons {
-      is_established(other, offsets) and precedes(other.span, season.span, from - 1)
-    }
-  })
-    and (if season.until is some(until) {
-      any other in seasons {
-        is_established(other, offsets) and follows(other.span, season.span, until + 1)
-      }
-    })
-}
-
-spec fn adopts(offsets: [Offset], low: Int) -> Bool {
-  any offset in offsets { offset.is_adopted() and offset.range.low == low }
-}
-
-// The range has every adopted offset, and an hour either side of one that has no such neighbor.
-pub spec fn allows_for_adopted(range: Range, offsets: [Offset]) -> Bool {
-  every offset in offsets {
-    if offset.is_adopted() {
-      range.low <= offset.range.low
-        and offset.range.high <= range.high
-        and ((range.low <= offset.range.low - hour and offset.range.high + hour <= range.high)
-          or adopts(offsets, offset.range.low - hour)
-          or adopts(offsets, offset.range.low + hour))
-    }
-  }
-}
-
-// `local` is the depot's time zone, which can cast doubt on an offset but never supplies one.
-pub fn Model.new(witnesses: [Witness], min_files: MinFiles, local: Zone) -> Model {
-  claim identical(result.offsets, infer(witnesses, min_files))
-
-  offsets = infer(witnesses, min_files)
-  var seasons = List<Season>()
-  for at, offset in offsets {
-    invariant every season in seasons { is_drawn_from(season, offsets) }
-    invariant every done in 0..at {
-      offsets[done].is_stray() or spans_all(seasons, done, offsets[done].support)
-    }
-
-    if not offset.is_stray() { seasons.append(split_into_seasons(at, offset.support)) }
-  }
-
-  seasons.sort_by(season => season.span.low)
-
-  // One or two odd files mustn't end a season, even if their offset is adopted from another year.
-  established = seasons
-    .filter(season => {
-      offset = offsets[season.offset_index]
-      offset.is_adopted_clock() and season.files.size >= offset.min_files
-    })
-    .map(season => season.span)
-  spec unlimited = seasons
-  prove every span in established {
-    any other in unlimited { is_established(other, offsets) and other.span == span }
-  }
-
-  for edit season in seasons {
-    invariant every i in 0..seasons.size {
-      seasons[i].offset_index == unlimited[i].offset_index
-        and seasons[i].span == unlimited[i].span
-        and identical(seasons[i].files, unlimited[i].files)
-    }
-
-    season.from = latest_start(season.span, established)
-    season.until = earliest_end(season.span, established)
-  }
-
-  copied_seasons = seasons_if_copies_counted(offsets, established)
-  Model { unseen: unseen_range(offsets), offsets, seasons, copied_seasons, local }
-}
-
-// A file that may be a copy's may as well show a real clock, long after the one that counts.
-fn seasons_if_copies_counted(offsets: [Offset], established: [Range]) -> List<Season> {
-  claim every season in result { season.offset_index < offsets.size }
-
-  var seasons = List<Season>()
-  for at, offset in offsets {
-    if offset.copied.is_empty() { continue }
-    files = (offset.support + offset.copied).sorted_by(file => file.times.depot)
-    seasons.append(split_into_seasons(at, files))
-  }
-
-  for edit season in seasons {
-    season.from = latest_start(season.span, established)
-    season.until = earliest_end(season.span, established)
-  }
-
-  seasons
-}
-
-fn split_into_seasons(offset_index: Size, support: [Witness]) -> List<Season> {
+pub fn split_into_seasons(offset_index: Size, support: [Witness]) -> List<Season> {
   proved require is_from_the_oldest(support)
   claim every season in result {
     season.offset_index == offset_index and is_season_of(season, support)
@@ -239,6 +93,44 @@ fn split_into_seasons(offset_index: Size, support: [Witness]) -> List<Season> {
   seasons
 }
 
+// `other` took over before this time. If the two overlap, it has to outlast `season` by 45 days.
+pub spec fn follows(other: Range, season: Range, time: Int) -> Bool {
+  if season.high < other.low {
+    other.low < time
+  } else {
+    season.high + 45 * day <= other.high and season.high + 45 * day < time
+  }
+}
+
+// This is `follows` with time running backward.
+pub spec fn precedes(other: Range, season: Range, time: Int) -> Bool {
+  if other.high < season.low {
+    time < other.high
+  } else {
+    other.low <= season.low - 45 * day and time < season.low - 45 * day
+  }
+}
+
+// Ends each season where one of the `established` ones takes over, both forward and backward.
+pub fn limit_seasons(edit seasons: List<Season>, established: [Range]) {
+  claim seasons.size == (old seasons).size
+  claim every i in 0..seasons.size {
+    seasons[i].offset_index == (old seasons)[i].offset_index
+      and seasons[i].span == (old seasons)[i].span
+      and identical(seasons[i].files, (old seasons)[i].files)
+  }
+
+  claim every season in seasons {
+    season.from == latest_start(season.span, established)
+      and season.until == earliest_end(season.span, established)
+  }
+
+  for edit season in seasons {
+    season.from = latest_start(season.span, established)
+    season.until = earliest_end(season.span, established)
+  }
+}
+
 fn latest_start(season: Range, others: [Range]) -> Nanos? {
   claim if result is some(from) {
     any other in others { precedes(other, season, from - 1) }
@@ -268,60 +160,6 @@ fn preceded_at(season: Range, other: Range) -> Nanos? {
   if time >= other.low { time } else { none }
 }
 
-// An unseen season may have any adopted offset, or be an hour from one, unless an offset that's an
-// hour from that one is adopted too. Then both its summer and its winter are known.
-fn unseen_range(offsets: [Offset]) -> Range? {
-  claim (result is none) == every offset in offsets { not offset.is_adopted() }
-  claim if result is some(range) { allows_for_adopted(range, offsets) }
-
-  adopted = offsets.filter(offset => offset.is_adopted()).map(offset => offset.range)
-  if adopted.is_empty() { return none }
-
-  known = Set.of(adopted.map(range => range.low))
-  prove every offset in offsets {
-    if offset.is_adopted() { adopted.has(offset.range) }
-  }
-
-  prove every low in known { adopts(offsets, low) }
-
-  allowed = adopted.map(range => {
-    is_paired = known.has(range.low - hour) or known.has(range.low + hour)
-    if is_paired { range } else { range.widened(hour) }
-  })
-
-  all = order.hull(allowed)
-  prove every at, range in adopted {
-    all.low <= allowed[at].low <= range.low and range.high <= allowed[at].high <= all.high
-  }
-
-  prove every at, range in adopted {
-    known.has(range.low - hour)
-      or known.has(range.low + hour)
-      or (allowed[at].low == range.low - hour and allowed[at].high == range.high + hour)
-  }
-
-  prove every range in adopted {
-    all.low <= range.low
-      and range.high <= all.high
-      and (known.has(range.low - hour)
-        or known.has(range.low + hour)
-        or (all.low <= range.low - hour and range.high + hour <= all.high))
-  }
-
-  all
-}
-
-// Some time from `low` to `high` is within 45 days of one of these files, with no change of the
-// depot's clocks between them.
-pub spec fn is_near_one_of(files: [Witness], low: Int, high: Int, local: Zone) -> Bool {
-  any file in files {
-    seen = file.times.depot
-    low - 45 * day <= seen <= high + 45 * day
-      and (low <= seen or keeps_time(local, seen, low))
-      and (seen <= high or keeps_time(local, high, seen))
-  }
-}
-
 pub fn Season.covers_in_some_year(self, time: Range) -> Bool {
   years = (time.low - @span.low).floor_div(year)
   @span.covers(time.shifted(-years * year))
@@ -339,6 +177,17 @@ pub fn Season.speaks_for(self, time: Range, local: Zone) -> Bool {
 
   @neighbors_of(time)
     .any(seen => not time_or_name_changes_in(time.widened(hour).joined(Range.exactly(seen)), local))
+}
+
+// Some time from `low` to `high` is within 45 days of one of these files, with no change of the
+// depot's clocks between them.
+pub spec fn is_near_one_of(files: [Witness], low: Int, high: Int, local: Zone) -> Bool {
+  any file in files {
+    seen = file.times.depot
+    low - 45 * day <= seen <= high + 45 * day
+      and (low <= seen or keeps_time(local, seen, low))
+      and (seen <= high or keeps_time(local, high, seen))
+  }
 }
 
 // Unlike `speaks_for`, this makes a rival, so a change of the clocks only counts if it's surely

@@ -115,7 +115,7 @@ fn basis(candidate: Candidate, model: Model, style: Style) -> Text {
   match candidate.source {
     :any_zone => "{limits} (any time zone's)"
     :unseen_season => "{limits} (no adopted offset was seen in this season)"
-    :season(at) | :alongside(at) => {
+    :open(at) | :nearby(at) | :alongside(at) => {
       season = model.seasons[at]
       files = backing(model.offsets[season.offset_index], season.files)
       why = if candidate.source is :alongside(_) { ", in use alongside another" } else { "" }

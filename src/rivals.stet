@@ -1,4 +1,5 @@
-// Says which offsets may have applied to an edit.
+// Says which offsets may have applied to an edit. `Source` lists the kinds of rival, and
+// `candidates` gathers them in that order.
 import ./clock_model { Model, allows_for_adopted, is_established }
 import ./local_clocks { time_or_name_changes_in }
 import ./offsets { Offset, Witness, widest_zone_shift }
@@ -8,14 +9,16 @@ import ./stamps { Nanos, Range, day, hour, second, year }
 // Clocks change on a set weekday, so the date can differ by this much between two years.
 const date_drift: Nanos = 8 * day
 
-// Why an offset has to be considered for an edit.
+// Why an offset has to be considered for an edit. A number is a position in the model's seasons,
+// offsets or copied seasons.
 pub type Source =
-  | season(Size)     // the model's season at this position
-  | alongside(Size)  // the season at this position, as it overlaps one that's considered
-  | copied(Size)     // the one at this position in the model's `copied_seasons`
-  | returning(Size)  // the model's offset at this position, whose season may have come again
-  | unseen_season    // no adopted offset was seen at that time of year
-  | any_zone         // no offset is adopted at all
+  | open(season: Size)           // no other season has taken over from this one
+  | unseen_season                // no adopted offset was seen at that time of year
+  | any_zone                     // no offset is adopted at all
+  | returning(offset: Size)      // it's an hour from an open season, which may be over
+  | nearby(season: Size)         // it was taken over, but has a file near the edit
+  | alongside(season: Size)      // it was taken over, but overlaps an open or a nearby season
+  | copied(copied_season: Size)  // its files may be a copy's, but may also show a real clock
 
 pub data Candidate { range: Range, source: Source }
 
@@ -90,7 +93,7 @@ pub fn candidates(model: Model, stick: Nanos) -> List<Candidate> {
   // No rival is left out, adopted or not, until a season with enough files has taken over.
   claim every at, season in model.seasons {
     if may_apply(model, season, stick) {
-      result.has(Candidate { range: model.offsets[season.offset_index].range, source: :season(at) })
+      result.has(Candidate { range: model.offsets[season.offset_index].range, source: :open(at) })
     }
   }
 
@@ -108,101 +111,55 @@ pub fn candidates(model: Model, stick: Nanos) -> List<Candidate> {
   claim result.has(fallback(model)) or any at, season in model.seasons {
     vouches(model, season, stick) and result.has(Candidate {
       range: model.offsets[season.offset_index].range,
-      source: :season(at),
+      source: :open(at),
     })
   }
 
-  var rivals = List<Candidate>(), is_spoken_for = false, returning = List<Size>()
-  for at, season in model.seasons {
-    offset = model.offsets[season.offset_index]
-    edited = real_time(stick, offset)
-    if season.is_ruled_out(edited) { continue }
-
-    rivals.push(Candidate { range: offset.range, source: :season(at) })
-    if offset.is_adopted_clock() and season.speaks_for(edited, model.local) {
-      is_spoken_for = true
-      if may_be_over(model, season, edited) {
-        returning.append(offsets_an_hour_from(model, offset.range))
-      }
-    }
-  }
-
-  if not is_spoken_for { rivals.push(fallback(model)) }
-  for at in returning {
-    add_rival(edit rivals, model.offsets[at].range, :returning(at))
-  }
-
-  in_use = clocks_in_use(model, stick)
-  for at, rival in in_use {
-    invariant every done in in_use[..at] { has_range(rivals, done.range) }
-
-    add_rival(edit rivals, rival.range, rival.source)
-  }
-
-  for at, season in model.copied_seasons {
-    invariant every rival in in_use { has_range(rivals, rival.range) }
-
-    offset = model.offsets[season.offset_index]
-    if not season.is_ruled_out(real_time(stick, offset)) {
-      add_rival(edit rivals, offset.range, :copied(at))
-    }
-  }
-
+  standing = Standing(model, stick)
+  var rivals = standing.open.map(at => season_rival(model, at, :open(at)))
+  if standing.vouching.is_empty() { rivals.push(fallback(model)) }
+  add_new(edit rivals, returning_rivals(model, standing, stick))
+  add_new(edit rivals, nearby_rivals(model, standing))
+  add_new(edit rivals, alongside_rivals(model, standing))
+  add_new(edit rivals, copied_rivals(model, stick))
   rivals
 }
 
-// Two clocks may both stamp files, such as the crew's and the depot's, so one that seems to have
-// been taken over may be used again. Returns the adopted clocks that were seen near the edit or
-// haven't been taken over, and then those that were in use alongside them.
-fn clocks_in_use(model: Model, stick: Nanos) -> List<Candidate> {
-  claim every at, offset in model.offsets {
-    if is_still_in_use(model, at, stick) { has_range(result, offset.range) }
-  }
+// How the model's seasons stand toward one edit, by their positions.
+// - `open`: those that haven't been taken over, adopted or not.
+// - `vouching`: the open seasons of adopted clocks whose files reach the edit.
+// - `nearby`: the other seasons of adopted clocks that have a file near the edit.
+// - `distant`: the rest of the adopted clocks' seasons.
+// - `in_use`: the spans of the adopted clocks' seasons that are open or nearby.
+type Standing {
+  open: List<Size> = [],
+  vouching: List<Size> = [],
+  nearby: List<Size> = [],
+  distant: List<Size> = [],
+  in_use: List<Range> = [],
+}
 
-  var rivals = List<Candidate>(), considered = List<Range>(), others = List<Size>()
+fn Standing.new(model: Model, stick: Nanos) -> Standing {
+  var standing = Standing {}
   for at, season in model.seasons {
-    invariant every i in 0..at {
-      if considers(model, model.seasons[i], stick) {
-        considered.has(model.seasons[i].span)
-          and has_range(rivals, model.offsets[model.seasons[i].offset_index].range)
-      }
-    }
-
-    invariant every i in 0..at {
-      if model.offsets[model.seasons[i].offset_index].is_adopted_clock_spec() {
-        others.has(i) or has_range(rivals, model.offsets[model.seasons[i].offset_index].range)
-      }
-    }
-
     offset = model.offsets[season.offset_index]
+    edited = real_time(stick, offset)
+    is_open = not season.is_ruled_out(edited)
+    if is_open { standing.open.push(at) }
     if not offset.is_adopted_clock() { continue }
 
-    edited = real_time(stick, offset)
-    if not season.is_ruled_out(edited) or season.has_file_near(edited, model.local) {
-      rivals.push(Candidate { range: offset.range, source: :season(at) })
-      considered.push(season.span)
+    if is_open {
+      standing.in_use.push(season.span)
+      if season.speaks_for(edited, model.local) { standing.vouching.push(at) }
+    } else if season.has_file_near(edited, model.local) {
+      standing.in_use.push(season.span)
+      standing.nearby.push(at)
     } else {
-      others.push(at)
+      standing.distant.push(at)
     }
   }
 
-  for done, at in others {
-    invariant every i in others[..done] {
-      if considered.any(span => span.overlaps(model.seasons[i].span)) {
-        has_range(rivals, model.offsets[model.seasons[i].offset_index].range)
-      }
-    }
-
-    season = model.seasons[at]
-    if considered.any(span => span.overlaps(season.span)) {
-      rivals.push(Candidate {
-        range: model.offsets[season.offset_index].range,
-        source: :alongside(at),
-      })
-    }
-  }
-
-  rivals
+  standing
 }
 
 // An edit's real time depends on the offset, so each season is tried with its own. Both the edit's
@@ -211,13 +168,48 @@ fn real_time(stick: Nanos, offset: Offset) -> Range {
   Range { low: stick - offset.range.high, high: stick - offset.range.low }.widened(4 * second)
 }
 
-// Adds an offset, unless it's there already for another reason.
-fn add_rival(edit rivals: List<Candidate>, range: Range, source: Source) {
-  claim has_range(rivals, range) and every candidate in old rivals { rivals.has(candidate) }
+// Returns the offset of the season at this position.
+fn season_rival(model: Model, at: Size, source: Source) -> Candidate {
+  Candidate { range: model.offsets[model.seasons[at].offset_index].range, source }
+}
 
-  if not rivals.any(candidate => candidate.range == range) {
-    rivals.push(Candidate { range, source })
+// Adds each offset that isn't there already for another reason.
+fn add_new(edit rivals: List<Candidate>, more: [Candidate]) {
+  claim every rival in old rivals { rivals.has(rival) }
+  claim every rival in more { has_range(rivals, rival.range) }
+
+  for rival in more {
+    if not rivals.any(other => other.range == rival.range) { rivals.push(rival) }
   }
+}
+
+// Returns what the offset may be at a time that no identical file speaks for.
+pub fn fallback(model: Model) -> Candidate {
+  claim allows_for_adopted(result.range, model.offsets)
+  claim if every offset in model.offsets { not offset.is_adopted() } {
+    result.range.low == -26 * hour and result.range.high == 26 * hour
+  }
+
+  if model.unseen is some(range) { return Candidate { range, source: :unseen_season } }
+  Candidate { range: Range.exactly(0).widened(widest_zone_shift), source: :any_zone }
+}
+
+// Returns the offsets that may be the summer or the winter of a season that may be over.
+fn returning_rivals(model: Model, standing: Standing, stick: Nanos) -> List<Candidate> {
+  var rivals = List<Candidate>()
+  for position in standing.vouching {
+    season = model.seasons[position]
+    offset = model.offsets[season.offset_index]
+    if not may_be_over(model, season, real_time(stick, offset)) { continue }
+
+    for at, other in model.offsets {
+      if are_an_hour_apart(offset.range, other.range) and not other.is_stray() {
+        rivals.push(Candidate { range: other.range, source: :returning(at) })
+      }
+    }
+  }
+
+  rivals
 }
 
 // Beyond a season's own files, only the local clocks or another year's files can tell that it
@@ -234,24 +226,31 @@ fn may_be_over(model: Model, season: Season, time: Range) -> Bool {
   })
 }
 
-// Returns the positions of the offsets that may be this one's summer or winter.
-fn offsets_an_hour_from(model: Model, range: Range) -> List<Size> {
-  var positions = List<Size>()
-  for at, other in model.offsets {
-    is_an_hour_off = [-hour, hour].any(change => other.range.overlaps(range.shifted(change)))
-    if is_an_hour_off and not other.is_stray() { positions.push(at) }
-  }
-
-  positions
+fn are_an_hour_apart(a: Range, b: Range) -> Bool {
+  b.overlaps(a.shifted(-hour)) or b.overlaps(a.shifted(hour))
 }
 
-// Returns what the offset may be at a time that no identical file speaks for.
-pub fn fallback(model: Model) -> Candidate {
-  claim allows_for_adopted(result.range, model.offsets)
-  claim if every offset in model.offsets { not offset.is_adopted() } {
-    result.range.low == -26 * hour and result.range.high == 26 * hour
+// Two clocks may both stamp files, such as the crew's and the depot's, so one that seems to have
+// been taken over may be used again.
+fn nearby_rivals(model: Model, standing: Standing) -> List<Candidate> {
+  standing.nearby.map(at => season_rival(model, at, :nearby(at)))
+}
+
+// A clock that was used alongside another may be in use for as long as that one is.
+fn alongside_rivals(model: Model, standing: Standing) -> List<Candidate> {
+  standing.distant
+    .filter(at => standing.in_use.any(span => span.overlaps(model.seasons[at].span)))
+    .map(at => season_rival(model, at, :alongside(at)))
+}
+
+fn copied_rivals(model: Model, stick: Nanos) -> List<Candidate> {
+  var rivals = List<Candidate>()
+  for at, season in model.copied_seasons {
+    offset = model.offsets[season.offset_index]
+    if not season.is_ruled_out(real_time(stick, offset)) {
+      rivals.push(Candidate { range: offset.range, source: :copied(at) })
+    }
   }
 
-  if model.unseen is some(range) { return Candidate { range, source: :unseen_season } }
-  Candidate { range: Range.exactly(0).widened(widest_zone_shift), source: :any_zone }
+  rivals
 }

@@ -3,8 +3,7 @@ part of report
 
 const min_folder_files = 3
 
-// What's listed below a folder. `section` is none unless all of it is in one section that has lines
-// for folders.
+// What's listed below a folder. `section` is none unless all of it is in one section.
 data Tally { section: Section?, files: Int }
 
 spec fn is_below(name: Str, folder: Str) -> Bool {
@@ -17,11 +16,15 @@ spec fn is_in(item: Item, folder: Str) -> Bool {
   is_below(item.name, folder) or (item.depot_name is some(name) and is_below(name, folder))
 }
 
-// Everything in the folder belongs in this section, which has lines for folders.
+// Everything in the folder belongs in this section.
 spec fn is_all_in(section: Section?, folder: Str, items: [Item], fates: Map<Text, Fate>) -> Bool {
   section is not none and every item in items {
-    if is_in(item, folder) { section_with_folders(item, fates.get(item.name)) == section }
+    if is_in(item, folder) { section_unless_edited(item, fates.get(item.name)) == section }
   }
+}
+
+spec fn is_only_or_removed(section: Section?) -> Bool {
+  section is some(:only_stick | :only_depot | :stick_removed | :depot_removed)
 }
 
 spec fn holds_no_warning(folder: Str, warned: Map<Text, Warning>) -> Bool {
@@ -38,6 +41,7 @@ fn whole_folders(
 ) -> Map<Text, Tally> {
   claim every folder, tally in result {
     lone.has(folder)
+      and is_only_or_removed(tally.section)
       and is_all_in(tally.section, folder, items, fates)
       and tally.files == items.count(item => is_in(item, folder))
       and tally.files >= 3
@@ -46,6 +50,7 @@ fn whole_folders(
 
   claim every folder: Text, section: Section {
     if lone.has(folder)
+        and is_only_or_removed(section)
         and is_all_in(section, folder, items, fates)
         and items.count(item => is_in(item, folder)) >= 3
         and holds_no_warning(folder, warned) {
@@ -73,7 +78,7 @@ fn whole_folders(
       is_tally(tallies.get(folder), folder, items[..at], fates, lone)
     }
 
-    section = section_with_folders(item, fates.get(item.name))
+    section = section_unless_edited(item, fates.get(item.name))
     count_in(edit tallies, folders_holding(item, lone), section)
   }
 
@@ -89,7 +94,10 @@ fn whole_folders(
   }
 
   tallies.retain((folder, tally) => {
-    tally.section is not none and tally.files >= min_folder_files and not with_warnings.has(folder)
+    tally.section is some(section)
+      and section.has_folder_lines()
+      and tally.files >= min_folder_files
+      and not with_warnings.has(folder)
   })
 
   tallies
@@ -131,23 +139,6 @@ spec fn is_one_more(after: Tally?, before: Tally?, section: Section?) -> Bool {
   was = before else return tally.files == 1 and tally.section == section
   tally.files == was.files + 1
     and if was.section == section { tally.section == section } else { tally.section is none }
-}
-
-// Returns the item's section, if it's one that has lines for folders.
-fn section_with_folders(item: Item, fate: Fate?) -> Section? {
-  claim match place(item, fate)?.0 {
-    some(:only_stick | :only_depot | :stick_removed | :depot_removed) =>
-      result == place(item, fate)?.0
-    else => result is none
-  }
-
-  :only(side, _) = item.finding else return none
-  (section, _) = place_alone(side, fate)
-  if section is :only_stick | :only_depot | :stick_removed | :depot_removed {
-    section
-  } else {
-    none
-  }
 }
 
 // Returns those of these folders that hold the item, at any depth and by either of its names.

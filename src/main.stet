@@ -19,7 +19,7 @@ claim never uses files except [files.read, record_file.renew]
 
 // A record is only saved when that's asked for, and it's kept out of the folders that were given.
 claim before record_file.renew(file, _, stick, depot) {
-  any cli.read<Options>(_, _, _, _, _) returned options {
+  any cli.read<Options> returned options {
     options.remember is some(asked)
       and file == asked.path()
       and stick == options.stick.path()
@@ -28,32 +28,32 @@ claim before record_file.renew(file, _, stick, depot) {
 }
 
 // The report is of the comparison of its own items, under the --min-files that was given.
-claim before report.write(items, compared, _, _, _, _) {
-  any cli.read<Options>(_, _, _, _, _) returned options {
-    any comparison.compare(its_items, min_files, _) returned outcome {
-      identical(its_items, items)
+claim before report.write(findings: shown) {
+  any cli.read<Options> returned options {
+    any comparison.compare(items: items, min_files: min_files) returned compared {
+      identical(items, shown.items)
         and min_files == options.min_files
-        and identical(outcome, compared)
+        and identical(compared, shown.compared)
     }
   }
 }
 
 // Its fates are the ones that were found.
-claim before report.write(_, _, by_name, _, _, _) {
-  any fates.find(_, _, _, _) returned outcome { identical(outcome, by_name) }
+claim before report.write(findings: shown) {
+  any fates.find returned by_name { identical(by_name, shown.fates) }
 }
 
 // So are the folders that it takes to be on one side only.
-claim before report.write(_, _, _, _, lone, _) {
-  any survey.Survey.lone_folders(_) returned outcome { identical(outcome, lone) }
+claim before report.write(findings: shown) {
+  any survey.Survey.lone_folders returned folders { identical(folders, shown.lone_folders) }
 }
 
 // Its warnings were found for those items and fates.
-claim before report.write(items, _, by_name, warned, _, _) {
-  any warnings.find(surveyed, its_fates, _) returned outcome {
-    identical(surveyed.items, items)
-      and identical(its_fates, by_name)
-      and identical(outcome, warned)
+claim before report.write(findings: shown) {
+  any warnings.find(surveyed: surveyed, fates: by_name) returned warned {
+    identical(surveyed.items, shown.items)
+      and identical(by_name, shown.fates)
+      and identical(warned, shown.warned)
   }
 }
 
@@ -106,14 +106,14 @@ fn run(options: Options) -> u8 {
     record_file.refuse_if_inside(file.path(), surveyed, stick_path, depot_path)
   }
 
-  lone = surveyed.lone_folders()
+  lone_folders = surveyed.lone_folders()
   by_name = fates.find(edit surveyed.items, record, stick, depot)
   warned = warnings.find(surveyed, by_name, record)
   items = take surveyed.items
   compared = comparison.compare(items, options.min_files, local)
-  style = report.Style { local, lists_all: options.all }
-  io.write_stdout(report.write(items, compared, by_name, warned, lone, style))
-  exit_code(items)
+  findings = report.Findings { items, compared, fates: by_name, warned, lone_folders }
+  io.write_stdout(report.write(findings, report.Style { local, lists_all: options.all }))
+  exit_code(findings.items)
 }
 
 fn exit_code(items: [Item]) -> u8 {

@@ -20,51 +20,73 @@ import ./wording
 // counted, and gives all of the evidence.
 pub data Style { local: Zone, lists_all: Bool }
 
-// `lone` has the folders that are on one side only.
-pub fn write(
-  items: [Item],
+// All that the report tells of. `fates` and `warned` go by the files' names, and `lone_folders` has
+// the folders that are on one side only.
+pub data Findings {
+  items: List<Item>,
   compared: Comparison,
   fates: Map<Text, Fate>,
   warned: Map<Text, Warning>,
-  lone: Set<Text>,
-  style: Style,
-) -> Text {
-  var entries = Map<Section, List<(Str, Text)>>()
-  for change in compared.edits {
-    fate = fates.get(change.name)
-    entry = edit_entry(change, fate, compared.model, style)
-    entries.get_or_insert(section_of_edit(fate, change.order), []).push((change.name, entry))
+  lone_folders: Set<Text>,
+}
+
+// A file's lines in its section.
+data Entry { name: Str, text: Text }
+
+pub fn write(findings: Findings, style: Style) -> Text {
+  entries = entries_by_section(findings, style)
+  clock_section(findings.compared.model, style)
+    + file_sections(entries, findings, style)
+    + summary(entries)
+}
+
+// Returns each section's entries, in order of name.
+fn entries_by_section(findings: Findings, style: Style) -> Map<Section, List<Entry>> {
+  var entries = Map<Section, List<Entry>>()
+  for change in findings.compared.edits {
+    fate = findings.fates.get(change.name)
+    section = section_of_edit(fate, change.order)
+    text = edit_entry(change, fate, findings.compared.model, style)
+    entries.get_or_insert(section, []).push(Entry { name: change.name, text })
   }
 
-  for item in items {
-    section = section_unless_edited(item, fates.get(item.name)) else continue
-    entry = item_entry(item, section, warned.get(item.name))
-    entries.get_or_insert(section, []).push((item.name, entry))
+  for item in findings.items {
+    section = section_unless_edited(item, findings.fates.get(item.name)) else continue
+    text = item_entry(item, section, findings.warned.get(item.name))
+    entries.get_or_insert(section, []).push(Entry { name: item.name, text })
   }
 
-  // Only this section has both kinds of entry.
-  if edit entries.get(:both_changed) is some(listed) { listed.sort() }
+  // The edits and the items are each in order, and only this section has some of both.
+  if edit entries.get(:both_changed) is some(listed) { listed.sort_by(entry => entry.name) }
+  entries
+}
 
+fn file_sections(entries: Map<Section, List<Entry>>, findings: Findings, style: Style) -> Text {
   whole = if style.lists_all {
     Map<Text, Tally>()
   } else {
-    whole_folders(items, fates, warned, lone)
+    whole_folders(findings.items, findings.fates, findings.warned, findings.lone_folders)
   }
 
-  var out = clock_section(compared.model, style), totals = List<Text>()
+  var out = ""
   for section in Section.all {
     listed = entries.get(section) else continue
-    totals.push("{listed.size} {section.in_summary}")
     if section is :identical and not style.lists_all { continue }
     out.add("{section.heading}\n{lines_of(listed, whole)}\n")
   }
 
   out
-    + if totals.is_empty() {
-      "There are no files on either side.\n"
-    } else {
-      "{totals.join(", ")}.\n"
-    }
+}
+
+fn summary(entries: Map<Section, List<Entry>>) -> Text {
+  if entries.is_empty() { return "There are no files on either side.\n" }
+
+  totals = Section.all.filter_map(section => {
+    listed = try entries.get(section)
+    "{listed.size} {section.in_summary}"
+  })
+
+  "{totals.join(", ")}.\n"
 }
 
 // Returns the line that --remember prints in place of the report.

@@ -181,15 +181,15 @@ fn outermost(name: Str, whole: Map<Text, Tally>) -> Str? {
 }
 
 // Joins a section's entries. A whole folder's line takes the place of its first file's.
-fn lines_of(entries: [(Str, Text)], whole: Map<Text, Tally>) -> Text {
+fn lines_of(entries: [Entry], whole: Map<Text, Tally>) -> Text {
   var lines = "", written = Set<Text>()
-  for (name, entry) in entries {
-    if outermost(name, whole) is some(folder) {
+  for entry in entries {
+    if outermost(entry.name, whole) is some(folder) {
       if written.add(folder) {
         lines.add("  {wording.name(folder)}/ ({whole[folder].files} files)\n")
       }
     } else {
-      lines.add(entry)
+      lines.add(entry.text)
     }
   }
 

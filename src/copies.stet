@@ -45,19 +45,18 @@ spec fn are_in_order(times: [Nanos]) -> Bool {
 }
 
 spec fn SortedTimes.has_one_near(self, side: Side, time: Int) -> Bool {
-  times = if side is :stick { @stick } else { @depot }
-  any other in times { time - minute <= other <= time + minute }
+  match side {
+    :stick => any other in @stick { time - minute <= other <= time + minute }
+    :depot => any other in @depot { time - minute <= other <= time + minute }
+  }
 }
 
 // Takes the files that may have been copied to each side, and keeps their times on that side.
 fn SortedTimes.new(to_stick: [Stamps], to_depot: [Stamps]) -> SortedTimes {
-  claim every time: Nanos {
-    result.stick.has(time) == any file in to_stick { file.stick == time }
-  }
-
-  claim every time: Nanos {
-    result.depot.has(time) == any file in to_depot { file.depot == time }
-  }
+  claim every file in to_stick { result.stick.has(file.stick) }
+  claim every file in to_depot { result.depot.has(file.depot) }
+  claim every time in result.stick { to_stick.any(file => file.stick == time) }
+  claim every time in result.depot { to_depot.any(file => file.depot == time) }
 
   SortedTimes {
     stick: to_stick.map(file => Nanos(file.stick)).sorted(),
@@ -102,6 +101,14 @@ pub fn LaterTimes.new(offsets: [Offset]) -> LaterTimes {
   files = unexplained_times(offsets)
   to_stick = files.filter(file => later_side(file) is :stick)
   to_depot = files.filter(file => later_side(file) is :depot)
+  prove every file: Stamps {
+    to_stick.has(file) == (is_unexplained(file, offsets) and file.stick > file.depot)
+  }
+
+  prove every file: Stamps {
+    to_depot.has(file) == (is_unexplained(file, offsets) and file.stick <= file.depot)
+  }
+
   LaterTimes { times: SortedTimes(to_stick, to_depot) }
 }
 
@@ -167,6 +174,16 @@ pub fn NewTimes.new(offsets: [Offset], stick_clock: Range, min_files: MinFiles) 
   to_stick = files.filter(file => surely_later_side(file, shifts) is some(:stick))
   to_depot = files.filter(file => surely_later_side(file, shifts) is some(:depot))
   to_either = files.filter(file => surely_later_side(file, shifts) is none)
+  prove every file: Stamps {
+    to_stick.has(file)
+      == (is_unexplained(file, offsets) and is_surely_later(file, :stick, stick_clock))
+  }
+
+  prove every file: Stamps {
+    to_depot.has(file)
+      == (is_unexplained(file, offsets) and is_surely_later(file, :depot, stick_clock))
+  }
+
   NewTimes {
     sure: SortedTimes(to_stick, to_depot),
     unsure: SortedTimes(to_either, to_either),

@@ -374,10 +374,6 @@ type CountAsOne =
   | batches                  // also the files that were saved within a minute
   | copies(read LaterTimes)  // also all the files that are near these times
 
-fn CountAsOne.takes_for_a_copy(self, file: Stamps) -> Bool {
-  self is :copies(later_times) and later_times.is_near(file)
-}
-
 // Of the offset's files that are near `later_times`, at most one counts. No other file is in
 // `copied`, and nor is the oldest of those.
 spec fn counts_once(offset: Offset, later_times: LaterTimes) -> Bool {
@@ -445,11 +441,22 @@ fn weigh(
       support.has(file) or repeats.has(file) or copied.has(file)
     }
 
-    invariant support.count(file => as_one.takes_for_a_copy(file.times))
-      <= if has_seen_copy { 1 } else { 0 }
+    invariant if as_one is :copies(later_times) {
+      support.count(file => later_times.is_near_spec(file.times))
+        <= if has_seen_copy { 1 } else { 0 }
+    }
+
+    invariant every file in copied {
+      as_one is :copies(later_times)
+        and later_times.is_near_spec(file.times)
+        and any first in support + repeats {
+          later_times.is_near_spec(first.times) and first.times.depot <= file.times.depot
+        }
+    }
+
     invariant if has_seen_copy {
-      at > 0 and any first in support + repeats {
-        as_one.takes_for_a_copy(first.times) and first.times.depot <= in_order[at - 1].times.depot
+      at > 0 and as_one is :copies(later_times) and any first in support + repeats {
+        later_times.is_near_spec(first.times) and first.times.depot <= in_order[at - 1].times.depot
       }
     }
 
@@ -462,7 +469,7 @@ fn weigh(
       and support.last() is some(previous)
       and witness.times.depot - previous.times.depot < minute
 
-    is_near_copy = as_one.takes_for_a_copy(witness.times)
+    is_near_copy = as_one is :copies(later_times) and later_times.is_near(witness.times)
     if is_link or is_same_batch {
       repeats.push(witness)
     } else if is_near_copy and has_seen_copy {

@@ -51,6 +51,17 @@ pub spec fn was_in_use(offset: Offset, stick: Int) -> Bool {
   }
 }
 
+// Two files that are at most 90 days apart are in one season, and nothing takes over between them.
+proof fn has_open_season(model: Model, stick: Nanos) {
+  claim every at, offset in model.offsets {
+    if not offset.is_stray() and was_in_use(offset, stick) {
+      any season in model.seasons {
+        season.offset_index == at and may_apply(model, season, stick)
+      }
+    }
+  }
+}
+
 // Under this offset and any rounding, the edit may have been made near one of the files.
 spec fn puts_near(model: Model, files: [Witness], offset: Range, stick: Int) -> Bool {
   is_near_one_of(
@@ -116,12 +127,29 @@ pub fn candidates(model: Model, stick: Nanos) -> List<Candidate> {
   }
 
   standing = Standing(model, stick)
-  var rivals = standing.open.map(at => season_rival(model, at, :open(at)))
+  var rivals = open_rivals(model, standing)
   if standing.vouching.is_empty() { rivals.push(fallback(model)) }
   add_new(edit rivals, returning_rivals(model, standing, stick))
   add_new(edit rivals, nearby_rivals(model, standing))
   add_new(edit rivals, alongside_rivals(model, standing))
   add_new(edit rivals, copied_rivals(model, stick))
+
+  prove every at, season in model.seasons {
+    if standing.open.has(at) {
+      rivals.has(Candidate { range: model.offsets[season.offset_index].range, source: :open(at) })
+    }
+  }
+
+  prove every season in model.seasons {
+    offset = model.offsets[season.offset_index]
+    if offset.is_adopted_clock_spec() and standing.in_use.any(span => span.overlaps(season.span)) {
+      has_range(rivals, offset.range)
+    }
+  }
+
+  prove standing.vouching.is_empty()
+    or standing.is_open_and_vouches(model, standing.vouching[0], stick)
+  proof has_open_season(model, stick)
   rivals
 }
 
@@ -139,9 +167,29 @@ type Standing {
   in_use: List<Range> = [],
 }
 
+// The season at this position is in each list that could make it, or one that it overlaps, a rival.
+spec fn Standing.accounts_for(self, model: Model, at: Size, stick: Int) -> Bool {
+  model.seasons.get(at) is some(season)
+    and (if may_apply(model, season, stick) { @open.has(at) })
+    and (if considers(model, season, stick) { @in_use.has(season.span) })
+    and if model.offsets[season.offset_index].is_adopted_clock_spec() {
+      @open.has(at) or @nearby.has(at) or @distant.has(at)
+    }
+}
+
+spec fn Standing.is_open_and_vouches(self, model: Model, at: Size, stick: Int) -> Bool {
+  @open.has(at) and model.seasons.get(at) is some(season) and vouches(model, season, stick)
+}
+
 fn Standing.new(model: Model, stick: Nanos) -> Standing {
+  claim every at in 0..model.seasons.size { result.accounts_for(model, at, stick) }
+  claim every at in result.vouching { result.is_open_and_vouches(model, at, stick) }
+
   var standing = Standing {}
   for at, season in model.seasons {
+    invariant every done in 0..at { standing.accounts_for(model, done, stick) }
+    invariant every done in standing.vouching { standing.is_open_and_vouches(model, done, stick) }
+
     offset = model.offsets[season.offset_index]
     edited = real_time(stick, offset)
     is_open = not season.is_ruled_out(edited)
@@ -181,6 +229,16 @@ fn add_new(edit rivals: List<Candidate>, more: [Candidate]) {
   for rival in more {
     if not rivals.any(other => other.range == rival.range) { rivals.push(rival) }
   }
+}
+
+fn open_rivals(model: Model, standing: Standing) -> List<Candidate> {
+  claim every at, season in model.seasons {
+    if standing.open.has(at) {
+      result.has(Candidate { range: model.offsets[season.offset_index].range, source: :open(at) })
+    }
+  }
+
+  standing.open.map(at => season_rival(model, at, :open(at)))
 }
 
 // Returns what the offset may be at a time that no identical file speaks for.
@@ -233,11 +291,21 @@ fn are_an_hour_apart(a: Range, b: Range) -> Bool {
 // Two clocks may both stamp files, such as the crew's and the depot's, so one that seems to have
 // been taken over may be used again.
 fn nearby_rivals(model: Model, standing: Standing) -> List<Candidate> {
+  claim every at, season in model.seasons {
+    if standing.nearby.has(at) { has_range(result, model.offsets[season.offset_index].range) }
+  }
+
   standing.nearby.map(at => season_rival(model, at, :nearby(at)))
 }
 
 // A clock that was used alongside another may be in use for as long as that one is.
 fn alongside_rivals(model: Model, standing: Standing) -> List<Candidate> {
+  claim every at, season in model.seasons {
+    if standing.distant.has(at) and standing.in_use.any(span => span.overlaps(season.span)) {
+      has_range(result, model.offsets[season.offset_index].range)
+    }
+  }
+
   standing.distant
     .filter(at => standing.in_use.any(span => span.overlaps(model.seasons[at].span)))
     .map(at => season_rival(model, at, :alongside(at)))

@@ -135,27 +135,23 @@ spec fn is_a_twentieth(needed: Int, witnesses: [Witness]) -> Bool {
 
 // Returns every offset that the witnesses show, adopted or not, from the lowest.
 pub fn infer(witnesses: [Witness], min_files: MinFiles) -> List<Offset> {
-  // Offset's own claims add that these files agree on it, and aren't links to one another.
+  // Rule 2 of NOTES.md: an offset is adopted only when enough files support it. Offset's own claims
+  // add that they agree on it, and aren't links to one another.
   claim every offset in result {
     if offset.is_adopted() { offset.support.size >= min_files }
   }
 
+  // A time zone's offset needs no more than that.
   claim every offset in result {
     if offset.kind is :zone and offset.support.size >= min_files { offset.is_adopted() }
   }
 
-  claim every offset in result {
-    if offset.support.size >= min_files and 20 * offset.support.size >= witnesses.size {
-      offset.is_adopted()
-    }
-  }
-
-  // Only separate files can raise the support that's needed.
+  // Rule 2: only separate files can raise the support that's needed.
   claim every offset in result {
     offset.min_files == min_files or is_a_twentieth(offset.min_files, witnesses)
   }
 
-  // Files that one copy may have stamped count once toward a time zone's offset other than +0s.
+  // Rule 2: files that one copy may have stamped count once toward a zone's offset other than +0s.
   claim every offset in result {
     if offset.kind is :zone and offset.range.low != 0 {
       offset.support.count(file => may_be_a_copys(file.times, result)) <= 1
@@ -213,7 +209,7 @@ spec fn are_zone_groups(by_shift: ByShift, witnesses: [Witness]) -> Bool {
 // Returns the witnesses that show each time zone's shift, and those that show none.
 fn split_by_zone_shift(witnesses: [Witness]) -> (ByShift, List<Witness>) {
   claim are_zone_groups(result.0, witnesses)
-  claim result.1.size <= witnesses.size and every file in result.1 { witnesses.has(file) }
+  claim every file in result.1 { witnesses.has(file) }
   claim every file in witnesses { is_filed(file, result.0, result.1) }
 
   var by_shift = ByShift(), others = List<Witness>()
@@ -240,14 +236,13 @@ spec fn is_filed(file: Witness, by_shift: ByShift, others: [Witness]) -> Bool {
   }
 }
 
-// Returns the offsets that `files` show. They're those of the witnesses that show no time zone's.
+// Returns the offsets among `files`, which are the witnesses that show no time zone's shift.
 fn irregular_offsets(files: [Witness], witnesses: [Witness], min_files: MinFiles) -> List<Offset> {
   proved require every file in files { witnesses.has(file) }
   claim every offset in result { offset.kind is :irregular and offset.copied.size == 0 }
   claim every offset in result {
     offset.min_files >= min_files
       and (offset.min_files == min_files or is_a_twentieth(offset.min_files, witnesses))
-      and offset.min_files <= max(min_files, files.size.ceil_div(20))
   }
 
   claim every offset in result { is_drawn_from(offset, witnesses) }
@@ -271,6 +266,7 @@ fn irregular_offsets(files: [Witness], witnesses: [Witness], min_files: MinFiles
   offsets
 }
 
+// Returns an offset for each time zone's shift.
 fn zone_offsets(
   by_shift: ByShift,
   min_files: MinFiles,

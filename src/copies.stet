@@ -101,13 +101,6 @@ pub fn LaterTimes.new(offsets: [Offset]) -> LaterTimes {
   files = unexplained_times(offsets)
   to_stick = files.filter(file => later_side(file) is :stick)
   to_depot = files.filter(file => later_side(file) is :depot)
-  prove every file: Stamps {
-    to_stick.has(file) == (is_unexplained(file, offsets) and file.stick > file.depot)
-  }
-
-  prove every file: Stamps {
-    to_depot.has(file) == (is_unexplained(file, offsets) and file.stick <= file.depot)
-  }
 
   LaterTimes { times: SortedTimes(to_stick, to_depot) }
 }

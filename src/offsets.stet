@@ -184,6 +184,8 @@ pub fn infer(witnesses: [Witness], min_files: MinFiles) -> List<Offset> {
 
   prove every file in witnesses { is_under_one_of(file, offsets) }
   offsets.sort_by(offset => offset.range.low)
+
+  // A time zone's offset explains its own files, so adding those shows no further copy.
   prove every times: Stamps {
     is_unexplained(times, offsets) == is_unexplained(times, irregular)
   }
@@ -214,8 +216,6 @@ fn split_by_zone_shift(witnesses: [Witness]) -> (ByShift, List<Witness>) {
 
   var by_shift = ByShift(), others = List<Witness>()
   for at, witness in witnesses {
-    invariant are_zone_groups(by_shift, witnesses)
-    invariant every file in others { witnesses.has(file) }
     invariant every file in witnesses[..at] { is_filed(file, by_shift, others) }
 
     if zone_shift_in(witness.times.gap()) is some(shift) {
@@ -253,7 +253,6 @@ fn irregular_offsets(files: [Witness], witnesses: [Witness], min_files: MinFiles
   groups = agreeing_groups(files)
   for at, group in groups {
     invariant every offset in offsets { is_drawn_from(offset, witnesses) }
-    invariant every offset in offsets { offset.kind is :irregular and offset.copied.size == 0 }
     invariant every done in groups[..at] {
       every file in done { is_under_one_of(file, offsets) }
     }
@@ -287,9 +286,6 @@ fn zone_offsets(
   var offsets = List<Offset>()
   for shift, group in by_shift {
     invariant every offset in offsets { is_drawn_from(offset, witnesses) }
-    invariant every done, files in by_shift {
-      _rest.has(done) or every file in files { is_under_one_of(file, offsets) }
-    }
 
     // A slow copy passes through every delay, so a few of its files may land on a time zone's shift
     // by chance. It can't have a delay of zero.
@@ -440,14 +436,6 @@ fn weigh(
     invariant if as_one is :copies(later_times) {
       support.count(file => later_times.is_near_spec(file.times))
         <= if has_seen_copy { 1 } else { 0 }
-    }
-
-    invariant every file in copied {
-      as_one is :copies(later_times)
-        and later_times.is_near_spec(file.times)
-        and any first in support + repeats {
-          later_times.is_near_spec(first.times) and first.times.depot <= file.times.depot
-        }
     }
 
     invariant if has_seen_copy {

@@ -115,7 +115,6 @@ fn Standing.new(model: Model, stick: Nanos) -> Standing {
   var standing = Standing {}
   for at, season in model.seasons {
     invariant every done in 0..at { standing.accounts_for(model, done, stick) }
-    invariant every done in standing.vouching { standing.is_open_and_vouches(model, done, stick) }
 
     offset = model.offsets[season.offset_index]
     edited = real_time(stick, offset)

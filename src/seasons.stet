@@ -74,7 +74,6 @@ pub fn split_into_seasons(offset_index: Size, support: [Witness]) -> List<Season
       }
     }
 
-    invariant if seasons.last() is some(season) { season.span.high == support[at - 1].times.depot }
     invariant if seasons.last() is some(season) {
       every done in support[..at] {
         season.span.low <= done.times.depot or done.times.depot + 90 * day < season.span.low

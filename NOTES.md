@@ -41,6 +41,8 @@
   linked into both folders.
 - The depot's clock is the reference. An offset is a time zone's if it's a whole number of quarter
   hours, up to 26 hours. Any other is irregular.
+- All of an offset's files show one shift, to within 4 seconds. A time zone's offset is exactly that
+  shift, and an irregular one is a range within 8 seconds of it.
 - Names count as one file if they share an inode on either side, or a chain of such names joins them.
   For an offset's support, the chain has to be among that offset's own files.
 - For an irregular offset, files saved within a minute of each other are one batch, and count once.

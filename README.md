@@ -192,8 +192,9 @@ listings are complete, and that the conclusions are printed faithfully, is only 
 - **A clock that may still be in use is considered.** That covers an offset that was seen both
   before and after the edit, at most 90 days apart, and one that no adopted offset has taken over
   from. It also covers an adopted offset that was seen within 45 days of the edit, unless the
-  depot's clocks changed in between, and one that was used alongside any of those adopted offsets
-  and is adopted itself. One file or batch doesn't show a clock, unless its offset is a time zone's.
+  depot's clocks changed in between. If two adopted offsets were in use at once, each is considered
+  until the other's season is taken over. One file or batch doesn't show a clock, unless its offset
+  is a time zone's.
 - **A verdict never rests on an offset with too little support alone.** If no offset is adopted, it
   has to hold under every shift of up to 26 hours.
 - **A time that says nothing of an edit gives no verdict.** That's a time before 1981, which
@@ -213,7 +214,7 @@ listings are complete, and that the conclusions are printed faithfully, is only 
   is new.
 - **No warning is left out.** A file under "Only" gets one if the other side has a file with a
   matching path, though which paths match is only tested. A removed file that isn't empty gets one
-  if the other side removed the same contents.
+  if the same contents are under the other "Removed" heading.
 - **Nothing in either folder is written, renamed or removed.** The only file that's ever saved is
   the FILE of `--remember`, and only once its path, and that of any link's target, were found to be
   outside both folders.

@@ -101,7 +101,6 @@ pub fn LaterTimes.new(offsets: [Offset]) -> LaterTimes {
   files = unexplained_times(offsets)
   to_stick = files.filter(file => later_side(file) is :stick)
   to_depot = files.filter(file => later_side(file) is :depot)
-
   LaterTimes { times: SortedTimes(to_stick, to_depot) }
 }
 
@@ -142,7 +141,7 @@ pub type CopiedSide = sure(Side) | unsure(Side)
 
 // The rule for verdicts. It has the new time of each identical file that no clock explains.
 // - `sure`: the times that are new whatever the offset. One of them shows a copy.
-// - `unsure`: both times of each other file. It takes `needed` of them to show a copy.
+// - `unsure`: both times of the remaining files. It takes `needed` of them to show a copy.
 pub type NewTimes { sure: SortedTimes, unsure: SortedTimes, needed: MinFiles }
 
 pub spec fn NewTimes.is_empty(self) -> Bool {

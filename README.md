@@ -193,8 +193,8 @@ listings are complete, and that the conclusions are printed faithfully, is only 
   before and after the edit, at most 90 days apart, and one that no adopted offset has taken over
   from. It also covers an adopted offset that was seen within 45 days of the edit, unless the
   depot's clocks changed in between. If two adopted offsets were in use at once, each is considered
-  until the other's season is taken over. One file or batch doesn't show a clock, unless its offset
-  is a time zone's.
+  wherever the other's season hasn't been taken over. One file or batch doesn't show a clock, unless
+  its offset is a time zone's.
 - **A verdict never rests on an offset with too little support alone.** If no offset is adopted, it
   has to hold under every shift of up to 26 hours.
 - **A time that says nothing of an edit gives no verdict.** That's a time before 1981, which
